@@ -1,0 +1,37 @@
+// What a level is made of: a grid of tiles, drawn as rows of text.
+import json { Json }
+
+pub const max_columns = 256
+pub const max_rows = 64
+
+pub table Tile | symbol: u8 {
+  air          | '.'
+  wall         | '#'
+  start        | 'S'
+  goal         | 'G'
+}
+
+fn tile_for(symbol: u8) -> Tile? {
+  for tile in Tile.all {
+    if tile.symbol == symbol { return tile }
+  }
+
+  none
+}
+
+pub type Row = Text
+  where 1 <= it.size <= max_columns, "must have 1 to 256 tiles",
+    it.bytes.all(symbol => tile_for(symbol) is not none), "has an unknown tile"
+
+pub type Rows = List<Row>
+  where 1 <= it.size <= max_rows, "must have 1 to 64 rows",
+    it.all(row => row.size == it[0].size), "must all be the same length",
+    count_of(it, :start) == 1, "must have exactly one start, S",
+    count_of(it, :goal) >= 1, "must have a goal, G"
+
+fn count_of(rows: [Row], tile: Tile) -> Int {
+  rows.sum(row => row.bytes.count(symbol => symbol == tile.symbol))
+}
+
+// Columns count from the left and rows from the top, both from 0.
+pub data Layout is Json { rows: Rows }
