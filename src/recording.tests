@@ -1,0 +1,41 @@
+fn rewritten(text: Str) -> Text {
+  if parse(text) is some(read) { "{read}" } else { "refused" }
+}
+
+test "a recording is a list of holds" {
+  expect parse("R40 LJ2 -5")?.holds == some([
+    Hold { buttons: Buttons { right: true }, frames: 40 },
+    Hold { buttons: Buttons { left: true, jump: true }, frames: 2 },
+    Hold { buttons: Buttons {}, frames: 5 },
+  ])
+}
+
+test "anything else is refused" {
+  text =
+    each("", " ", "R", "40", "R0", "R-1", "R+1", "JR1", "RR1", "-R1", "X1", "r1", "R1,J1", "é1")
+  expect rewritten(text) == "refused"
+}
+
+test "a recording lasts five minutes at most" {
+  expect parse("R17999 J1")?.frames() == 18_000
+  expect rewritten(each("R18001", "R18000 J1", "R18000 R1", "R99999999999999999999")) == "refused"
+}
+
+test "the same presses have the same id, however they're written" {
+  expect rewritten(" R1\nR02  J1 ") == "R3 J1"
+  expect parse("R1 R2 J1")?.id() == parse("R3 J1")?.id()
+  expect parse("R3 J1")?.id() != parse("R3 J2")?.id()
+}
+
+fn each_frame(holds: [Hold]) -> List<Buttons> {
+  holds.flat_map(hold => List.filled(hold.frames, hold.buttons))
+}
+
+test "every frame's buttons are read back as they were written" (holds: List<Hold>) {
+  written = Recording { holds }
+  if parse("{written}") is some(read) {
+    expect each_frame(read.holds) == each_frame(holds)
+  } else {
+    expect not (1 <= written.frames() <= 18_000)
+  }
+}
