@@ -35,3 +35,21 @@ fn count_of(rows: [Row], tile: Tile) -> Int {
 
 // Columns count from the left and rows from the top, both from 0.
 pub data Layout is Json { rows: Rows }
+
+pub fn Layout.height(self) -> Int { @rows.size }
+
+// A level is walled in above and at both sides, and open below.
+pub fn Layout.tile_at(self, column: Int, row: Int) -> Tile {
+  if row < 0 or not (0 <= column < @rows[0].size) { return :wall }
+  if row >= @rows.size { return :air }
+  tile_for(@rows[row][column]) else panic("a Row has only known tiles")
+}
+
+// Returns the start's column and row.
+pub fn Layout.start(self) -> (Int, Int) {
+  for row, tiles in @rows {
+    if tiles.bytes.find(Tile.start.symbol) is some(column) { return (column, row) }
+  }
+
+  panic("Rows have a start")
+}

@@ -1,0 +1,91 @@
+// Where a runner can be, and how far they can move. Distances are in units, 256 to a tile.
+import ./layout { Layout }
+
+pub const tile_size = 256
+pub const runner_width = 192
+pub const runner_height = 224
+
+// The top left corner of the runner. x grows to the right, and y downward.
+pub data Point { x: Int, y: Int }
+
+pub type Axis = horizontal | vertical
+
+// The column or row that a coordinate is in.
+pub fn tile_of(coordinate: Int) -> Int { coordinate.floor_div(tile_size) }
+
+// A level's tiles, as they are at one moment of a run.
+pub type Terrain { pub readonly layout: read Layout }
+
+pub fn Terrain.new(layout: Layout) -> Terrain { Terrain { layout } }
+
+pub fn Terrain.is_solid(self, column: Int, row: Int) -> Bool {
+  match @layout.tile_at(column, row) {
+    :wall => true
+    :air | :start | :goal => false
+  }
+}
+
+// Whether a runner at (x, y) has any part in this tile.
+pub spec fn overlaps(x: Int, y: Int, column: Int, row: Int) -> Bool {
+  column * tile_size < x + runner_width
+    and x < (column + 1) * tile_size
+    and row * tile_size < y + runner_height
+    and y < (row + 1) * tile_size
+}
+
+pub spec fn Terrain.has_room(self, x: Int, y: Int) -> Bool {
+  every column: Int, row: Int {
+    if overlaps(x, y, column, row) { not @is_solid(column, row) }
+  }
+}
+
+// Whether there's room for the runner once they've moved this far.
+pub spec fn Terrain.has_room_after(self, from: Point, axis: Axis, distance: Int) -> Bool {
+  match axis {
+    :horizontal => @has_room(from.x + distance, from.y)
+    :vertical => @has_room(from.x, from.y + distance)
+  }
+}
+
+// Returns how much of `distance` the runner can move before they meet a solid tile. It looks at
+// each column or row on the way, and not just at where they'd end up.
+pub fn Terrain.slide(self, from: Point, axis: Axis, distance: Int) -> Int {
+  claim min(distance, 0) <= result <= max(distance, 0)
+
+  // However far they're going, there's room at every point that they pass.
+  claim if @has_room(from.x, from.y) {
+    every part in min(result, 0)..=max(result, 0) { @has_room_after(from, axis, part) }
+  }
+
+  // Only a solid tile stops them.
+  claim result == distance or not @has_room_after(from, axis, result + distance.sign())
+
+  (low, size) = match axis {
+    :horizontal => (from.x, runner_width)
+    :vertical => (from.y, runner_height)
+  }
+
+  high = low + size - 1
+  if distance > 0 {
+    for line in tile_of(high) + 1..tile_of(high + distance) + 1 {
+      if @blocks(from, axis, line) { return line * tile_size - 1 - high }
+    }
+  } else {
+    for line in reverse tile_of(low + distance)..tile_of(low) {
+      if @blocks(from, axis, line) { return (line + 1) * tile_size - low }
+    }
+  }
+
+  distance
+}
+
+// Whether this column or row has a solid tile in the runner's way. They're smaller than a tile, so
+// only those at their two corners can be.
+fn Terrain.blocks(self, from: Point, axis: Axis, line: Int) -> Bool {
+  match axis {
+    :horizontal =>
+      @is_solid(line, tile_of(from.y)) or @is_solid(line, tile_of(from.y + runner_height - 1))
+    :vertical =>
+      @is_solid(tile_of(from.x), line) or @is_solid(tile_of(from.x + runner_width - 1), line)
+  }
+}
