@@ -89,3 +89,14 @@ fn Terrain.blocks(self, from: Point, axis: Axis, line: Int) -> Bool {
       @is_solid(tile_of(from.x), line) or @is_solid(tile_of(from.x + runner_width - 1), line)
   }
 }
+
+pub fn touches_goal(layout: Layout, at: Point) -> Bool {
+  claim result == any column: Int, row: Int {
+    overlaps(at.x, at.y, column, row) and layout.tile_at(column, row) is :goal
+  }
+
+  (left, right) = (tile_of(at.x), tile_of(at.x + runner_width - 1))
+  (top, bottom) = (tile_of(at.y), tile_of(at.y + runner_height - 1))
+  layout.tile_at(left, top) is :goal or layout.tile_at(right, top) is :goal
+    or layout.tile_at(left, bottom) is :goal or layout.tile_at(right, bottom) is :goal
+}
