@@ -7,6 +7,8 @@ pub const max_rows = 64
 pub table Tile | symbol: u8 {
   air          | '.'
   wall         | '#'
+  spring       | '^'
+  crumbling    | '~'
   start        | 'S'
   goal         | 'G'
 }

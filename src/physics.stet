@@ -2,12 +2,13 @@
 // every stored time depends on them, so they can't be changed casually.
 import ./layout { Layout }
 import ./recording { Buttons }
-import ./terrain { Point, runner_height, runner_width, Terrain, tile_size }
+import ./terrain { Point, runner_height, runner_width, Terrain, tile_of, tile_size }
 
 // Speeds are in units a frame, and a negative vertical speed is upward.
 const run_speed = 40
 const acceleration = 4
 const jump_speed = -90
+const spring_speed = -160
 const gravity = 10
 const held_gravity = 5  // while rising with jump held
 const max_fall_speed = 112
@@ -34,10 +35,12 @@ pub fn Runner.new(terrain: Terrain) -> Runner {
 }
 
 // Plays one frame. The runner moves sideways first, and then up or down.
-pub fn Runner.step(edit self, terrain: Terrain, buttons: Buttons) {
+pub fn Runner.step(edit self, edit terrain: Terrain, buttons: Buttons) {
+  terrain.next_frame()
   @steer(buttons)
   @move_sideways(terrain)
   @move_vertically(terrain)
+  if @footing is :on_tiles { @press_floor(edit terrain) }
 }
 
 pub fn has_fallen(layout: Layout, at: Point) -> Bool { at.y >= layout.height() * tile_size }
@@ -68,6 +71,18 @@ fn Runner.move_vertically(edit self, terrain: Terrain) {
   @at.y += moved
   @footing = if @speed_y >= 0 and is_supported(terrain, @at) { :on_tiles } else { :in_air }
   if moved != @speed_y or @footing is not :in_air { @speed_y = 0 }
+}
+
+// One unit of a foot on a spring or a crumbling floor is enough to set it off.
+fn Runner.press_floor(edit self, edit terrain: Terrain) {
+  row = tile_of(@at.y + runner_height)
+  for column in [tile_of(@at.x), tile_of(@at.x + runner_width - 1)] {
+    terrain.tread_on(column, row)
+    if terrain.layout.tile_at(column, row) is :spring {
+      @speed_y = spring_speed
+      @footing = :in_air
+    }
+  }
 }
 
 fn is_supported(terrain: Terrain, at: Point) -> Bool { terrain.slide(at, :vertical, 1) == 0 }

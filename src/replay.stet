@@ -15,11 +15,11 @@ pub data Replay { ending: Ending, path: List<Point> }
 pub fn Replay.outcome(self) -> Outcome { Outcome { ending: @ending, frames: @path.size - 1 } }
 
 pub fn replay(layout: Layout, recording: Recording) -> Replay {
-  terrain = Terrain(layout)
+  var terrain = Terrain(layout)
   var runner = Runner(terrain), path: List<Point> = [runner.at]
   for hold in recording.holds {
     for _ in 0..hold.frames {
-      runner.step(terrain, hold.buttons)
+      runner.step(edit terrain, hold.buttons)
       path.push(runner.at)
       if touches_goal(layout, runner.at) { return Replay { ending: :finished, path } }
       if has_fallen(layout, runner.at) { return Replay { ending: :fell, path } }

@@ -49,3 +49,42 @@ test "a goal behind a wall can't be reached" {
   walled = play(["..#..", "S.#.G", "#####"], "R30 RJ30 R1 RJ300")
   expect walled.ending is :out_of_presses and walled.path.all(at => at.x <= 320)
 }
+
+fn shaft(height: Size, floor: Str) -> layout.Rows {
+  var rows: List<layout.Row> = ["..G"]
+  rows.grow_by(height, "...")
+  rows.append(["S..", floor])
+  rows
+}
+
+test "a spring throws the runner, and higher if they hold jump" {
+  expect play(shaft(12, "^##"), "-200").height() == 1_200
+  expect play(shaft(12, "^##"), "-1 J200").height() == 2_480
+}
+
+test "a spring doesn't throw the runner through a ceiling" {
+  expect play(["G", "#", ".", "S", "^"], "-1 J600").height() == 288
+}
+
+test "a spring is only a wall from the side" {
+  pushed = play(["..G", "...", "S^.", "###"], "R100")
+  expect pushed.height() == 0 and pushed.path.last() == Point { x: 64, y: 544 }
+}
+
+test "a crumbling floor holds for 20 frames after it's first stood on" {
+  waited = play(["S.G", "~##"], "-100")
+  expect waited.path[21].y == 32 and waited.path[22].y > 32 and waited.ending is :fell
+}
+
+test "a crumbling floor carries a runner who keeps going" {
+  expect play(["S.........G", "#~~~~~~~~~#"], "R100").ending is :finished
+  expect play(["S.........G", "#~~~~~~~~~#"], "R20 -40 R100").ending is :fell
+}
+
+test "a floor goes on crumbling once the runner has left it, and never comes back" {
+  expect play(shaft(12, "~##"), "-1 J600").ending is :fell
+}
+
+test "a floor doesn't crumble from below" {
+  expect play(["G", "~", "S", "#"], "J30 -30 J30 -30 J30").height() == 32
+}

@@ -5,6 +5,8 @@ pub const tile_size = 256
 pub const runner_width = 192
 pub const runner_height = 224
 
+const frames_to_crumble = 20
+
 // The top left corner of the runner. x grows to the right, and y downward.
 pub data Point { x: Int, y: Int }
 
@@ -14,14 +16,28 @@ pub type Axis = horizontal | vertical
 pub fn tile_of(coordinate: Int) -> Int { coordinate.floor_div(tile_size) }
 
 // A level's tiles, as they are at one moment of a run.
-pub type Terrain { pub readonly layout: read Layout }
+pub type Terrain {
+  pub readonly layout: read Layout,
+  pub readonly frame: Int = 0,
+  trodden_in: Map<(Int, Int), Int> = Map(),  // the frame in which a crumbling floor was first stood on
+}
 
 pub fn Terrain.new(layout: Layout) -> Terrain { Terrain { layout } }
 
 pub fn Terrain.is_solid(self, column: Int, row: Int) -> Bool {
   match @layout.tile_at(column, row) {
-    :wall => true
+    :wall | :spring => true
+    :crumbling => @frame - (@trodden_in.get((column, row)) else return true) <= frames_to_crumble
     :air | :start | :goal => false
+  }
+}
+
+pub fn Terrain.next_frame(edit self) { @frame += 1 }
+
+// Starts this tile crumbling, if it's a crumbling floor that hasn't started yet.
+pub fn Terrain.tread_on(edit self, column: Int, row: Int) {
+  if @layout.tile_at(column, row) is :crumbling and not @trodden_in.has((column, row)) {
+    @trodden_in[(column, row)] = @frame
   }
 }
 
