@@ -1,4 +1,4 @@
-// What a level is made of: a grid of tiles, drawn as rows of text.
+// What a level is made of: a grid of tiles, drawn as rows of text, and some moving platforms.
 import json { Json }
 
 pub const max_columns = 256
@@ -36,7 +36,31 @@ fn count_of(rows: [Row], tile: Tile) -> Int {
 }
 
 // Columns count from the left and rows from the top, both from 0.
-pub data Layout is Json { rows: Rows }
+pub type ColumnNumber = Int where 0 <= it < max_columns
+pub type RowNumber = Int where 0 <= it < max_rows
+pub type Width = Int where 1 <= it <= max_columns
+pub type TripFrames = Int where 1 <= it <= 3_600
+
+// A platform goes back and forth for ever, and takes `frames` each way. Its surface is the top edge
+// of `width` tiles, and the columns are those of its left end.
+pub data Platform is Json {
+  column: ColumnNumber,
+  row: RowNumber,
+  to_column: ColumnNumber,
+  to_row: RowNumber,
+  width: Width,
+  frames: TripFrames,
+}
+
+fn Platform.stays_inside(self, rows: [Row]) -> Bool {
+  max(@row, @to_row) < rows.size and max(@column, @to_column) + @width <= rows[0].size
+}
+
+pub type Platforms = List<Platform> where it.size <= 32, "must be at most 32"
+
+pub data Layout is Json { rows: Rows, platforms: Platforms = [] }
+  where platforms.all(platform => platform.stays_inside(rows)),
+    "has a platform that leaves the level"
 
 pub fn Layout.height(self) -> Int { @rows.size }
 

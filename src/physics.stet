@@ -1,6 +1,6 @@
 // One frame of the game, in whole numbers. Handhelds implement the same rules from PHYSICS.md, and
 // every stored time depends on them, so they can't be changed casually.
-import ./layout { Layout }
+import ./layout { Layout, Platform }
 import ./recording { Buttons }
 import ./terrain { Point, runner_height, runner_width, Terrain, tile_of, tile_size }
 
@@ -13,7 +13,7 @@ const gravity = 10
 const held_gravity = 5  // while rising with jump held
 const max_fall_speed = 112
 
-type Footing = in_air | on_tiles
+type Footing = in_air | on_tiles | on_platform(Size)
 
 pub type Runner {
   pub readonly at: Point,
@@ -31,6 +31,11 @@ pub fn Runner.new(terrain: Terrain) -> Runner {
     y: (row + 1) * tile_size - runner_height,
   }
 
+  boarded = terrain.layout.platforms.find_where(platform => {
+    platform.row == row + 1 and platform.column <= column < platform.column + platform.width
+  })
+
+  if boarded is some(index) { return Runner { at, footing: :on_platform(index) } }
   Runner { at, footing: if is_supported(terrain, at) { :on_tiles } else { :in_air } }
 }
 
@@ -38,15 +43,23 @@ pub fn Runner.new(terrain: Terrain) -> Runner {
 pub fn Runner.step(edit self, edit terrain: Terrain, buttons: Buttons) {
   terrain.next_frame()
   @steer(buttons)
-  @move_sideways(terrain)
-  @move_vertically(terrain)
+  (carried_x, carried_y) = @ride(terrain)
+  @move_sideways(terrain, carried_x)
+  @move_vertically(terrain, carried_y)
   if @footing is :on_tiles { @press_floor(edit terrain) }
 }
 
 pub fn has_fallen(layout: Layout, at: Point) -> Bool { at.y >= layout.height() * tile_size }
 
 fn Runner.steer(edit self, buttons: Buttons) {
-  wanted = if buttons.left == buttons.right { 0 } else if buttons.left { -run_speed } else { run_speed }
+  wanted = if buttons.left == buttons.right {
+    0
+  } else if buttons.left {
+    -run_speed
+  } else {
+    run_speed
+  }
+
   @speed_x += (wanted - @speed_x).clamp(-acceleration, acceleration)
 
   if buttons.jump and not @held_jump and @footing is not :in_air {
@@ -60,17 +73,67 @@ fn Runner.steer(edit self, buttons: Buttons) {
   @held_jump = buttons.jump
 }
 
-fn Runner.move_sideways(edit self, terrain: Terrain) {
-  moved = terrain.slide(@at, :horizontal, @speed_x)
-  @at.x += moved
-  if moved != @speed_x { @speed_x = 0 }
+// How far the platform that the runner stands on moves in this frame.
+fn Runner.ride(self, terrain: Terrain) -> (Int, Int) {
+  :on_platform(index) = @footing else return (0, 0)
+  platform = terrain.layout.platforms[index]
+  (was, now) = (left_end(platform, terrain.frame - 1), left_end(platform, terrain.frame))
+  (now.x - was.x, now.y - was.y)
 }
 
-fn Runner.move_vertically(edit self, terrain: Terrain) {
-  moved = terrain.slide(@at, :vertical, @speed_y)
+fn Runner.move_sideways(edit self, terrain: Terrain, carried: Int) {
+  distance = @speed_x + carried
+  moved = terrain.slide(@at, :horizontal, distance)
+  @at.x += moved
+  if moved != distance { @speed_x = 0 }
+}
+
+fn Runner.move_vertically(edit self, terrain: Terrain, carried: Int) {
+  // A rising platform lifts its rider by being landed on again, so only a sinking one is followed.
+  fall = @speed_y + max(carried, 0)
+  landing = @find_landing(terrain, fall)
+  distance = landing?.distance else fall
+  moved = terrain.slide(@at, :vertical, distance)
   @at.y += moved
-  @footing = if @speed_y >= 0 and is_supported(terrain, @at) { :on_tiles } else { :in_air }
-  if moved != @speed_y or @footing is not :in_air { @speed_y = 0 }
+
+  @footing = if landing is some(found) and moved == distance {
+    :on_platform(found.index)
+  } else if @speed_y >= 0 and is_supported(terrain, @at) {
+    :on_tiles
+  } else {
+    :in_air
+  }
+
+  if moved != distance or @footing is not :in_air { @speed_y = 0 }
+}
+
+data Landing { index: Size, distance: Int }
+
+// Returns the highest platform whose surface the runner's feet would cross from above.
+fn Runner.find_landing(self, terrain: Terrain, fall: Int) -> Landing? {
+  feet = @at.y + runner_height
+  var highest: Landing? = none
+  for index, platform in terrain.layout.platforms {
+    end = left_end(platform, terrain.frame)
+    distance = end.y - feet
+    is_over = end.x < @at.x + runner_width and @at.x < end.x + platform.width * tile_size
+    if not is_over or distance > fall or feet > left_end(platform, terrain.frame - 1).y { continue }
+    if highest is some(earlier) and earlier.distance <= distance { continue }
+    highest = Landing { index, distance }
+  }
+
+  highest
+}
+
+// Where the left end of a platform's surface is after this many frames.
+fn left_end(platform: Platform, frame: Int) -> Point {
+  Platform { column, row, to_column, to_row, frames, .. } = platform
+  phase = frame % (2 * frames)
+  progress = min(phase, 2 * frames - phase)
+  Point {
+    x: column * tile_size + (to_column - column) * tile_size * progress / frames,
+    y: row * tile_size + (to_row - row) * tile_size * progress / frames,
+  }
 }
 
 // One unit of a foot on a spring or a crumbling floor is enough to set it off.

@@ -1,7 +1,7 @@
 import ./recording
 
-fn play(rows: layout.Rows, presses: Str) -> Replay {
-  replay(Layout { rows }, recording.parse(presses) else panic("not a recording"))
+fn play(rows: layout.Rows, presses: Str, platforms: layout.Platforms = []) -> Replay {
+  replay(Layout { rows, platforms }, recording.parse(presses) else panic("not a recording"))
 }
 
 // How far above their start the runner ever got.
@@ -87,4 +87,42 @@ test "a floor goes on crumbling once the runner has left it, and never comes bac
 
 test "a floor doesn't crumble from below" {
   expect play(["G", "~", "S", "#"], "J30 -30 J30 -30 J30").height() == 32
+}
+
+const ferry = layout.Platform { column: 0, row: 1, to_column: 8, to_row: 1, width: 1, frames: 64 }
+const lift = layout.Platform { column: 0, row: 7, to_column: 0, to_row: 1, width: 1, frames: 48 }
+
+test "a platform carries a runner across a gap" {
+  crossed = play(["S.......G", "........."], "-500", [ferry])
+  expect crossed.outcome() == Outcome { ending: :finished, frames: 58 }
+}
+
+test "a runner can walk off a platform" {
+  expect play(["S.......G", "........."], "R500", [ferry]).ending is :fell
+}
+
+test "a platform lifts its rider, and takes them down again" {
+  sinking = layout.Platform { ..lift, row: 1, to_row: 7 }
+  ridden = play(["S.G", "...", "...", "...", "...", "...", "...", "..."], "-200", [sinking])
+  for frame in 0..=48 { expect ridden.path[frame].y == 32 + 32 * frame }
+  for frame in 48..=96 { expect ridden.path[frame].y == 32 + 32 * (96 - frame) }
+  for frame in 96..=144 { expect ridden.path[frame].y == 32 + 32 * (frame - 96) }
+}
+
+test "a runner jumps up through a platform, and lands on it" {
+  ledge = layout.Platform { ..lift, row: 3, to_row: 3 }
+  expect play(shaft(3, "###"), "J100", [ledge]).path.last()?.y == 3 * 256 - 224
+}
+
+test "a platform can't carry a runner through a wall, however fast it is" {
+  rows: layout.Rows = ["S...#...G", "........."]
+  frames = each(1, 2, 3, 64)
+  carried = play(rows, "-500", [layout.Platform { ..ferry, width: 5, to_column: 4, frames }])
+  expect carried.path.map(at => at.x).max() == 4 * 256 - 192
+}
+
+test "a platform can't push a runner through a ceiling, however fast it is" {
+  frames = each(1, 2, 48)
+  rows: layout.Rows = ["G", ".", ".", "#", ".", ".", "S", "#"]
+  expect play(rows, "-500", [layout.Platform { ..lift, frames }]).height() == 544
 }

@@ -19,7 +19,8 @@ pub fn tile_of(coordinate: Int) -> Int { coordinate.floor_div(tile_size) }
 pub type Terrain {
   pub readonly layout: read Layout,
   pub readonly frame: Int = 0,
-  trodden_in: Map<(Int, Int), Int> = Map(),  // the frame in which a crumbling floor was first stood on
+  // the frame in which a crumbling floor was first stood on
+  trodden_in: Map<(Int, Int), Int> = Map(),
 }
 
 pub fn Terrain.new(layout: Layout) -> Terrain { Terrain { layout } }
@@ -113,6 +114,8 @@ pub fn touches_goal(layout: Layout, at: Point) -> Bool {
 
   (left, right) = (tile_of(at.x), tile_of(at.x + runner_width - 1))
   (top, bottom) = (tile_of(at.y), tile_of(at.y + runner_height - 1))
-  layout.tile_at(left, top) is :goal or layout.tile_at(right, top) is :goal
-    or layout.tile_at(left, bottom) is :goal or layout.tile_at(right, bottom) is :goal
+  layout.tile_at(left, top) is :goal
+    or layout.tile_at(right, top) is :goal
+    or layout.tile_at(left, bottom) is :goal
+    or layout.tile_at(right, bottom) is :goal
 }
