@@ -1,3 +1,5 @@
+import random
+import ./handheld
 import ./recording
 
 fn play(rows: layout.Rows, presses: Str, platforms: layout.Platforms = []) -> Replay {
@@ -125,4 +127,44 @@ test "a platform can't push a runner through a ceiling, however fast it is" {
   frames = each(1, 2, 48)
   rows: layout.Rows = ["G", ".", ".", "#", ".", ".", "S", "#"]
   expect play(rows, "-500", [layout.Platform { ..lift, frames }]).height() == 544
+}
+
+// A small, crowded level, whose platforms have any speed.
+fn random_layout(edit rng: random.Rng) -> Layout {
+  (width, height) = (2 + rng.below(10), 2 + rng.below(8))
+  symbols = "..........##~~^"
+  var tiles = List.filled_by(width * height, _ => symbols[rng.below(symbols.size)])
+  start = rng.below(tiles.size)
+  tiles[start] = 'S'
+  tiles[(start + 1 + rng.below(tiles.size - 1)) % tiles.size] = 'G'
+
+  platforms = List.filled_by(rng.below(6), _ => layout.Platform {
+    column: rng.below(width - 1),
+    row: rng.below(height),
+    to_column: rng.below(width - 1),
+    to_row: rng.below(height),
+    width: 1 + rng.below(2),
+    frames: 1 + rng.below(if rng.below(3) == 0 { 4 } else { 90 }),
+  })
+
+  Layout {
+    rows: List.filled_by(height, row => tiles[row * width..][..width].utf8_lossy()),
+    platforms,
+  }
+}
+
+fn random_recording(edit rng: random.Rng) -> Recording {
+  buttons = ["-", "L", "R", "J", "LJ", "RJ", "LR", "LRJ"]
+  holds = List.filled_by(20, _ => "{buttons[rng.below(8)]}{1 + rng.below(25)}")
+  recording.parse(holds.join(" ")) else panic("not a recording")
+}
+
+test "a handheld that follows PHYSICS.md gets the same path" (seed: u32) {
+  var rng = random.new(seed)
+  for _ in 0..10 {
+    (level, presses) = (random_layout(edit rng), random_recording(edit rng))
+    played = replay(level, presses)
+    (ending, path) = handheld.play(level, presses)
+    expect played.ending.name == ending and played.path.map(at => (at.x, at.y)) == path
+  }
 }
