@@ -30,7 +30,9 @@ fn Handheld.tiles_in(self, x: Int, y: Int, height: Int) -> List<((Int, Int), u8)
   for row in y.floor_div(256)..=(y + height - 1).floor_div(256) {
     for column in x.floor_div(256)..=(x + 191).floor_div(256) {
       is_wall = row < 0 or column < 0 or column >= @level.rows[0].size
-      found.push(((column, row), if is_wall { '#' } else { @level.rows.get(row)?.get(column) else '.' }))
+      found.push(
+        ((column, row), if is_wall { '#' } else { @level.rows.get(row)?.get(column) else '.' })
+      )
     }
   }
 
@@ -112,7 +114,8 @@ pub fn play(level: Layout, recording: Recording) -> (Text, List<(Int, Int)>) {
     game.y = row * 256 + 32
   }
 
-  game.riding = level.platforms.first_where(one => game.is_over(one) and place(one, 0).1 == game.y + 224)
+  game.riding =
+    level.platforms.first_where(one => game.is_over(one) and place(one, 0).1 == game.y + 224)
   game.is_standing = game.riding is none and game.is_in_solid(game.x, game.y + 1)
 
   var path: List<(Int, Int)> = [(game.x, game.y)]

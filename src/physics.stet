@@ -25,6 +25,8 @@ pub type Runner {
 
 // The runner starts in the middle of the start tile, with their feet on its bottom edge.
 pub fn Runner.new(terrain: Terrain) -> Runner {
+  claim terrain.has_room(result.at.x, result.at.y)
+
   (column, row) = terrain.layout.start()
   at = Point {
     x: column * tile_size + (tile_size - runner_width) / 2,
@@ -41,6 +43,9 @@ pub fn Runner.new(terrain: Terrain) -> Runner {
 
 // Plays one frame. The runner moves sideways first, and then up or down.
 pub fn Runner.step(edit self, edit terrain: Terrain, buttons: Buttons) {
+  // Whatever their speed or their platform's, the runner never enters a tile that's solid.
+  claim if (old terrain).has_room(old @at.x, old @at.y) { terrain.has_route(old @at, @at) }
+
   terrain.next_frame()
   @steer(buttons)
   (carried_x, carried_y) = @ride(terrain)

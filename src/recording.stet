@@ -12,9 +12,18 @@ pub data Buttons { left: Bool = false, right: Bool = false, jump: Bool = false }
 pub data Hold { buttons: Buttons, frames: Frames }
 
 // Neighboring holds have different buttons, so the same presses are always written the same way.
-pub type Recording { pub readonly holds: List<Hold> }
+pub type Recording { pub readonly holds: List<Hold> } where not holds.is_empty()
 
 pub fn Recording.frames(self) -> Int { @holds.sum(hold => hold.frames) }
+
+pub fn Recording.each_frame(self) -> List<Buttons> {
+  claim result.size == @frames() and result.size >= 1
+
+  var all = List<Buttons>()
+  for hold in @holds { all.grow_by(hold.frames, hold.buttons) }
+
+  all
+}
 
 // The same presses always get the same id, which is how a run that's synced twice is recognized.
 pub fn Recording.id(self) -> Text { codec.hex(sha256.sha256("{self}")[..16]) }

@@ -27,15 +27,10 @@ test "the same presses have the same id, however they're written" {
   expect parse("R3 J1")?.id() != parse("R3 J2")?.id()
 }
 
-fn each_frame(holds: [Hold]) -> List<Buttons> {
-  holds.flat_map(hold => List.filled(hold.frames, hold.buttons))
-}
-
-test "every frame's buttons are read back as they were written" (holds: List<Hold>) {
-  written = Recording { holds }
+test "every frame's buttons are read back as they were written" (written: Recording) {
   if parse("{written}") is some(read) {
-    expect each_frame(read.holds) == each_frame(holds)
+    expect read.each_frame() == written.each_frame()
   } else {
-    expect not (1 <= written.frames() <= 18_000)
+    expect written.frames() > 18_000
   }
 }

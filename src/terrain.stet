@@ -26,6 +26,11 @@ pub type Terrain {
 pub fn Terrain.new(layout: Layout) -> Terrain { Terrain { layout } }
 
 pub fn Terrain.is_solid(self, column: Int, row: Int) -> Bool {
+  claim if @layout.tile_at(column, row) is :wall | :spring { result }
+  claim if @layout.tile_at(column, row) is :crumbling and not @trodden_in.has((column, row)) {
+    result
+  }
+
   match @layout.tile_at(column, row) {
     :wall | :spring => true
     :crumbling => @frame - (@trodden_in.get((column, row)) else return true) <= frames_to_crumble
@@ -33,10 +38,18 @@ pub fn Terrain.is_solid(self, column: Int, row: Int) -> Bool {
   }
 }
 
-pub fn Terrain.next_frame(edit self) { @frame += 1 }
+pub fn Terrain.next_frame(edit self) {
+  claim every x: Int, y: Int {
+    if (old self).has_room(x, y) { @has_room(x, y) }
+  }
+
+  @frame += 1
+}
 
 // Starts this tile crumbling, if it's a crumbling floor that hasn't started yet.
 pub fn Terrain.tread_on(edit self, column: Int, row: Int) {
+  claim every x: Int, y: Int { (old self).has_room(x, y) == @has_room(x, y) }
+
   if @layout.tile_at(column, row) is :crumbling and not @trodden_in.has((column, row)) {
     @trodden_in[(column, row)] = @frame
   }
@@ -54,6 +67,12 @@ pub spec fn Terrain.has_room(self, x: Int, y: Int) -> Bool {
   every column: Int, row: Int {
     if overlaps(x, y, column, row) { not @is_solid(column, row) }
   }
+}
+
+// Whether there's room at every point of a move that goes sideways first, and then up or down.
+pub spec fn Terrain.has_route(self, from: Point, to: Point) -> Bool {
+  (every x in min(from.x, to.x)..=max(from.x, to.x) { @has_room(x, from.y) })
+    and every y in min(from.y, to.y)..=max(from.y, to.y) { @has_room(to.x, y) }
 }
 
 // Whether there's room for the runner once they've moved this far.
