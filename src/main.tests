@@ -2,17 +2,30 @@
 import server/access_test { Customer }
 import server/request_search
 import server/scenarios
-import ./scenes { draft, log_in, sign_up, stroll, with_server }
+import ./scenes { log_in, sign_up, with_server }
+
+const ferry_level = """
+  \{"title":"Ferry","layout":\{"rows":["S...G","#####"],"platforms":[
+    \{"column":0,"row":0,"to_column":2,"to_row":0,"width":1,"frames":60}]}}
+  """
 
 fn set_up_player(name: Str) -> Customer {
   (player, spare) = (sign_up(name), log_in(name))
-  expect player.post("/levels", draft(stroll)).status() == 201
+  level = player.post("/levels", ferry_level).text_at("id")
+  expect player.post("/levels/{level}/runs", `{"recording":"R30","claimed_frames":25}`).status()
+    == 201
   Customer { people: [player], leavers: [(spare, spare.new_request("POST", "/logout", ""))] }
 }
 
+// Anyone may play anyone's level.
+const open_to_all: [access_test.Exception] = [
+  :shared_input("POST /levels/:id/runs", "id"),
+  :shared_input("GET /levels/:id/runs", "id"),
+]
+
 test "no player can change another's data, or see what's private to them" with scenarios {
   set_time_limit(5m)
-  access_test.run(with_server, set_up_player)
+  access_test.run(with_server, set_up_player, open_to_all)
 }
 
 test "no sequence of requests breaks a rule" (seed: request_search.Seed) with scenarios {

@@ -9,10 +9,17 @@ pub type Ending = finished | fell | out_of_presses
 // `frames` is how many were played, so it's a time only if the run finished.
 pub data Outcome { ending: Ending, frames: Int }
 
+pub fn Outcome.time(self) -> Int? {
+  if @ending is :finished { @frames } else { none }
+}
+
 // `path` is where the runner started, and then where they were after each frame.
 pub data Replay { ending: Ending, path: List<Point> }
 
 pub fn Replay.outcome(self) -> Outcome { Outcome { ending: @ending, frames: @path.size - 1 } }
+
+// The path as it's sent.
+pub fn Replay.pairs(self) -> List<(Int, Int)> { @path.map(at => (at.x, at.y)) }
 
 spec fn is_outside_walls(layout: Layout, x: Int, y: Int) -> Bool {
   every column: Int, row: Int {

@@ -165,6 +165,6 @@ test "a handheld that follows PHYSICS.md gets the same path" (seed: u32) {
     (level, presses) = (random_layout(edit rng), random_recording(edit rng))
     played = replay(level, presses)
     (ending, path) = handheld.play(level, presses)
-    expect played.ending.name == ending and played.path.map(at => (at.x, at.y)) == path
+    expect played.ending.name == ending and played.pairs() == path
   }
 }

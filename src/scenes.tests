@@ -1,6 +1,6 @@
 // Helpers for the tests that run the real server on a simulated network, disk and clock.
 import json
-import server/scenarios { TestClient, anonymous, as_user }
+import server/scenarios { Reply, TestClient, anonymous, as_user }
 import ./main
 
 pub fn with_server(scene: fn()) { scenarios.run(main.main, scene) }
@@ -19,4 +19,13 @@ pub const stroll: [Str] = ["S...G", "#####"]
 // The body that creates a level.
 pub fn draft(rows: [Str]) -> Text {
   json.object().put("title", "A level").object("layout", json.object().put("rows", rows)).finish()
+}
+
+// Returns the new level's id.
+pub fn share(author: TestClient, rows: [Str]) -> Text {
+  author.post("/levels", draft(rows)).text_at("id")
+}
+
+pub fn sync(player: TestClient, level: Str, recording: Str) -> Reply {
+  player.post("/levels/{level}/runs", json.object().put("recording", recording).finish())
 }

@@ -22,3 +22,25 @@ test "only its author writes a level" {
   expect broken_rule("bo", state => state.levels.put("stroll", level_by("bo"))) == rule
   expect broken_rule("bo", state => state.levels.remove("stroll")) == rule
 }
+
+fn run_of(frames: Int) -> Run {
+  presses = recording.parse("R99") else panic("not a recording")
+  Run {
+    recording: presses,
+    uploaded_at: Moment.epoch(),
+    outcome: Outcome { ending: :finished, frames },
+  }
+}
+
+test "only its player writes a run" {
+  key: RunKey = ("stroll", "bo", "run")
+  expect broken_rule("bo", state => state.runs.insert(key, run_of(12))) == ""
+  expect broken_rule("ann", state => state.runs.insert(key, run_of(12)))
+    == "only its player writes a run"
+}
+
+test "a run's outcome is its replay's" {
+  rule = "a run's outcome is its replay's"
+  expect broken_rule("bo", state => state.runs.insert(("stroll", "bo", "run"), run_of(11))) == rule
+  expect broken_rule("bo", state => state.runs.insert(("missing", "bo", "run"), run_of(12))) == rule
+}

@@ -1,0 +1,71 @@
+import tasks
+import server/scenarios { anonymous, power_loss, start }
+import ./scenes { share, sign_up, stroll, sync, with_server }
+
+with scenarios
+
+test "a run's time comes from the replay, whatever the device claims" {
+  with_server(() => {
+    ann = sign_up("ann")
+    runs = "/levels/{share(ann, stroll)}/runs"
+    boast = ann.post(runs, `{"recording":"R100","claimed_frames":1}`)
+    expect boast.status() == 201 and boast.text_at("run.ending") == "finished"
+    expect boast.int_at("run.frames") == 25 and boast.json_at("claim_matches") == "false"
+
+    honest = ann.post(runs, `{"recording":"-1 R25","claimed_frames":26}`)
+    expect honest.json_at("claim_matches") == "true"
+
+    unfinished = ann.post(runs, `{"recording":"R5","claimed_frames":5}`)
+    expect unfinished.text_at("run.ending") == "out_of_presses"
+    expect unfinished.json_at("claim_matches") == "false"
+  })
+}
+
+test "a run needs a player, a level and a recording that can be read" {
+  with_server(() => {
+    ann = sign_up("ann")
+    level = share(ann, stroll)
+    expect sync(anonymous(), level, "R30").status() == 401
+    expect sync(ann, "missing", "R30").status() == 404
+    expect sync(ann, level, "R18001").status() == 400
+    expect ann.get("/levels/{level}/runs").int_at("runs.size") == 0
+  })
+}
+
+test "a player can see their own buttons and path, and nobody else can" {
+  with_server(() => {
+    (ann, bo) = (sign_up("ann"), sign_up("bo"))
+    level = share(ann, stroll)
+    run = "/levels/{level}/runs/{sync(bo, level, "R1 R2").text_at("run.id")}"
+    expect bo.get(run).text_at("recording") == "R3"
+    expect bo.get(run).json_at("path") == "[[32,32],[36,32],[44,32],[56,32]]"
+    expect ann.get(run).status() == 404
+    expect ann.get("/levels/{level}/runs").int_at("runs.size") == 0
+  })
+}
+
+test "a run that's synced several times at once is saved once" {
+  with_server(() => {
+    ann = sign_up("ann")
+    level = share(ann, stroll)
+    statuses = simulate(only: [], () => tasks.map_index(3, _ => sync(ann, level, "R30").status()))
+    expect statuses.sorted() == [200, 200, 201]
+    power_loss()
+    start([])
+    expect ann.get("/levels/{level}/runs").int_at("runs.size") == 1
+  })
+}
+
+test "whatever fails, an accepted run is kept, and syncing again doesn't save it twice" {
+  with_server(() => {
+    ann = sign_up("ann")
+    level = share(ann, stroll)
+    replies = simulate(() => tasks.map_index(2, i => sync(ann, level, "R3{i}")))
+    for i, reply in replies {
+      again = sync(ann, level, "R3{i}").status()
+      expect again == 200 or (again == 201 and reply.end is not :status(201))
+    }
+
+    expect ann.get("/levels/{level}/runs").int_at("runs.size") == 2
+  })
+}
