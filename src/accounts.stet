@@ -1,6 +1,6 @@
 // Signing up, and logging in and out.
 import server/http { Anyone, NoLimit, Request, Response, SignedIn }
-import server/members
+import server/members { Members }
 import server/verbs { Verbs }
 import ./state { database }
 
@@ -25,4 +25,8 @@ fn log_in(_: Anyone<NoLimit>, request: Request) -> Response {
 
 fn log_out(caller: SignedIn<Text>, request: Request) -> Response {
   members.log_out(request, caller, database)
+}
+
+pub fn name_of(players: Members, id: Str) -> Text {
+  players.get(id)?.name else panic("an account is never removed")
 }

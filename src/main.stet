@@ -10,6 +10,7 @@ import server/members
 import server/saved_state
 import ./accounts
 import ./level_routes
+import ./ranking_routes
 import ./run_routes
 import ./state { database }
 
@@ -17,6 +18,7 @@ fn add_routes(edit router: http.Router<Text>) {
   accounts.add_routes(edit router)
   level_routes.add_routes(edit router)
   run_routes.add_routes(edit router)
+  ranking_routes.add_routes(edit router)
   router.health("/healthz", () => true)
 }
 

@@ -11,16 +11,20 @@ const ferry_level = """
 
 fn set_up_player(name: Str) -> Customer {
   (player, spare) = (sign_up(name), log_in(name))
-  level = player.post("/levels", ferry_level).text_at("id")
+  level = spare.post("/levels", ferry_level).text_at("id")
+  expect spare.post("/levels/{level}/runs", `{"recording":"R3"}`).status() == 201
   expect player.post("/levels/{level}/runs", `{"recording":"R30","claimed_frames":25}`).status()
     == 201
   Customer { people: [player], leavers: [(spare, spare.new_request("POST", "/logout", ""))] }
 }
 
-// Anyone may play anyone's level.
+// Anyone may play anyone's level, and see its ranking and ghosts.
 const open_to_all: [access_test.Exception] = [
   :shared_input("POST /levels/:id/runs", "id"),
   :shared_input("GET /levels/:id/runs", "id"),
+  :shared("GET /levels/:id/ranking"),
+  :shared("GET /levels/:id/standing"),
+  :shared_reply("POST /levels/:id/runs"),
 ]
 
 test "no player can change another's data, or see what's private to them" with scenarios {

@@ -5,6 +5,7 @@ import json { Json }
 import server/http { Request, Response, SignedIn }
 import server/verbs { Verbs }
 import ./paging { Wanted }
+import ./ranking_routes { Ghost, Place, Standing, standing }
 import ./recording { Recording }
 import ./replay { Ending, replay }
 import ./runs
@@ -31,7 +32,7 @@ data Upload is Json { recording: Recording, claimed_frames: Int? = none }
 
 // `claim_matches` tells a tinkerer whether their handheld's physics agree with ours. That's the
 // only use of what it claims.
-data Report { run: RunView, claim_matches: Bool? }
+data Report { run: RunView, claim_matches: Bool?, best: Place?, ghost: Ghost? }
 Report is Json { writes_null = true }
 
 fn upload(caller: SignedIn<Text>, request: Request, id: Str, sent: Upload) -> Response {
@@ -46,7 +47,9 @@ fn upload(caller: SignedIn<Text>, request: Request, id: Str, sent: Upload) -> Re
 
     run = state.runs.get(key) else panic("the run has been added")
     claim_matches = sent.claimed_frames.map(claimed => run.outcome.time() == claimed)
-    http.json_of(if is_new { 201 } else { 200 }, Report { run: view(run_id, run), claim_matches })
+    Standing { best, ghost } = standing(state, tx.members, id, tx.user_id)
+    report = Report { run: view(run_id, run), claim_matches, best, ghost }
+    http.json_of(if is_new { 201 } else { 200 }, report)
   })
 }
 

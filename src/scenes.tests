@@ -29,3 +29,13 @@ pub fn share(author: TestClient, rows: [Str]) -> Text {
 pub fn sync(player: TestClient, level: Str, recording: Str) -> Reply {
   player.post("/levels/{level}/runs", json.object().put("recording", recording).finish())
 }
+
+// The level's ranking, as in "1 ann 30, 2 bo 45".
+pub fn places(level: Str) -> Text {
+  reply = anonymous().get("/levels/{level}/ranking")
+  lines = List.filled_by(reply.int_at("places.size"), i => {
+    ["rank", "player", "frames"].map(field => reply.text_at("places.{i}.{field}")).join(" ")
+  })
+
+  lines.join(", ")
+}

@@ -5,10 +5,13 @@ fn level_by(author: Str) -> Level {
   Level { author, title: "Stroll", layout: Layout { rows: ["S.G", "###"] } }
 }
 
-// Returns the rule that `user_id` breaks by this edit, or "" if there's none. Ann has one level.
+// Returns the rule that `user_id` breaks by this edit, or "" if there's none. Ann has one level,
+// and Cy has a record in it.
 fn broken_rule(user_id: Str, make_edit: fn(edit State)) -> Text {
   var before = State {}
   before.levels.insert("stroll", level_by("ann"))
+  before.runs.insert(("stroll", "cy", "run"), run_of(12))
+  before.records.insert(("stroll", "cy"), Record { run: "run", frames: 12 })
   var after = copy before, tx = saved_state.fake_tx(user_id, Moment.epoch())
   make_edit(edit after)
   saved_state.run_rules(before, after, edit tx)
@@ -43,4 +46,12 @@ test "a run's outcome is its replay's" {
   rule = "a run's outcome is its replay's"
   expect broken_rule("bo", state => state.runs.insert(("stroll", "bo", "run"), run_of(11))) == rule
   expect broken_rule("bo", state => state.runs.insert(("missing", "bo", "run"), run_of(12))) == rule
+}
+
+test "a record is the time of its player's finished run" {
+  rule = "a record is the time of its player's finished run"
+  (copied, faked) = (Record { run: "run", frames: 12 }, Record { run: "run", frames: 11 })
+  expect broken_rule("bo", state => state.records.put(("stroll", "bo"), copied)) == rule
+  expect broken_rule("cy", state => state.records.put(("stroll", "cy"), faked)) == rule
+  expect broken_rule("cy", state => state.runs.remove(("stroll", "cy", "run"))) == rule
 }
