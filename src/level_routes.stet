@@ -1,19 +1,78 @@
 // The routes for sharing levels.
+import format
 import json { Json }
-import server/http { Created, Reply, Request, Response, SignedIn }
+import server/http { Anyone, Created, Reply, Request, Response, SignedIn }
+import server/members { Members }
 import server/verbs { Verbs }
+import ./accounts { name_of }
 import ./layout { Layout }
+import ./paging { Wanted }
+import ./recording { Recording }
+import ./runs
 import ./state { database, Level, Title }
 
-pub fn add_routes(edit router: http.Router<Text>) { router.write("POST /levels", create) }
+pub fn add_routes(edit router: http.Router<Text>) {
+  router.write("POST /levels", create)
+  router.read("GET /levels", list)
+  router.read("GET /levels/:id", show)
+  router.read("GET /me/levels", list_own)
+}
 
-data Draft is Json { title: Title, layout: Layout }
-data Summary is Json { id: Text, title: Text }
+pub data Summary is Json { id: Text, title: Text, author: Text, listed: Bool }
+
+pub fn summary(players: Members, id: Str, level: Level) -> Summary {
+  Summary {
+    id,
+    title: level.title,
+    author: name_of(players, level.author),
+    listed: level.is_listed,
+  }
+}
+
+// `recording` is saved as a run of the author's.
+data Draft is Json { title: Title, layout: Layout, recording: Recording? = none }
 
 fn create(caller: SignedIn<Text>, request: Request, draft: Draft) -> Response {
   database.write(request, caller, (state, tx) => {
     id = tx.new_id()
     state.levels.insert(id, Level { author: tx.user_id, title: draft.title, layout: draft.layout })
-    Created(Summary { id, title: draft.title }).respond()
+    if draft.recording is some(recording) {
+      _ = runs.add_run(edit state, (id, tx.user_id, recording.id()), recording, tx.now)
+    }
+
+    Created(summary(tx.members, id, state.level(id))).respond()
+  })
+}
+
+data LevelList { levels: List<Summary>, next: Text? }
+LevelList is Json { writes_null = true }
+
+// Newest first.
+fn list(_: Anyone, request: Request, wanted: Wanted) -> LevelList {
+  players = database.members()
+  database.read(request, state => {
+    listed = state.levels.all_with_key(it => it.is_listed, true).reversed()
+    page = listed.page(wanted.from, wanted.limit, (id, level) => summary(players, id, level))
+    LevelList { levels: page.items, next: page.next }
+  })
+}
+
+// An author sees their unlisted levels too.
+fn list_own(caller: SignedIn<Text>, request: Request, wanted: Wanted) -> LevelList {
+  players = database.members()
+  database.read(request, state => {
+    own = state.levels.all_with_key(it => it.author, caller.id).reversed()
+    page = own.page(wanted.from, wanted.limit, (id, level) => summary(players, id, level))
+    LevelList { levels: page.items, next: page.next }
+  })
+}
+
+data Details is Json { level: format.Flat<Summary>, layout: Layout }
+
+fn show(_: Anyone, request: Request, id: Str) -> Details {
+  players = database.members()
+  database.read(request, state => {
+    level = state.level(id)
+    Details { level: format.Flat { value: summary(players, id, level) }, layout: level.layout }
   })
 }

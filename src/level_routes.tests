@@ -1,5 +1,5 @@
-import server/scenarios { anonymous, kill, start, stored_rows }
-import ./scenes { draft, sign_up, stroll, with_server }
+import server/scenarios { anonymous, kill, start }
+import ./scenes { draft, level_ids, listed, places, share, sign_up, stroll, sync, with_server }
 
 test "a level is saved once for each idempotency key, and survives a crash" with scenarios {
   with_server(() => {
@@ -8,7 +8,7 @@ test "a level is saved once for each idempotency key, and survives a crash" with
 
     kill()
     start([])
-    expect stored_rows("levels").size == 1
+    expect ann.get("/me/levels").int_at("levels.size") == 1
   })
 }
 
@@ -17,5 +17,39 @@ test "a level needs an author and a playable layout" with scenarios {
     expect anonymous().post("/levels", draft(stroll)).status() == 401
     refused = sign_up("ann").post("/levels", draft(["S..", "###"]))
     expect refused.status() == 400 and refused.contains("must have a goal")
+  })
+}
+
+test "a level is listed only once its author's own recording reaches the goal" with scenarios {
+  with_server(() => {
+    (ann, bo) = (sign_up("ann"), sign_up("bo"))
+    level = share(ann, stroll)
+    expect sync(bo, level, "R30").text_at("run.ending") == "finished"
+    expect sync(ann, level, "R24").text_at("run.ending") == "out_of_presses"
+    expect listed().is_empty()
+    expect level_ids(ann.get("/me/levels")) == [level]
+      and level_ids(bo.get("/me/levels")).is_empty()
+
+    _ = sync(ann, level, "R25")
+    expect listed() == [level]
+  })
+}
+
+test "a level can come with its author's recording, and the newest is listed first" with scenarios {
+  with_server(() => {
+    ann = sign_up("ann")
+    replies = ["R30", "L30", "R40"].map(presses => ann.post("/levels", draft(stroll, presses)))
+    expect replies.map(reply => reply.json_at("listed")) == ["true", "false", "true"]
+    expect listed() == [replies[2].text_at("id"), replies[0].text_at("id")]
+    expect places(replies[0].text_at("id")) == "1 ann 25"
+  })
+}
+
+test "anyone who has a level's id can fetch it" with scenarios {
+  with_server(() => {
+    fetched = anonymous().get("/levels/{share(sign_up("ann"), stroll)}")
+    expect fetched.text_at("author") == "ann" and fetched.json_at("listed") == "false"
+    expect fetched.json_at("layout") == `{"rows":["S...G","#####"],"platforms":[]}`
+    expect anonymous().get("/levels/missing").status() == 404
   })
 }

@@ -5,7 +5,7 @@ import server/scenarios
 import ./scenes { log_in, sign_up, with_server }
 
 const ferry_level = """
-  \{"title":"Ferry","layout":\{"rows":["S...G","#####"],"platforms":[
+  \{"title":"Ferry","recording":"R40","layout":\{"rows":["S...G","#####"],"platforms":[
     \{"column":0,"row":0,"to_column":2,"to_row":0,"width":1,"frames":60}]}}
   """
 
@@ -22,6 +22,8 @@ fn set_up_player(name: Str) -> Customer {
 const open_to_all: [access_test.Exception] = [
   :shared_input("POST /levels/:id/runs", "id"),
   :shared_input("GET /levels/:id/runs", "id"),
+  :shared("GET /levels"),
+  :shared("GET /levels/:id"),
   :shared("GET /levels/:id/ranking"),
   :shared("GET /levels/:id/standing"),
   :shared_reply("POST /levels/:id/runs"),

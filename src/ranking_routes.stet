@@ -46,7 +46,7 @@ pub data Standing { best: Place?, ghost: Ghost? }
 pub Standing is Json { writes_null = true }
 
 pub fn standing(state: State, players: Members, id: Str, player: Str) -> Standing {
-  level = error.found(state.levels.get(id))
+  level = state.level(id)
   best = state.records.get((id, player)).map(record => place(state, players, id, player, record))
   (rival, record) = ranking.rival_of(state, id, player) else return Standing { best, ghost: none }
   run = state.runs.get((id, rival, record.run)) else panic("a record has its run")

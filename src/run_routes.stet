@@ -38,13 +38,8 @@ Report is Json { writes_null = true }
 fn upload(caller: SignedIn<Text>, request: Request, id: Str, sent: Upload) -> Response {
   run_id = sent.recording.id()
   database.write(request, caller, (state, tx) => {
-    level = error.found(state.levels.get(id))
     key = (id, tx.user_id, run_id)
-    is_new = not state.runs.has(key)
-    if is_new {
-      runs.add_run(edit state, key, level.layout, sent.recording, tx.now)
-    }
-
+    is_new = runs.add_run(edit state, key, sent.recording, tx.now)
     run = state.runs.get(key) else panic("the run has been added")
     claim_matches = sent.claimed_frames.map(claimed => run.outcome.time() == claimed)
     Standing { best, ghost } = standing(state, tx.members, id, tx.user_id)
@@ -69,7 +64,7 @@ data RunDetails is Json { run: RunView, recording: Recording, path: List<(Int, I
 
 fn show(caller: SignedIn<Text>, request: Request, id: Str, run: Str) -> RunDetails {
   database.read(request, state => {
-    level = error.found(state.levels.get(id))
+    level = state.level(id)
     found = error.found(state.runs.get((id, caller.id, run)))
     path = replay(level.layout, found.recording).pairs()
     RunDetails { run: view(run, found), recording: found.recording, path }

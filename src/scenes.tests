@@ -17,8 +17,13 @@ pub fn log_in(name: Str) -> TestClient {
 pub const stroll: [Str] = ["S...G", "#####"]
 
 // The body that creates a level.
-pub fn draft(rows: [Str]) -> Text {
-  json.object().put("title", "A level").object("layout", json.object().put("rows", rows)).finish()
+pub fn draft(rows: [Str], recording: Str? = none) -> Text {
+  layout = json.object().put("rows", rows)
+  json.object()
+    .put("title", "A level")
+    .object("layout", layout)
+    .put("recording", recording)
+    .finish()
 }
 
 // Returns the new level's id.
@@ -39,3 +44,10 @@ pub fn places(level: Str) -> Text {
 
   lines.join(", ")
 }
+
+// The ids of the levels in a reply.
+pub fn level_ids(reply: Reply) -> List<Text> {
+  List.filled_by(reply.int_at("levels.size"), i => reply.text_at("levels.{i}.id"))
+}
+
+pub fn listed() -> List<Text> { level_ids(anonymous().get("/levels")) }

@@ -55,3 +55,14 @@ test "a record is the time of its player's finished run" {
   expect broken_rule("cy", state => state.records.put(("stroll", "cy"), faked)) == rule
   expect broken_rule("cy", state => state.runs.remove(("stroll", "cy", "run"))) == rule
 }
+
+test "a level is listed just when its author has finished it" {
+  rule = "a level is listed just when its author has finished it"
+  listed = Level { ..level_by("ann"), is_listed: true }
+  expect broken_rule("ann", state => state.levels.put("stroll", listed)) == rule
+
+  expect broken_rule("ann", state => {
+    state.runs.insert(("stroll", "ann", "run"), run_of(12))
+    state.records.insert(("stroll", "ann"), Record { run: "run", frames: 12 })
+  }) == rule
+}
