@@ -1,30 +1,43 @@
 // The routes for sharing levels.
+import error
 import format
 import json { Json }
 import server/http { Anyone, Created, Reply, Request, Response, SignedIn }
+import server/jobs
 import server/members { Members }
+import server/saved_state { Tx }
 import server/verbs { Verbs }
 import ./accounts { name_of }
 import ./layout { Layout }
 import ./paging { Wanted }
 import ./recording { Recording }
 import ./runs
-import ./state { database, Level, Title }
+import ./state { database, Level, State, Title }
 
 pub fn add_routes(edit router: http.Router<Text>) {
   router.write("POST /levels", create)
   router.read("GET /levels", list)
   router.read("GET /levels/:id", show)
   router.read("GET /me/levels", list_own)
+  router.write("PUT /levels/:id", revise)
+
+  router.background(
+    () => jobs.when_due(
+      database,
+      state => state.levels.times(it => it.retry),
+      (state, tx, id) => runs.retry_batch(edit state, id, tx.now),
+    )
+  )
 }
 
-pub data Summary is Json { id: Text, title: Text, author: Text, listed: Bool }
+pub data Summary is Json { id: Text, title: Text, author: Text, revision: Int, listed: Bool }
 
 pub fn summary(players: Members, id: Str, level: Level) -> Summary {
   Summary {
     id,
     title: level.title,
     author: name_of(players, level.author),
+    revision: level.revision,
     listed: level.is_listed,
   }
 }
@@ -36,12 +49,24 @@ fn create(caller: SignedIn<Text>, request: Request, draft: Draft) -> Response {
   database.write(request, caller, (state, tx) => {
     id = tx.new_id()
     state.levels.insert(id, Level { author: tx.user_id, title: draft.title, layout: draft.layout })
-    if draft.recording is some(recording) {
-      _ = runs.add_run(edit state, (id, tx.user_id, recording.id()), recording, tx.now)
-    }
-
+    add_authors_run(edit state, tx, id, draft)
     Created(summary(tx.members, id, state.level(id))).respond()
   })
+}
+
+fn revise(caller: SignedIn<Text>, request: Request, id: Str, draft: Draft) -> Response {
+  database.write(request, caller, (state, tx) => {
+    if state.level(id).author != tx.user_id { fail error.forbidden(code: "not_author") }
+    _ = state.levels.update(id, level => { level.title = draft.title })
+    runs.change_layout(edit state, id, draft.layout, tx.now)
+    add_authors_run(edit state, tx, id, draft)
+    http.json_of(200, summary(tx.members, id, state.level(id)))
+  })
+}
+
+fn add_authors_run(edit state: State, tx: Tx, id: Str, draft: Draft) {
+  recording = draft.recording else return
+  _ = runs.add_run(edit state, (id, tx.user_id, recording.id()), recording, tx.now)
 }
 
 data LevelList { levels: List<Summary>, next: Text? }

@@ -15,6 +15,7 @@ fn set_up_player(name: Str) -> Customer {
   expect spare.post("/levels/{level}/runs", `{"recording":"R3"}`).status() == 201
   expect player.post("/levels/{level}/runs", `{"recording":"R30","claimed_frames":25}`).status()
     == 201
+  expect spare.put("/levels/{level}", ferry_level.replace("60", "30")).status() == 200
   Customer { people: [player], leavers: [(spare, spare.new_request("POST", "/logout", ""))] }
 }
 

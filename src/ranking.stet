@@ -1,16 +1,22 @@
-// A level's ranking, which has each player's record.
+// A level's ranking, which has each player's record in the level as it is now.
 import ./state { Record, State }
 
+// A level's id and its revision.
+pub type Board = (Text, Int)
+
+pub fn board_of(state: State, id: Str) -> Board { (id, state.level(id).revision) }
+
 // Players who tie share a rank.
-pub fn rank_of(state: State, id: Str, frames: Int) -> Int {
-  1 + state.records.all_by(it => it.board).under(id).before((id, frames)).count()
+pub fn rank_of(state: State, board: Board, frames: Int) -> Int {
+  1 + state.records.all_by(it => it.board).under(board).before((board.0, board.1, frames)).count()
 }
 
 // Returns the player whose ghost this one should chase, and their record. That's the slowest record
 // that beats their own, or the slowest of all if they have none yet.
 pub fn rival_of(state: State, id: Str, player: Str) -> (Text, Record)? {
-  var faster = state.records.all_by(it => it.board).under(id)
-  if state.records.get((id, player)) is some(own) { faster = faster.before((id, own.frames)) }
+  board = board_of(state, id)
+  var faster = state.records.all_by(it => it.board).under(board)
+  if state.record(id, player) is some(own) { faster = faster.before((id, board.1, own.frames)) }
   ((_, rival), record) = try faster.reversed().limit(1).to_list().first()
   (rival, record)
 }

@@ -1,5 +1,4 @@
 // The routes for rankings and ghosts.
-import error
 import json { Json }
 import server/http { Anyone, Request, SignedIn }
 import server/members { Members }
@@ -18,23 +17,31 @@ pub fn add_routes(edit router: http.Router<Text>) {
 pub data Place is Json { rank: Int, player: Text, frames: Int }
 
 fn place(state: State, players: Members, id: Str, player: Str, record: Record) -> Place {
-  rank = ranking.rank_of(state, id, record.frames)
+  rank = ranking.rank_of(state, (id, record.revision), record.frames)
   Place { rank, player: name_of(players, player), frames: record.frames }
 }
 
-data Ranking { places: List<Place>, next: Text? }
+// Until `runs_to_retry` is 0, the ranking lacks some runs from before an edit.
+data Ranking { revision: Int, runs_to_retry: Int, places: List<Place>, next: Text? }
 Ranking is Json { writes_null = true }
 
 fn show_ranking(_: Anyone, request: Request, id: Str, wanted: Wanted) -> Ranking {
   players = database.members()
   database.read(request, state => {
-    if not state.levels.has(id) { fail error.not_found() }
-    board = state.records.all_by(it => it.board).under(id)
-    page = board.page(wanted.from, wanted.limit, ((_, player), record) => {
-      place(state, players, id, player, record)
-    })
+    board = ranking.board_of(state, id)
+    page = state.records
+      .all_by(it => it.board)
+      .under(board)
+      .page(wanted.from, wanted.limit, ((_, player), record) => {
+        place(state, players, id, player, record)
+      })
 
-    Ranking { places: page.items, next: page.next }
+    Ranking {
+      revision: board.1,
+      runs_to_retry: state.runs_to_retry(id),
+      places: page.items,
+      next: page.next,
+    }
   })
 }
 
@@ -42,16 +49,19 @@ fn show_ranking(_: Anyone, request: Request, id: Str, wanted: Wanted) -> Ranking
 pub data Ghost is Json { rival: Place, path: List<(Int, Int)> }
 
 // A player's own place in a level, and the ghost for them to chase.
-pub data Standing { best: Place?, ghost: Ghost? }
+pub data Standing { revision: Int, runs_to_retry: Int, best: Place?, ghost: Ghost? }
 pub Standing is Json { writes_null = true }
 
 pub fn standing(state: State, players: Members, id: Str, player: Str) -> Standing {
   level = state.level(id)
-  best = state.records.get((id, player)).map(record => place(state, players, id, player, record))
-  (rival, record) = ranking.rival_of(state, id, player) else return Standing { best, ghost: none }
-  run = state.runs.get((id, rival, record.run)) else panic("a record has its run")
-  path = replay(level.layout, run.recording).pairs()
-  Standing { best, ghost: Ghost { rival: place(state, players, id, rival, record), path } }
+  best = state.record(id, player).map(record => place(state, players, id, player, record))
+  ghost = ranking.rival_of(state, id, player).map(((rival, record)) => {
+    run = state.runs.get((id, rival, record.run)) else panic("a record has its run")
+    path = replay(level.layout, run.recording).pairs()
+    Ghost { rival: place(state, players, id, rival, record), path }
+  })
+
+  Standing { revision: level.revision, runs_to_retry: state.runs_to_retry(id), best, ghost }
 }
 
 fn show_standing(caller: SignedIn<Text>, request: Request, id: Str) -> Standing {

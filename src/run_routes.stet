@@ -1,11 +1,11 @@
 // The routes for a player's own runs. Each key is made from the caller's id, so nobody is shown
 // another player's buttons.
-import error
+import format
 import json { Json }
 import server/http { Request, Response, SignedIn }
 import server/verbs { Verbs }
 import ./paging { Wanted }
-import ./ranking_routes { Ghost, Place, Standing, standing }
+import ./ranking_routes { Standing, standing }
 import ./recording { Recording }
 import ./replay { Ending, replay }
 import ./runs
@@ -17,22 +17,20 @@ pub fn add_routes(edit router: http.Router<Text>) {
   router.read("GET /levels/:id/runs/:run", show)
 }
 
-data RunView is Json { id: Text, uploaded_at: Moment, ending: Ending, frames: Int }
+// A run that's waiting to be tried again after an edit has no `ending` or `frames`.
+data RunView { id: Text, uploaded_at: Moment, ending: Ending?, frames: Int? }
+RunView is Json { writes_null = true }
 
-fn view(id: Str, run: Run) -> RunView {
-  RunView {
-    id,
-    uploaded_at: run.uploaded_at,
-    ending: run.outcome.ending,
-    frames: run.outcome.frames,
-  }
+fn view(id: Str, run: Run, revision: Int) -> RunView {
+  outcome = if run.revision == revision { some(run.outcome) } else { none }
+  RunView { id, uploaded_at: run.uploaded_at, ending: outcome?.ending, frames: outcome?.frames }
 }
 
 data Upload is Json { recording: Recording, claimed_frames: Int? = none }
 
 // `claim_matches` tells a tinkerer whether their handheld's physics agree with ours. That's the
 // only use of what it claims.
-data Report { run: RunView, claim_matches: Bool?, best: Place?, ghost: Ghost? }
+data Report { run: RunView, claim_matches: Bool?, standing: format.Flat<Standing> }
 Report is Json { writes_null = true }
 
 fn upload(caller: SignedIn<Text>, request: Request, id: Str, sent: Upload) -> Response {
@@ -42,8 +40,12 @@ fn upload(caller: SignedIn<Text>, request: Request, id: Str, sent: Upload) -> Re
     is_new = runs.add_run(edit state, key, sent.recording, tx.now)
     run = state.runs.get(key) else panic("the run has been added")
     claim_matches = sent.claimed_frames.map(claimed => run.outcome.time() == claimed)
-    Standing { best, ghost } = standing(state, tx.members, id, tx.user_id)
-    report = Report { run: view(run_id, run), claim_matches, best, ghost }
+    report = Report {
+      run: view(run_id, run, run.revision),
+      claim_matches,
+      standing: format.Flat { value: standing(state, tx.members, id, tx.user_id) },
+    }
+
     http.json_of(if is_new { 201 } else { 200 }, report)
   })
 }
@@ -53,9 +55,9 @@ RunList is Json { writes_null = true }
 
 fn list(caller: SignedIn<Text>, request: Request, id: Str, wanted: Wanted) -> RunList {
   database.read(request, state => {
-    if not state.levels.has(id) { fail error.not_found() }
+    revision = state.level(id).revision
     own = state.runs.all().under((id, caller.id))
-    page = own.page(wanted.from, wanted.limit, ((_, _, run_id), run) => view(run_id, run))
+    page = own.page(wanted.from, wanted.limit, ((_, _, run_id), run) => view(run_id, run, revision))
     RunList { runs: page.items, next: page.next }
   })
 }
@@ -65,8 +67,8 @@ data RunDetails is Json { run: RunView, recording: Recording, path: List<(Int, I
 fn show(caller: SignedIn<Text>, request: Request, id: Str, run: Str) -> RunDetails {
   database.read(request, state => {
     level = state.level(id)
-    found = error.found(state.runs.get((id, caller.id, run)))
+    found = state.run((id, caller.id, run))
     path = replay(level.layout, found.recording).pairs()
-    RunDetails { run: view(run, found), recording: found.recording, path }
+    RunDetails { run: view(run, found, level.revision), recording: found.recording, path }
   })
 }

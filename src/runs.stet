@@ -1,30 +1,84 @@
 // The changes to a level's runs, and to the records and listing that follow from them.
+import ./layout { Layout }
 import ./recording { Recording }
 import ./replay { replay }
 import ./state { Record, Run, RunKey, State }
 
-// Replays a recording and saves it as a run, whether or not it reaches the goal. Returns false if
-// it had been saved already.
+// Replays a recording and saves it as a run. One that doesn't reach the goal is kept too, since it
+// may after an edit. Returns false if it had been saved already.
 pub fn add_run(edit state: State, key: RunKey, take recording: Recording, now: Moment) -> Bool {
-  level = state.level(key.0)
-  if state.runs.has(key) { return false }
-  outcome = replay(level.layout, recording).outcome()
-  state.runs.insert(key, Run { recording, uploaded_at: now, outcome })
-  if outcome.time() is some(frames) { offer_record(edit state, key, frames) }
-  update_listing(edit state, key.0)
+  if state.runs.has(key) {
+    retry(edit state, key)
+    return false
+  }
+
+  judge(edit state, key, recording, now)
   true
 }
 
+// Gives a level a new layout. That voids all of its records at once, and its runs earn them back as
+// they're tried again.
+pub fn change_layout(edit state: State, id: Str, take layout: Layout, now: Moment) {
+  var level = state.level(id)
+  if level.layout == layout { return }
+  authors_best = state.record(id, level.author)?.run
+  author = level.author
+
+  level.layout = layout
+  level.revision += 1
+  level.is_listed = false
+  level.retry_at = now
+  state.levels.put(id, level)
+
+  // This one can't wait, or every edit would take the level off the lists for a while.
+  if authors_best is some(run) { retry(edit state, (id, author, run)) }
+}
+
+// Other writers wait for a batch, so it ends at whichever of these comes first.
+const runs_in_batch = 200
+const frames_in_batch = 30_000
+
+// Tries some of a level's old runs again, and schedules the next batch if any are left.
+pub fn retry_batch(edit state: State, id: Str, now: Moment) {
+  var frames = 0
+  for key in state.stale_runs(id, runs_in_batch) {
+    if frames >= frames_in_batch { break }
+    retry(edit state, key)
+    frames += state.run(key).recording.frames()
+  }
+
+  var level = state.level(id)
+  level.retry_at = if state.runs_to_retry(id) == 0 { none } else { now + 1ms }
+  state.levels.put(id, level)
+}
+
+// Replays a run, unless that's been done since the level's last edit.
+fn retry(edit state: State, key: RunKey) {
+  run = state.run(key)
+  if run.revision != state.level(key.0).revision {
+    judge(edit state, key, run.recording, run.uploaded_at)
+  }
+}
+
+// Every outcome that's saved comes from here.
+fn judge(edit state: State, key: RunKey, take recording: Recording, uploaded_at: Moment) {
+  level = state.level(key.0)
+  outcome = replay(level.layout, recording).outcome()
+  state.runs.put(key, Run { recording, uploaded_at, revision: level.revision, outcome })
+  if outcome.time() is some(frames) { offer_record(edit state, key, level.revision, frames) }
+  update_listing(edit state, key.0)
+}
+
 // Makes this run its player's record, unless they have one that's as fast.
-fn offer_record(edit state: State, key: RunKey, frames: Int) {
+fn offer_record(edit state: State, key: RunKey, revision: Int, frames: Int) {
   (id, player, run) = key
-  if state.records.get((id, player)) is some(best) and best.frames <= frames { return }
-  state.records.put((id, player), Record { run, frames })
+  if state.record(id, player) is some(best) and best.frames <= frames { return }
+  state.records.put((id, player), Record { run, revision, frames })
 }
 
 fn update_listing(edit state: State, id: Str) {
   var level = state.level(id)
-  is_cleared = state.records.has((id, level.author))
+  is_cleared = state.record(id, level.author) is not none
   if level.is_listed == is_cleared { return }
   level.is_listed = is_cleared
   state.levels.put(id, level)

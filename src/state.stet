@@ -1,91 +1,92 @@
-// The stored data, and the rules that every change to it has to keep.
+// The stored data. rules.stet has what every change to it has to keep.
 import error
 import server/saved_state { Tx }
 import server/store
 import ./layout { Layout }
 import ./recording { Recording }
-import ./replay { Outcome, replay }
+import ./replay { Outcome }
+import ./rules
 
 pub type Title = Text where 1 <= it.char_count() <= 80, "must have 1 to 80 characters"
 
-pub data Level { author: Text, title: Title, layout: Layout, is_listed: Bool = false }
+pub data Level {
+  author: Text,
+  title: Title,
+  layout: Layout,
+  revision: Int = 1,  // It goes up with each new layout.
+  is_listed: Bool = false,
+  retry_at: Moment? = none,  // when to try the next batch of old runs again
+}
 
-pub data LevelIndexes { author: store.Index<Text>, is_listed: store.Index<Bool> }
+pub data LevelIndexes { author: store.Index<Text>, is_listed: store.Index<Bool>, retry: store.Due }
 
 pub LevelIndexes is store.Indexes<Text, Level> {
   fn add_keys(edit self, _id: Text, level: Level) {
     @author.add(level.author)
     @is_listed.add(level.is_listed)
+    @retry.add(level.retry_at)
   }
 }
 
 // The level's id, the player's and the recording's.
 pub type RunKey = (Text, Text, Text)
 
-pub data Run { recording: Recording, uploaded_at: Moment, outcome: Outcome }
+// `outcome` is how it went in that revision of the level.
+pub data Run { recording: Recording, uploaded_at: Moment, revision: Int, outcome: Outcome }
 
-// A player's fastest finished run of a level. Its key is the level's id and the player's.
-pub data Record { run: Text, frames: Int }
+pub data RunIndexes { tried_in: store.Index<(Text, Int)> }
 
-pub data RecordIndexes { board: store.Index<(Text, Int)> }
+pub RunIndexes is store.Indexes<RunKey, Run> {
+  fn add_keys(edit self, key: RunKey, run: Run) { @tried_in.add((key.0, run.revision)) }
+}
+
+// A player's fastest finished run in one revision of a level. Its key is the level's id and the
+// player's. One from an earlier revision is void, so read them through `State.record`.
+pub data Record { run: Text, revision: Int, frames: Int }
+
+pub data RecordIndexes { board: store.Index<(Text, Int, Int)> }
 
 pub RecordIndexes is store.Indexes<(Text, Text), Record> {
-  fn add_keys(edit self, key: (Text, Text), record: Record) { @board.add((key.0, record.frames)) }
+  fn add_keys(edit self, key: (Text, Text), record: Record) {
+    @board.add((key.0, record.revision, record.frames))
+  }
 }
 
 pub type State {
   pub levels: store.Table<Text, Level, store.InMemory, LevelIndexes> = store.Table(),
-  pub runs: store.Table<RunKey, Run> = store.Table(),
+  pub runs: store.Table<RunKey, Run, store.InMemory, RunIndexes> = store.Table(),
   pub records: store.Table<(Text, Text), Record, store.InMemory, RecordIndexes> = store.Table(),
 }
 
 pub State is store.Tables
 
-pub const database = saved_state.Database<State>.new()
-
-// Fails with 404 if there's no such level.
-pub fn State.level(self, id: Str) -> Level { error.found(@levels.get(id)) }
-
-fn State.is_listed_rightly(self, id: Str) -> Bool {
-  @levels.get(id) is some(level) and level.is_listed == @records.has((id, level.author))
-}
-
-// Whether this player's record, if they have one, is the time of the run that it names.
-fn State.has_earned(self, id: Str, player: Str) -> Bool {
-  record = @records.get((id, player)) else return true
-  @runs.get((id, player, record.run)) is some(run) and run.outcome.time() == record.frames
-}
-
 pub State is saved_state.Stored {
   keeps_members = true
 
-  fn rules(before: State, after: State, edit tx: Tx) {
-    State { levels, runs, records } = after  // A new table won't compile until it's listed here.
+  fn rules(before: State, after: State, edit tx: Tx) { rules.guard(before, after, edit tx) }
+}
 
-    by_author = levels.all_changes(before.levels, (_, was, now) => {
-      (was is none or was?.author == tx.user_id) and now?.author == tx.user_id
-    })
+pub const database = saved_state.Database<State>.new()
 
-    tx.guard_rule("only its author writes a level", by_author)
+// These two fail with 404 if there's no such row.
+pub fn State.level(self, id: Str) -> Level { error.found(@levels.get(id)) }
+pub fn State.run(self, key: RunKey) -> Run { error.found(@runs.get(key)) }
 
-    by_player = runs.all_changes(before.runs, ((_, player, _), _, _) => player == tx.user_id)
-    tx.guard_rule("only its player writes a run", by_player)
+pub fn State.revision(self, id: Str) -> Int? { @levels.read(id, level => level.revision) }
 
-    is_replayed = runs.all_changes(before.runs, ((id, _, _), _, now) => {
-      run = now else return true
-      levels.get(id) is some(level) and run.outcome == replay(level.layout, run.recording).outcome()
-    })
+// A player's record in the level as it is now.
+pub fn State.record(self, id: Str, player: Str) -> Record? {
+  record = try @records.get((id, player))
+  if @revision(id) == record.revision { record } else { none }
+}
 
-    tx.guard_rule("a run's outcome is its replay's", is_replayed)
+// The first `limit` runs that haven't been tried since the level's last edit.
+pub fn State.stale_runs(self, id: Str, limit: Int) -> List<RunKey> {
+  revision = @revision(id) else return []
+  @runs.all_by(it => it.tried_in).under(id).before((id, revision)).limit(limit).keys()
+}
 
-    is_earned = records.all_changes(
-      before.records,
-      ((id, player), _, _) => after.has_earned(id, player),
-    ) and runs.all_changes(before.runs, ((id, player, _), _, _) => after.has_earned(id, player))
-    tx.guard_rule("a record is the time of its player's finished run", is_earned)
-
-    is_cleared = levels.all_changes(before.levels, (id, _, _) => after.is_listed_rightly(id))
-      and records.all_changes(before.records, ((id, _), _, _) => after.is_listed_rightly(id))
-    tx.guard_rule("a level is listed just when its author has finished it", is_cleared)
-  }
+pub fn State.runs_to_retry(self, id: Str) -> Int {
+  revision = @revision(id) else return 0
+  @runs.count_under(id) - @runs.count_by(it => it.tried_in, (id, revision))
 }

@@ -1,8 +1,18 @@
-// These tests break each rule in `State.rules` on purpose. The routes never do, so nothing else
-// would notice if a rule were weakened or removed.
+// These tests break each rule on purpose. The routes never do, so nothing else would notice if a
+// rule were weakened or removed.
+import ./layout { Layout }
+import ./recording
+import ./replay { Outcome }
+import ./state { Record, Run, RunKey }
 
 fn level_by(author: Str) -> Level {
   Level { author, title: "Stroll", layout: Layout { rows: ["S.G", "###"] } }
+}
+
+// Ann's level after an edit.
+fn edited() -> Level {
+  layout = Layout { rows: ["S..G", "####"] }
+  Level { ..level_by("ann"), layout, revision: 2, retry_at: Moment.epoch() }
 }
 
 // Returns the rule that `user_id` breaks by this edit, or "" if there's none. Ann has one level,
@@ -11,7 +21,7 @@ fn broken_rule(user_id: Str, make_edit: fn(edit State)) -> Text {
   var before = State {}
   before.levels.insert("stroll", level_by("ann"))
   before.runs.insert(("stroll", "cy", "run"), run_of(12))
-  before.records.insert(("stroll", "cy"), Record { run: "run", frames: 12 })
+  before.records.insert(("stroll", "cy"), Record { run: "run", revision: 1, frames: 12 })
   var after = copy before, tx = saved_state.fake_tx(user_id, Moment.epoch())
   make_edit(edit after)
   saved_state.run_rules(before, after, edit tx)
@@ -23,6 +33,7 @@ test "only its author writes a level" {
   expect broken_rule("bo", state => state.levels.insert("new", level_by("bo"))) == ""
   expect broken_rule("bo", state => state.levels.insert("new", level_by("ann"))) == rule
   expect broken_rule("bo", state => state.levels.put("stroll", level_by("bo"))) == rule
+  expect broken_rule("bo", state => state.levels.put("stroll", edited())) == rule
   expect broken_rule("bo", state => state.levels.remove("stroll")) == rule
 }
 
@@ -31,6 +42,7 @@ fn run_of(frames: Int) -> Run {
   Run {
     recording: presses,
     uploaded_at: Moment.epoch(),
+    revision: 1,
     outcome: Outcome { ending: :finished, frames },
   }
 }
@@ -50,7 +62,8 @@ test "a run's outcome is its replay's" {
 
 test "a record is the time of its player's finished run" {
   rule = "a record is the time of its player's finished run"
-  (copied, faked) = (Record { run: "run", frames: 12 }, Record { run: "run", frames: 11 })
+  (copied, faked) =
+    (Record { run: "run", revision: 1, frames: 12 }, Record { run: "run", revision: 1, frames: 11 })
   expect broken_rule("bo", state => state.records.put(("stroll", "bo"), copied)) == rule
   expect broken_rule("cy", state => state.records.put(("stroll", "cy"), faked)) == rule
   expect broken_rule("cy", state => state.runs.remove(("stroll", "cy", "run"))) == rule
@@ -63,6 +76,19 @@ test "a level is listed just when its author has finished it" {
 
   expect broken_rule("ann", state => {
     state.runs.insert(("stroll", "ann", "run"), run_of(12))
-    state.records.insert(("stroll", "ann"), Record { run: "run", frames: 12 })
+    state.records.insert(("stroll", "ann"), Record { run: "run", revision: 1, frames: 12 })
   }) == rule
+}
+
+test "a new layout is a new revision" {
+  expect broken_rule("ann", state => state.levels.put("stroll", edited())) == ""
+  expect broken_rule("ann", state => state.levels.put("stroll", Level { ..edited(), revision: 1 }))
+    == "a new layout is a new revision"
+}
+
+test "every old run is tried again" {
+  expect broken_rule("ann", state => state.levels.put("stroll", Level {
+    ..edited(),
+    retry_at: none,
+  })) == "every old run is tried again"
 }

@@ -1,0 +1,70 @@
+// The rules that are tested after every change, whichever route or job made it. A change that
+// breaks one saves nothing.
+import server/saved_state { Tx }
+import ./replay { replay }
+import ./state { Level, State }
+
+pub fn guard(before: State, after: State, edit tx: Tx) {
+  State { levels, runs, records } = after  // A new table won't compile until it's listed here.
+
+  by_author = levels.all_changes(before.levels, (_, was, now) => {
+    level = now else return false
+    earlier = was else return level.author == tx.user_id
+    level.author == earlier.author and (level.author == tx.user_id or is_unedited(earlier, level))
+  })
+
+  tx.guard_rule("only its author writes a level", by_author)
+
+  by_player = runs.all_changes(before.runs, ((_, player, _), was, now) => {
+    player == tx.user_id or was?.recording == now?.recording
+  })
+
+  tx.guard_rule("only its player writes a run", by_player)
+
+  is_replayed = runs.all_changes(before.runs, ((id, _, _), _, now) => {
+    run = now else return true
+    level = levels.get(id) else return false
+    run.revision == level.revision and run.outcome == replay(level.layout, run.recording).outcome()
+  })
+
+  tx.guard_rule("a run's outcome is its replay's", is_replayed)
+
+  is_earned = records.all_changes(
+    before.records,
+    ((id, player), _, _) => has_earned(after, id, player),
+  ) and runs.all_changes(before.runs, ((id, player, _), _, _) => has_earned(after, id, player))
+  tx.guard_rule("a record is the time of its player's finished run", is_earned)
+
+  is_cleared = levels.all_changes(before.levels, (id, _, _) => is_listed_rightly(after, id))
+    and records.all_changes(before.records, ((id, _), _, _) => is_listed_rightly(after, id))
+  tx.guard_rule("a level is listed just when its author has finished it", is_cleared)
+
+  is_revised = levels.all_changes(before.levels, (_, was, now) => {
+    (some(earlier), some(level)) = (was, now) else return true
+    level.revision == earlier.revision + if level.layout == earlier.layout { 0 } else { 1 }
+  })
+
+  tx.guard_rule("a new layout is a new revision", is_revised)
+
+  is_scheduled = levels.all_changes(before.levels, (id, _, now) => {
+    now?.retry_at is not none or after.runs_to_retry(id) == 0
+  })
+
+  tx.guard_rule("every old run is tried again", is_scheduled)
+}
+
+fn is_unedited(earlier: Level, level: Level) -> Bool {
+  level.title == earlier.title and level.layout == earlier.layout
+}
+
+// Whether this player's record, if they have one, is the time of the run that it names.
+fn has_earned(state: State, id: Str, player: Str) -> Bool {
+  record = state.record(id, player) else return true
+  run = state.runs.get((id, player, record.run)) else return false
+  run.revision == record.revision and run.outcome.time() == record.frames
+}
+
+fn is_listed_rightly(state: State, id: Str) -> Bool {
+  level = state.levels.get(id) else return false
+  level.is_listed == (state.record(id, level.author) is not none)
+}

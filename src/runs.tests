@@ -1,0 +1,118 @@
+import tasks
+import server/scenarios { anonymous, becomes_true, TestClient }
+import ./scenes { draft, listed, places, share, sign_up, stroll, sync, with_server }
+
+with scenarios
+
+const long_stroll: [Str] = ["S....G", "######"]
+const backward: [Str] = ["G...S", "#####"]
+
+fn revise(author: TestClient, level: Str, rows: [Str]) -> scenarios.Reply {
+  author.put("/levels/{level}", draft(rows))
+}
+
+fn wait_for_retries(level: Str) {
+  expect becomes_true(
+    1m,
+    () => anonymous().get("/levels/{level}/ranking").int_at("runs_to_retry") == 0,
+  )
+}
+
+test "an edit tries every run again, even those that weren't records or didn't finish" {
+  with_server(() => {
+    (ann, bo, cy) = (sign_up("ann"), sign_up("bo"), sign_up("cy"))
+    level = share(ann, stroll)
+    for (player, presses) in [(ann, "R99"), (bo, "R25"), (bo, "-9 R99"), (cy, "L99")] {
+      _ = sync(player, level, presses)
+    }
+
+    expect places(level).contains("1 bo 25")
+    expect revise(ann, level, long_stroll).int_at("revision") == 2
+    wait_for_retries(level)
+    expect places(level) == "1 ann 31, 2 bo 40"
+
+    _ = revise(ann, level, backward)
+    wait_for_retries(level)
+    expect places(level) == "1 cy 25"
+    expect ann.get("/levels/{level}/runs").text_at("runs.0.ending") == "out_of_presses"
+    expect ann.get("/levels/{level}/standing").json_at("best") == "null"
+  })
+}
+
+test "an edit unlists a level, unless one of its author's recordings still reaches the goal" {
+  with_server(() => {
+    ann = sign_up("ann")
+    level = share(ann, stroll)
+    _ = sync(ann, level, "R99")
+    expect revise(ann, level, long_stroll).json_at("listed") == "true"
+    expect revise(ann, level, backward).json_at("listed") == "false"
+    wait_for_retries(level)
+    expect listed().is_empty()
+
+    _ = revise(ann, level, stroll)
+    wait_for_retries(level)
+    expect listed() == [level]
+    expect ann.put("/levels/{level}", draft(backward, "L99")).json_at("listed") == "true"
+  })
+}
+
+test "a new title leaves the records alone, and only the author can edit" {
+  with_server(() => {
+    (ann, bo) = (sign_up("ann"), sign_up("bo"))
+    level = share(ann, stroll)
+    _ = sync(bo, level, "R99")
+    renamed = ann.put("/levels/{level}", draft(stroll).replace("A level", "Stroll"))
+    expect renamed.text_at("title") == "Stroll" and renamed.int_at("revision") == 1
+    expect revise(bo, level, backward).status() == 403
+    expect revise(ann, "missing", backward).status() == 404
+    expect places(level) == "1 bo 25"
+  })
+}
+
+// Bo's runs are so long that they take more than one batch. In `long_stroll`, his best is 32.
+fn add_long_runs(bo: TestClient, level: Str) {
+  for wait in 1..=3 { _ = sync(bo, level, "-{wait} R17000") }
+}
+
+test "an old time is never shown after an edit, even while runs and edits arrive together" {
+  with_server(() => {
+    (ann, bo, cy) = (sign_up("ann"), sign_up("bo"), sign_up("cy"))
+    level = share(ann, stroll)
+    add_long_runs(bo, level)
+    simulate(only: [], () => {
+      _ = tasks.all(
+        () => sync(cy, level, "R99"),
+        () => {
+          _ = revise(ann, level, ["S.....G", "#######"])
+          _ = revise(ann, level, long_stroll)
+          shown = places(level)
+          expect shown.is_empty() or shown.split(',').all(place => {
+            place.ends_with("cy 31")
+              or ["bo 32", "bo 33", "bo 34"].any(time => place.ends_with(time))
+          })
+        },
+      )
+    })
+
+    wait_for_retries(level)
+    expect places(level) == "1 cy 31, 2 bo 32"
+  })
+}
+
+test "whatever fails during an edit, every run ends up tried in the level that's saved" {
+  with_server(() => {
+    (ann, bo) = (sign_up("ann"), sign_up("bo"))
+    level = share(ann, stroll)
+    add_long_runs(bo, level)
+    reply = simulate(() => {
+      sent = revise(ann, level, long_stroll)
+      scenarios.wait(100ms)
+      sent
+    })
+
+    wait_for_retries(level)
+    is_edited = anonymous().get("/levels/{level}").int_at("revision") == 2
+    expect is_edited or reply.end is not :status(200)
+    expect places(level) == if is_edited { "1 bo 32" } else { "1 bo 26" }
+  })
+}
