@@ -12,13 +12,15 @@ import ./accounts
 import ./level_routes
 import ./ranking_routes
 import ./run_routes
-import ./state { database }
+import ./state { curator_role, database }
+import ./week_routes
 
 fn add_routes(edit router: http.Router<Text>) {
   accounts.add_routes(edit router)
   level_routes.add_routes(edit router)
   run_routes.add_routes(edit router)
   ranking_routes.add_routes(edit router)
+  week_routes.add_routes(edit router)
   router.health("/healthz", () => true)
 }
 
@@ -32,11 +34,12 @@ fn main() {
   port = settings.port("PORT") else 8080
 
   // The longest recording takes 90 KB, and the largest layout 20 KB.
-  http_config = http.Config { max_body: 256 << 10, logged_params: ["id"] }
+  http_config = http.Config { max_body: 256 << 10, logged_params: ["id"], staff_role: curator_role }
 
   // Check the settings first, since opening the data may upgrade it, and that can't be undone.
   http_config.validate(host)
   with saved_state.Store = database.open() {
+    members.add_admin_from_env("CURATOR_NAME", "CURATOR_PASSWORD", database, curator_role)
     cores.each(config.core_count(port), _ => {
       http.serve(
         host,

@@ -16,13 +16,22 @@ fn set_up_player(name: Str) -> Customer {
   expect player.post("/levels/{level}/runs", `{"recording":"R30","claimed_frames":25}`).status()
     == 201
   expect spare.put("/levels/{level}", ferry_level.replace("60", "30")).status() == 200
-  Customer { people: [player], leavers: [(spare, spare.new_request("POST", "/logout", ""))] }
+  curator = log_in("curator")
+  expect curator.put("/weeks/2027-03-01", "\{\"levels\":[\"{level}\"]}").status() == 200
+
+  Customer {
+    people: [player],
+    leavers: [(spare, spare.new_request("POST", "/logout", ""))],
+    staff: [curator],
+    staff_only: ["PUT /weeks/:date"],
+  }
 }
 
 // Anyone may play anyone's level, and see its ranking and ghosts.
 const open_to_all: [access_test.Exception] = [
   :shared_input("POST /levels/:id/runs", "id"),
   :shared_input("GET /levels/:id/runs", "id"),
+  :shared("GET /weeks/*"),
   :shared("GET /levels"),
   :shared("GET /levels/:id"),
   :shared("GET /levels/:id/ranking"),

@@ -2,10 +2,11 @@
 // breaks one saves nothing.
 import server/saved_state { Tx }
 import ./replay { replay }
-import ./state { Level, State }
+import ./state { curator_role, Level, State }
 
 pub fn guard(before: State, after: State, edit tx: Tx) {
-  State { levels, runs, records } = after  // A new table won't compile until it's listed here.
+  // A new table won't compile until it's listed here.
+  State { levels, runs, records, weeks } = after
 
   by_author = levels.all_changes(before.levels, (_, was, now) => {
     level = now else return false
@@ -51,6 +52,9 @@ pub fn guard(before: State, after: State, edit tx: Tx) {
   })
 
   tx.guard_rule("every old run is tried again", is_scheduled)
+
+  by_curator = weeks.all_changes(before.weeks, (_, _, _) => tx.role >= curator_role)
+  tx.guard_rule("only a curator picks the weekly levels", by_curator)
 }
 
 fn is_unedited(earlier: Level, level: Level) -> Bool {

@@ -1,5 +1,6 @@
 // These tests break each rule on purpose. The routes never do, so nothing else would notice if a
 // rule were weakened or removed.
+import time
 import ./layout { Layout }
 import ./recording
 import ./replay { Outcome }
@@ -91,4 +92,10 @@ test "every old run is tried again" {
     ..edited(),
     retry_at: none,
   })) == "every old run is tried again"
+}
+
+test "only a curator picks the weekly levels" {
+  monday = time.Date { year: 2027, month: 3, day: 1 }
+  expect broken_rule("ann", state => state.weeks.put(monday, ["stroll"]))
+    == "only a curator picks the weekly levels"
 }

@@ -3,7 +3,10 @@ import json
 import server/scenarios { Reply, TestClient, anonymous, as_user }
 import ./main
 
-pub fn with_server(scene: fn()) { scenarios.run(main.main, scene) }
+pub fn with_server(scene: fn()) {
+  settings = ["CURATOR_NAME=curator", "CURATOR_PASSWORD=curator password"]
+  scenarios.run(main.main, settings: settings, scene)
+}
 
 pub fn sign_up(name: Str) -> TestClient {
   as_user(name).with_login(anonymous().post("/join", "name={name}&password={name}+password", :form))

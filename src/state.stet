@@ -1,5 +1,6 @@
 // The stored data. rules.stet has what every change to it has to keep.
 import error
+import time { Date }
 import server/saved_state { Tx }
 import server/store
 import ./layout { Layout }
@@ -52,10 +53,17 @@ pub RecordIndexes is store.Indexes<(Text, Text), Record> {
   }
 }
 
+// The ids of a week's levels, in the curator's order.
+pub type Picks = List<Text>
+  where it.size <= 50, "must be at most 50", Set.of(it).size == it.size, "must all be different"
+
+pub const curator_role = 1
+
 pub type State {
   pub levels: store.Table<Text, Level, store.InMemory, LevelIndexes> = store.Table(),
   pub runs: store.Table<RunKey, Run, store.InMemory, RunIndexes> = store.Table(),
   pub records: store.Table<(Text, Text), Record, store.InMemory, RecordIndexes> = store.Table(),
+  pub weeks: store.Table<Date, Picks> = store.Table(),  // by each week's Monday
 }
 
 pub State is store.Tables
@@ -73,6 +81,8 @@ pub fn State.level(self, id: Str) -> Level { error.found(@levels.get(id)) }
 pub fn State.run(self, key: RunKey) -> Run { error.found(@runs.get(key)) }
 
 pub fn State.revision(self, id: Str) -> Int? { @levels.read(id, level => level.revision) }
+
+pub fn State.is_listed(self, id: Str) -> Bool { @levels.read(id, level => level.is_listed) == true }
 
 // A player's record in the level as it is now.
 pub fn State.record(self, id: Str, player: Str) -> Record? {

@@ -1,0 +1,47 @@
+// The routes for the curator's weekly levels. A week begins on Monday at 00:00 UTC, and any of its
+// dates names it.
+import error
+import json { Json }
+import time { Date }
+import server/http { Anyone, Request, Response, Staff }
+import server/members { Members }
+import server/verbs { Verbs }
+import ./level_routes { Summary, summary }
+import ./state { database, Picks, State }
+
+pub fn add_routes(edit router: http.Router<Text>) {
+  router.read("GET /weeks/current", show_current)
+  router.read("GET /weeks/:date", show)
+  router.write("PUT /weeks/:date", pick)
+}
+
+data Week is Json { monday: Date, levels: List<Summary> }
+
+// A pick is left out for as long as an edit has unlisted it.
+fn week(state: State, players: Members, monday: Date) -> Week {
+  picks = state.weeks.get(monday) else return Week { monday, levels: [] }
+  picked = picks.map(id => summary(players, id, state.level(id)))
+  Week { monday, levels: picked.filter(level => level.listed) }
+}
+
+fn show_current(caller: Anyone, request: Request) -> Week {
+  show(caller, request, time.date(Clock.now()))
+}
+
+fn show(_: Anyone, request: Request, date: Date) -> Week {
+  players = database.members()
+  database.read(request, state => week(state, players, date.monday()))
+}
+
+data Choice is Json { levels: Picks }
+
+fn pick(curator: Staff<Text>, request: Request, date: Date, choice: Choice) -> Response {
+  database.write(request, curator, (state, tx) => {
+    if not choice.levels.all(id => state.is_listed(id)) {
+      fail error.conflict("only a listed level can be picked", code: "not_listed")
+    }
+
+    state.weeks.put(date.monday(), choice.levels)
+    http.json_of(200, week(state, tx.members, date.monday()))
+  })
+}

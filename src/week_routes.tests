@@ -1,0 +1,68 @@
+import server/scenarios { anonymous, move_clock, Reply, TestClient }
+import ./scenes { draft, level_ids, log_in, share, sign_up, stroll, with_server }
+
+with scenarios
+
+fn choose(client: TestClient, date: Str, levels: [Text]) -> Reply {
+  client.put("/weeks/{date}", json.object().put("levels", levels).finish())
+}
+
+fn share_listed(author: TestClient) -> Text {
+  author.post("/levels", draft(stroll, "R99")).text_at("id")
+}
+
+fn this_week() -> List<Text> { level_ids(anonymous().get("/weeks/current")) }
+
+// A scene starts on Monday 2027-03-01, just after 09:00 UTC.
+test "the curator's picks last from Monday to Sunday" {
+  with_server(() => {
+    (ann, curator) = (sign_up("ann"), log_in("curator"))
+    (first, second) = (share_listed(ann), share_listed(ann))
+    expect this_week().is_empty()
+    expect choose(curator, "2027-03-07", [second, first]).text_at("monday") == "2027-03-01"
+    expect choose(curator, "2027-03-08", [first]).status() == 200
+
+    move_clock(24h * 6 + 14h)
+    expect this_week() == [second, first]
+    move_clock(1h)
+    expect this_week() == [first]
+    expect level_ids(anonymous().get("/weeks/2027-03-03")) == [second, first]
+
+    _ = choose(curator, "2027-03-08", [])
+    expect this_week().is_empty()
+  })
+}
+
+test "only a curator picks, and only listed levels, each once" {
+  with_server(() => {
+    (ann, curator) = (sign_up("ann"), log_in("curator"))
+    level = share_listed(ann)
+    expect choose(anonymous(), "2027-03-01", [level]).status() == 401
+    expect choose(ann, "2027-03-01", [level]).status() == 403
+    expect choose(curator, "2027-03-01", [level, share(ann, stroll)]).status() == 409
+    expect choose(curator, "2027-03-01", ["missing"]).status() == 409
+    expect choose(curator, "2027-03-01", [level, level]).status() == 400
+    expect choose(curator, "2027-02-30", [level]).status() == 404
+    expect this_week().is_empty()
+  })
+}
+
+test "a pick is hidden while its author can't finish it" {
+  with_server(() => {
+    ann = sign_up("ann")
+    level = share_listed(ann)
+    _ = choose(log_in("curator"), "2027-03-01", [level])
+    _ = ann.put("/levels/{level}", draft(["G...S", "#####"]))
+    expect this_week().is_empty()
+    _ = ann.put("/levels/{level}", draft(["G...S", "#####"], "L99"))
+    expect this_week() == [level]
+  })
+}
+
+test "the first and last dates have weeks too" {
+  with_server(() => {
+    for date in ["0000-01-01", "0001-01-01", "9999-12-31"] {
+      expect anonymous().get("/weeks/{date}").status() == 200
+    }
+  })
+}
