@@ -55,6 +55,24 @@ pub fn guard(before: State, after: State, edit tx: Tx) {
 
   by_curator = weeks.all_changes(before.weeks, (_, _, _) => tx.role >= curator_role)
   tx.guard_rule("only a curator picks the weekly levels", by_curator)
+
+  guard_quotas(after, edit tx)
+}
+
+// A request can go over these, so they have messages, and it gets 409.
+fn guard_quotas(state: State, edit tx: Tx) {
+  tx.guard_rule(
+    "a player has at most 1,000 levels",
+    state.levels.count_by(it => it.author, tx.user_id) <= 1_000,
+    message: "You have too many levels. Edit one instead.",
+  )
+
+  tx.guard_rule(
+    "a player has at most 10,000 runs, with 1,000,000 holds in all",
+    state.runs.count_by(it => it.player, tx.user_id) <= 10_000
+      and state.runs.sum_by(it => it.player, tx.user_id) <= 1_000_000,
+    message: "You have no room for this run. Delete some old ones.",
+  )
 }
 
 fn is_unedited(earlier: Level, level: Level) -> Bool {

@@ -99,3 +99,19 @@ test "only a curator picks the weekly levels" {
   expect broken_rule("ann", state => state.weeks.put(monday, ["stroll"]))
     == "only a curator picks the weekly levels"
 }
+
+test "a player has at most 1,000 levels" {
+  count = each(1_000, 1_001)
+  broken = broken_rule("bo", state => for i in 0..count { state.levels.put("{i}", level_by("bo")) })
+  expect broken == if count == 1_000 { "" } else { "You have too many levels. Edit one instead." }
+}
+
+test "a player has at most 10,000 runs, with 1,000,000 holds in all" {
+  (count, holds, fits) =
+    each((10_000, 1, true), (10_001, 1, false), (100, 10_000, true), (101, 9_901, false))
+  presses = "R99 " + List.filled_by(holds - 1, i => if i % 2 == 0 { "L1" } else { "R1" }).join(" ")
+  run = Run { ..run_of(12), recording: recording.parse(presses) else panic("not a recording") }
+  broken =
+    broken_rule("bo", state => for i in 0..count { state.runs.put(("stroll", "bo", "{i}"), run) })
+  expect broken == if fits { "" } else { "You have no room for this run. Delete some old ones." }
+}

@@ -15,6 +15,7 @@ pub fn add_routes(edit router: http.Router<Text>) {
   router.write("POST /levels/:id/runs", upload)
   router.read("GET /levels/:id/runs", list)
   router.read("GET /levels/:id/runs/:run", show)
+  router.write("DELETE /levels/:id/runs/:run", delete)
 }
 
 // A run that's waiting to be tried again after an edit has no `ending` or `frames`.
@@ -70,5 +71,12 @@ fn show(caller: SignedIn<Text>, request: Request, id: Str, run: Str) -> RunDetai
     found = state.run((id, caller.id, run))
     path = replay(level.layout, found.recording).pairs()
     RunDetails { run: view(run, found, level.revision), recording: found.recording, path }
+  })
+}
+
+fn delete(caller: SignedIn<Text>, request: Request, id: Str, run: Str) -> Response {
+  database.write(request, caller, (state, tx) => {
+    runs.remove_run(edit state, (id, tx.user_id, run))
+    http.empty(204)
   })
 }

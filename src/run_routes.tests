@@ -1,6 +1,6 @@
 import tasks
 import server/scenarios { anonymous, power_loss, start }
-import ./scenes { share, sign_up, stroll, sync, with_server }
+import ./scenes { listed, places, share, sign_up, stroll, sync, with_server }
 
 with scenarios
 
@@ -67,5 +67,23 @@ test "whatever fails, an accepted run is kept, and syncing again doesn't save it
     }
 
     expect ann.get("/levels/{level}/runs").int_at("runs.size") == 2
+  })
+}
+
+test "deleting a record brings back the next best run, and deleting the last unlists the level" {
+  with_server(() => {
+    (ann, bo) = (sign_up("ann"), sign_up("bo"))
+    level = share(ann, stroll)
+    [best, next, slowest, _] = ["R99", "-5 R99", "-9 R99", "R3"].map(presses => {
+      "/levels/{level}/runs/{sync(ann, level, presses).text_at("run.id")}"
+    }) else panic("there are four")
+
+    expect bo.delete(best).status() == 404
+    expect ann.delete(best).status() == 204 and ann.delete(best).status() == 404
+    expect places(level) == "1 ann 30"
+    _ = ann.delete(slowest)
+    expect places(level) == "1 ann 30" and listed() == [level]
+    _ = ann.delete(next)
+    expect places(level) == "" and listed().is_empty()
   })
 }

@@ -1,4 +1,5 @@
 // The changes to a level's runs, and to the records and listing that follow from them.
+import error
 import ./layout { Layout }
 import ./recording { Recording }
 import ./replay { replay }
@@ -14,6 +15,25 @@ pub fn add_run(edit state: State, key: RunKey, take recording: Recording, now: M
 
   judge(edit state, key, recording, now)
   true
+}
+
+// If it was the player's record, their next best run takes its place.
+pub fn remove_run(edit state: State, key: RunKey) {
+  (id, player, _) = key
+  revision = state.level(id).revision
+  if not state.runs.has(key) { fail error.not_found() }
+  state.runs.remove(key)
+
+  if state.records.get((id, player))?.run != key.2 { return }
+  state.records.remove((id, player))
+  for other in state.runs.keys_in(:under((id, player))) {
+    run = state.run(other)
+    if run.revision == revision and run.outcome.time() is some(frames) {
+      offer_record(edit state, other, revision, frames)
+    }
+  }
+
+  update_listing(edit state, id)
 }
 
 // Gives a level a new layout. That voids all of its records at once, and its runs earn them back as

@@ -35,10 +35,14 @@ pub type RunKey = (Text, Text, Text)
 // `outcome` is how it went in that revision of the level.
 pub data Run { recording: Recording, uploaded_at: Moment, revision: Int, outcome: Outcome }
 
-pub data RunIndexes { tried_in: store.Index<(Text, Int)> }
+// `player` also adds up the holds in each player's recordings, for their quota.
+pub data RunIndexes { tried_in: store.Index<(Text, Int)>, player: store.Index<Text> }
 
 pub RunIndexes is store.Indexes<RunKey, Run> {
-  fn add_keys(edit self, key: RunKey, run: Run) { @tried_in.add((key.0, run.revision)) }
+  fn add_keys(edit self, key: RunKey, run: Run) {
+    @tried_in.add((key.0, run.revision))
+    @player.add_amount(key.1, run.recording.holds.size)
+  }
 }
 
 // A player's fastest finished run in one revision of a level. Its key is the level's id and the
