@@ -72,7 +72,10 @@ pub fn Layout.tile_at(self, column: Int, row: Int) -> Tile {
 }
 
 // Returns the start's column and row.
-pub fn Layout.start(self) -> (Int, Int) {
+pub fn Layout.start(self) -> (ColumnNumber, RowNumber) {
+  claim never panics
+  claim @tile_at(result.0, result.1) is :start
+
   for row, tiles in @rows {
     if tiles.bytes.find(Tile.start.symbol) is some(column) { return (column, row) }
   }

@@ -1,8 +1,8 @@
 // One frame of the game, in whole numbers. Handhelds implement the same rules from PHYSICS.md, and
 // every stored time depends on them, so they can't be changed casually.
-import ./layout { Layout, Platform }
-import ./recording { Buttons }
-import ./terrain { Point, runner_height, runner_width, Terrain, tile_of, tile_size }
+import ./layout { Layout, max_columns, max_rows, Platform }
+import ./recording { Buttons, max_frames }
+import ./terrain { far, Point, runner_height, runner_width, Terrain, tile_of, tile_size }
 
 // Speeds are in units a frame, and a negative vertical speed is upward.
 const run_speed = 40
@@ -13,19 +13,30 @@ const gravity = 10
 const held_gravity = 5  // while rising with jump held
 const max_fall_speed = 112
 
+type SidewaysSpeed = Int where -run_speed <= it <= run_speed
+type VerticalSpeed = Int where spring_speed <= it <= max_fall_speed
 type Footing = in_air | on_tiles | on_platform(Size)
 
 pub type Runner {
   pub readonly at: Point,
-  speed_x: Int = 0,
-  speed_y: Int = 0,
+  speed_x: SidewaysSpeed = 0,
+  speed_y: VerticalSpeed = 0,
   footing: Footing = :in_air,
   held_jump: Bool = false,
+}
+
+// Nothing moves the runner further than this in a frame, since no platform leaves the level.
+pub const longest_step = 1 << 18
+
+pub spec fn Runner.has_footing_in(self, layout: Layout) -> Bool {
+  if @footing is :on_platform(index) { index < layout.platforms.size }
 }
 
 // The runner starts in the middle of the start tile, with their feet on its bottom edge.
 pub fn Runner.new(terrain: Terrain) -> Runner {
   claim terrain.has_room(result.at.x, result.at.y)
+  claim result.at.is_within(longest_step) and result.has_footing_in(terrain.layout)
+  claim never panics
 
   (column, row) = terrain.layout.start()
   at = Point {
@@ -43,6 +54,12 @@ pub fn Runner.new(terrain: Terrain) -> Runner {
 
 // Plays one frame. The runner moves sideways first, and then up or down.
 pub fn Runner.step(edit self, edit terrain: Terrain, buttons: Buttons) {
+  proved require terrain.frame < max_frames and @has_footing_in(terrain.layout)
+  proved require @at.is_within((terrain.frame + 1) * longest_step)
+  claim never panics
+  claim terrain.frame == old terrain.frame + 1 and @has_footing_in(terrain.layout)
+  claim @at.is_within((terrain.frame + 1) * longest_step)
+
   // Whatever their speed or their platform's, the runner never enters a tile that's solid.
   claim if (old terrain).has_room(old @at.x, old @at.y) { terrain.has_route(old @at, @at) }
 
@@ -87,6 +104,8 @@ fn Runner.ride(self, terrain: Terrain) -> (Int, Int) {
 }
 
 fn Runner.move_sideways(edit self, terrain: Terrain, carried: Int) {
+  proved require @at.is_within(far) and -longest_step <= carried <= longest_step
+
   distance = @speed_x + carried
   moved = terrain.slide(@at, :horizontal, distance)
   @at.x += moved
@@ -94,6 +113,10 @@ fn Runner.move_sideways(edit self, terrain: Terrain, carried: Int) {
 }
 
 fn Runner.move_vertically(edit self, terrain: Terrain, carried: Int) {
+  proved require terrain.frame >= 1
+    and @at.is_within(far / 2)
+    and -longest_step <= carried <= longest_step
+
   // A rising platform lifts its rider by being landed on again, so only a sinking one is followed.
   fall = @speed_y + max(carried, 0)
   landing = @find_landing(terrain, fall)
@@ -116,6 +139,12 @@ data Landing { index: Size, distance: Int }
 
 // Returns the highest platform whose surface the runner's feet would cross from above.
 fn Runner.find_landing(self, terrain: Terrain, fall: Int) -> Landing? {
+  proved require terrain.frame >= 1 and @at.is_within(far)
+  claim never panics
+  claim if result is some(found) {
+    found.index < terrain.layout.platforms.size and -longest_step <= found.distance <= fall
+  }
+
   feet = @at.y + runner_height
   var highest: Landing? = none
   for index, platform in terrain.layout.platforms {
@@ -131,7 +160,10 @@ fn Runner.find_landing(self, terrain: Terrain, fall: Int) -> Landing? {
 }
 
 // Where the left end of a platform's surface is after this many frames.
-fn left_end(platform: Platform, frame: Int) -> Point {
+fn left_end(platform: Platform, frame: Size) -> Point {
+  claim never panics
+  claim 0 <= result.x < max_columns * tile_size and 0 <= result.y < max_rows * tile_size
+
   Platform { column, row, to_column, to_row, frames, .. } = platform
   phase = frame % (2 * frames)
   progress = min(phase, 2 * frames - phase)
@@ -144,13 +176,17 @@ fn left_end(platform: Platform, frame: Int) -> Point {
 // One unit of a foot on a spring or a crumbling floor is enough to set it off.
 fn Runner.press_floor(edit self, edit terrain: Terrain) {
   row = tile_of(@at.y + runner_height)
-  for column in [tile_of(@at.x), tile_of(@at.x + runner_width - 1)] {
-    terrain.tread_on(column, row)
-    if terrain.layout.tile_at(column, row) is :spring {
-      @speed_y = spring_speed
-      @footing = :in_air
-    }
+  (left, right) = (tile_of(@at.x), tile_of(@at.x + runner_width - 1))
+  terrain.tread_on(left, row)
+  terrain.tread_on(right, row)
+  if terrain.layout.tile_at(left, row) is :spring or terrain.layout.tile_at(right, row) is :spring {
+    @speed_y = spring_speed
+    @footing = :in_air
   }
 }
 
-fn is_supported(terrain: Terrain, at: Point) -> Bool { terrain.slide(at, :vertical, 1) == 0 }
+fn is_supported(terrain: Terrain, at: Point) -> Bool {
+  proved require at.is_within(far)
+
+  terrain.slide(at, :vertical, 1) == 0
+}

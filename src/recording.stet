@@ -12,7 +12,8 @@ pub data Buttons { left: Bool = false, right: Bool = false, jump: Bool = false }
 pub data Hold { buttons: Buttons, frames: Frames }
 
 // Neighboring holds have different buttons, so the same presses are always written the same way.
-pub type Recording { pub readonly holds: List<Hold> } where not holds.is_empty()
+pub type Recording { pub readonly holds: List<Hold> }
+  where not holds.is_empty(), holds.sum(hold => hold.frames) <= max_frames
 
 pub fn Recording.frames(self) -> Int { @holds.sum(hold => hold.frames) }
 

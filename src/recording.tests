@@ -28,9 +28,5 @@ test "the same presses have the same id, however they're written" {
 }
 
 test "every frame's buttons are read back as they were written" (written: Recording) {
-  if parse("{written}") is some(read) {
-    expect read.each_frame() == written.each_frame()
-  } else {
-    expect written.frames() > 18_000
-  }
+  expect parse("{written}")?.each_frame() == some(written.each_frame())
 }

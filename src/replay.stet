@@ -1,6 +1,6 @@
 // Plays a recording in a level. This is the only source of a run's time.
 import ./layout { Layout }
-import ./physics { has_fallen, Runner }
+import ./physics { has_fallen, longest_step, Runner }
 import ./recording { Recording }
 import ./terrain { overlaps, Point, Terrain, touches_goal }
 
@@ -33,6 +33,10 @@ spec fn avoids_walls(layout: Layout, from: Point, to: Point) -> Bool {
 }
 
 pub fn replay(layout: Layout, recording: Recording) -> Replay {
+  // No level or recording can crash a replay, or make a number overflow.
+  claim never panics
+  claim terminates
+
   // No part of the path goes through a wall or a spring. `Runner.step` covers crumbling floors too.
   claim every frame in 1..result.path.size {
     avoids_walls(layout, result.path[frame - 1], result.path[frame])
@@ -50,9 +54,10 @@ pub fn replay(layout: Layout, recording: Recording) -> Replay {
 
   var terrain = Terrain(layout)
   var runner = Runner(terrain), path: List<Point> = [runner.at]
-  for buttons in recording.each_frame() {
+  for played, buttons in recording.each_frame() {
     invariant path.last() == some(runner.at) and terrain.has_room(runner.at.x, runner.at.y)
-    invariant identical(terrain.layout, layout)
+    invariant identical(terrain.layout, layout) and terrain.frame == played
+    invariant runner.has_footing_in(layout) and runner.at.is_within((played + 1) * longest_step)
     invariant every frame in 1..path.size { avoids_walls(layout, path[frame - 1], path[frame]) }
     invariant every frame in 1..path.size { not touches_goal(layout, path[frame]) }
 

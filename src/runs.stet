@@ -1,5 +1,6 @@
 // The changes to a level's runs, and to the records and listing that follow from them.
 import error
+import ./honesty { is_honest }
 import ./layout { Layout }
 import ./recording { Recording }
 import ./replay { replay }
@@ -8,6 +9,8 @@ import ./state { Record, Run, RunKey, State }
 // Replays a recording and saves it as a run. One that doesn't reach the goal is kept too, since it
 // may after an edit. Returns false if it had been saved already.
 pub fn add_run(edit state: State, key: RunKey, take recording: Recording, now: Moment) -> Bool {
+  claim if succeeds and is_honest(old state) { is_honest(state) }
+
   if state.runs.has(key) {
     retry(edit state, key)
     return false
@@ -19,26 +22,52 @@ pub fn add_run(edit state: State, key: RunKey, take recording: Recording, now: M
 
 // If it was the player's record, their next best run takes its place.
 pub fn remove_run(edit state: State, key: RunKey) {
+  claim if succeeds and is_honest(old state) { is_honest(state) }
+
   (id, player, _) = key
   revision = state.level(id).revision
   if not state.runs.has(key) { fail error.not_found() }
   state.runs.remove(key)
 
   if state.records.get((id, player))?.run != key.2 { return }
-  state.records.remove((id, player))
-  for other in state.runs.keys_in(:under((id, player))) {
-    run = state.run(other)
-    if run.revision == revision and run.outcome.time() is some(frames) {
-      offer_record(edit state, other, revision, frames)
-    }
+  match best_run(state, id, player, revision) {
+    some(record) => state.records.put((id, player), record)
+    none => state.records.remove((id, player))
   }
 
   update_listing(edit state, id)
 }
 
+// The fastest of this player's runs that finished this revision.
+fn best_run(state: State, id: Str, player: Str, revision: Int) -> Record? {
+  claim if result is some(best) {
+    best.revision == revision
+      and time_in(state.runs.row((id, player, best.run)), revision) == best.frames
+  }
+
+  claim every run: Text {
+    if time_in(state.runs.row((id, player, run)), revision) is some(frames) {
+      result is some(best) and best.frames <= frames
+    }
+  }
+
+  finishes = state.runs.keys_in(:under((id, player))).filter_map(key => {
+    Record { run: key.2, revision, frames: try time_in(state.runs.get(key), revision) }
+  })
+
+  finishes.min_by(record => record.frames)
+}
+
+fn time_in(run: Run?, revision: Int) -> Int? {
+  tried = try run
+  if tried.revision == revision { tried.outcome.time() } else { none }
+}
+
 // Gives a level a new layout. That voids all of its records at once, and its runs earn them back as
 // they're tried again.
 pub fn change_layout(edit state: State, id: Str, take layout: Layout, now: Moment) {
+  claim if succeeds and is_honest(old state) { is_honest(state) }
+
   var level = state.level(id)
   if level.layout == layout { return }
   authors_best = state.record(id, level.author)?.run
@@ -60,6 +89,8 @@ const frames_in_batch = 30_000
 
 // Tries some of a level's old runs again, and schedules the next batch if any are left.
 pub fn retry_batch(edit state: State, id: Str, now: Moment) {
+  claim if succeeds and is_honest(old state) { is_honest(state) }
+
   var frames = 0
   for key in state.stale_runs(id, runs_in_batch) {
     if frames >= frames_in_batch { break }
@@ -74,6 +105,8 @@ pub fn retry_batch(edit state: State, id: Str, now: Moment) {
 
 // Replays a run, unless that's been done since the level's last edit.
 fn retry(edit state: State, key: RunKey) {
+  claim if succeeds and is_honest(old state) { is_honest(state) }
+
   run = state.run(key)
   if run.revision != state.level(key.0).revision {
     judge(edit state, key, run.recording, run.uploaded_at)
@@ -82,6 +115,10 @@ fn retry(edit state: State, key: RunKey) {
 
 // Every outcome that's saved comes from here.
 fn judge(edit state: State, key: RunKey, take recording: Recording, uploaded_at: Moment) {
+  proved require state.runs.row(key) is none
+    or state.runs.row(key)?.revision != state.levels.row(key.0)?.revision
+  claim if succeeds and is_honest(old state) { is_honest(state) }
+
   level = state.level(key.0)
   outcome = replay(level.layout, recording).outcome()
   state.runs.put(key, Run { recording, uploaded_at, revision: level.revision, outcome })

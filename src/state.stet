@@ -3,6 +3,7 @@ import error
 import time { Date }
 import server/saved_state { Tx }
 import server/store
+import ./honesty { is_honest }
 import ./layout { Layout }
 import ./recording { Recording }
 import ./replay { Outcome }
@@ -75,7 +76,12 @@ pub State is store.Tables
 pub State is saved_state.Stored {
   keeps_members = true
 
-  fn rules(before: State, after: State, edit tx: Tx) { rules.guard(before, after, edit tx) }
+  fn rules(before: State, after: State, edit tx: Tx) {
+    rules.guard(before, after, edit tx)
+    if not tx.skips_proof {
+      proved require if is_honest(before) { is_honest(after) }
+    }
+  }
 }
 
 pub const database = saved_state.Database<State>.new()

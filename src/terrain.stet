@@ -10,6 +10,14 @@ const frames_to_crumble = 20
 // The top left corner of the runner. x grows to the right, and y downward.
 pub data Point { x: Int, y: Int }
 
+// Whether a point is at most this far from the level's corner, both across and down.
+pub spec fn Point.is_within(self, reach: Int) -> Bool {
+  -reach <= @x <= reach and -reach <= @y <= reach
+}
+
+// Far more than any run covers, and far less than would overflow.
+pub const far = 1 << 50
+
 pub type Axis = horizontal | vertical
 
 // The column or row that a coordinate is in.
@@ -18,9 +26,9 @@ pub fn tile_of(coordinate: Int) -> Int { coordinate.floor_div(tile_size) }
 // A level's tiles, as they are at one moment of a run.
 pub type Terrain {
   pub readonly layout: read Layout,
-  pub readonly frame: Int = 0,
+  pub readonly frame: Size = 0,
   // the frame in which a crumbling floor was first stood on
-  trodden_in: Map<(Int, Int), Int> = Map(),
+  trodden_in: Map<(Int, Int), Size> = Map(),
 }
 
 pub fn Terrain.new(layout: Layout) -> Terrain { Terrain { layout } }
@@ -86,6 +94,8 @@ pub spec fn Terrain.has_room_after(self, from: Point, axis: Axis, distance: Int)
 // Returns how much of `distance` the runner can move before they meet a solid tile. It looks at
 // each column or row on the way, and not just at where they'd end up.
 pub fn Terrain.slide(self, from: Point, axis: Axis, distance: Int) -> Int {
+  proved require from.is_within(far), -far <= distance <= far
+  claim never panics
   claim min(distance, 0) <= result <= max(distance, 0)
 
   // However far they're going, there's room at every point that they pass.
@@ -127,6 +137,8 @@ fn Terrain.blocks(self, from: Point, axis: Axis, line: Int) -> Bool {
 }
 
 pub fn touches_goal(layout: Layout, at: Point) -> Bool {
+  proved require at.is_within(far)
+  claim never panics
   claim result == any column: Int, row: Int {
     overlaps(at.x, at.y, column, row) and layout.tile_at(column, row) is :goal
   }

@@ -1,0 +1,88 @@
+// What's true of all the stored rows at once. A new server starts out this way, and `State.rules`
+// requires a proof that every route and job keeps it so.
+import ./replay { replay }
+import ./state { State }
+
+pub spec fn is_honest(state: State) -> Bool {
+  has_true_outcomes(state)
+    and has_earned_records(state)
+    and has_best_records(state)
+    and has_cleared_listings(state)
+}
+
+// A run that has been tried in the level as it is now has its replay's outcome.
+pub spec fn has_true_outcomes(state: State) -> Bool {
+  every id: Text, player: Text, run_id: Text {
+    if state.runs.row((id, player, run_id)) is some(run) {
+      state.levels.row(id) is some(level)
+        and run.revision <= level.revision
+        and if run.revision == level.revision {
+          replay(level.layout, run.recording) returns _
+            and run.outcome == replay(level.layout, run.recording).outcome()
+        }
+    }
+  }
+}
+
+// A record that isn't void is the time of its player's finished run, in the level as it is now.
+pub spec fn has_earned_records(state: State) -> Bool {
+  every id: Text, player: Text {
+    if state.records.row((id, player)) is some(record) {
+      state.levels.row(id) is some(level)
+        and record.revision <= level.revision
+        and if record.revision == level.revision {
+          state.runs.row((id, player, record.run)) is some(run)
+            and run.revision == level.revision
+            and run.outcome.ending is :finished
+            and run.outcome.frames == record.frames
+        }
+    }
+  }
+}
+
+// No run that has finished the level as it is now is faster than its player's record.
+pub spec fn has_best_records(state: State) -> Bool {
+  every id: Text, player: Text, run_id: Text {
+    if state.runs.row((id, player, run_id)) is some(run)
+        and state.levels.row(id)?.revision == run.revision
+        and run.outcome.ending is :finished {
+      state.records.row((id, player)) is some(record)
+        and record.revision == run.revision
+        and record.frames <= run.outcome.frames
+    }
+  }
+}
+
+// A level is listed just when its author has a record that isn't void.
+pub spec fn has_cleared_listings(state: State) -> Bool {
+  every id: Text {
+    if state.levels.row(id) is some(level) {
+      level.is_listed == (state.records.row((id, level.author))?.revision == level.revision)
+    }
+  }
+}
+
+pub proof fn a_new_state_is_honest() { claim is_honest(State {}) }
+
+// These two say what follows from that, in the spec's own terms.
+pub proof fn a_listed_level_can_be_finished(state: State, id: Text) {
+  require is_honest(state)
+  claim if state.levels.row(id) is some(level) and level.is_listed {
+    any run_id: Text {
+      state.runs.row((id, level.author, run_id)) is some(run)
+        and replay(level.layout, run.recording) returns _
+        and replay(level.layout, run.recording).ending is :finished
+    }
+  }
+}
+
+pub proof fn a_record_is_a_replays_frame_count(state: State, id: Text, player: Text) {
+  require is_honest(state)
+  claim if state.record(id, player) is some(record) {
+    state.levels.row(id) is some(level)
+      and state.runs.row((id, player, record.run)) is some(run)
+      and replay(level.layout, run.recording) returns _
+      and replay(level.layout, run.recording).ending is :finished
+      and replay(level.layout, run.recording).path.size - 1 == record.frames
+  }
+}
