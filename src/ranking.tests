@@ -1,0 +1,112 @@
+// Compares rankings, ghosts and listings with a plain model, which keeps only the recordings, and
+// plays them all on the handheld whenever it's asked.
+import ./handheld
+import ./layout { Layout }
+import ./recording { Recording }
+import ./runs
+import ./state { Level }
+
+// Ann is the author of both levels. There are few of everything, so that steps meet and times tie.
+type Player = ann | bo | cy
+type LevelName = first | second
+
+table Presses | text: Str {
+  dash        | "R99"
+  short_dash  | "R20"
+  late_dash   | "-3 R99"
+  later_dash  | "-6 R99"
+  leap        | "R4 RJ99"
+  dash_back   | "L99"
+}
+
+type Shape = near | far | backward | gap
+
+fn Shape.layout(self) -> Layout {
+  match self {
+    :near => Layout { rows: ["S..G", "####"] }
+    :far => Layout { rows: ["S....G", "######"] }
+    :backward => Layout { rows: ["G..S", "####"] }
+    :gap => Layout { rows: ["......", "......", "S....G", "#...##"] }
+  }
+}
+
+fn Presses.recording(self) -> Recording { recording.parse(@text) else panic("not a recording") }
+
+type Step =
+  | upload(LevelName, Player, Presses)
+  | delete(LevelName, Player, Presses)
+  | revise(LevelName, Shape)
+  | finish_retries(LevelName)
+
+type Model { shapes: List<Shape> = [:near, :near], kept: List<(LevelName, Player, Presses)> = [] }
+
+fn Model.best(self, level: LevelName, player: Player) -> Int? {
+  times = Presses.all.filter(presses => @kept.has((level, player, presses))).filter_map(presses => {
+    (ending, path) = handheld.play(@shapes[Int(level)].layout(), presses.recording())
+    if ending == "finished" { path.size - 1 } else { none }
+  })
+
+  times.min()
+}
+
+fn take_step(edit state: State, edit model: Model, step: Step) {
+  now = Moment.epoch()
+  match step {
+    :upload(level, player, presses) => {
+      key = (level.name, player.name, presses.recording().id())
+      is_new = runs.add_run(edit state, key, presses.recording(), now)
+      expect is_new != model.kept.has((level, player, presses))
+      if is_new { model.kept.push((level, player, presses)) }
+    }
+    :delete(level, player, presses) => {
+      at = model.kept.find((level, player, presses)) else return
+      _ = model.kept.remove(at)
+      runs.remove_run(edit state, (level.name, player.name, presses.recording().id()))
+    }
+    :revise(level, shape) => {
+      model.shapes[Int(level)] = shape
+      runs.change_layout(edit state, level.name, shape.layout(), now)
+    }
+    :finish_retries(level) => {
+      while state.level(level.name).retry_at is not none {
+        runs.retry_batch(edit state, level.name, now)
+      }
+    }
+  }
+}
+
+fn expect_same(state: State, model: Model, level: LevelName) {
+  id = level.name
+  times = Player.all.filter_map(player => model.best(level, player))
+  expect state.is_listed(id) == (model.best(level, :ann) is not none)
+
+  for player in Player.all {
+    best = model.best(level, player)
+    expect state.record(id, player.name)?.frames == best
+
+    faster = times.filter(time => time < (best else Int.max_value()))
+    expect rival_of(state, id, player.name).map(((_, record)) => record.frames) == faster.max()
+    if best is some(frames) {
+      expect rank_of(state, board_of(state, id), frames) == faster.size + 1
+    }
+  }
+}
+
+test "once old runs have been tried again, everything matches a plain model" (steps: List<Step>) {
+  var state = State {}, model = Model {}
+  for level in LevelName.all {
+    state.levels.insert(level.name, Level {
+      author: "ann",
+      title: "A level",
+      layout: Shape.near.layout(),
+    })
+  }
+
+  for step in steps { take_step(edit state, edit model, step) }
+
+  for level in LevelName.all {
+    take_step(edit state, edit model, :finish_retries(level))
+    expect state.runs_to_retry(level.name) == 0
+    expect_same(state, model, level)
+  }
+}
