@@ -1,13 +1,19 @@
-// A short check of the built server, on real sockets and files.
+// Runs the built server on its most costly input: the largest level, with every platform crossing
+// it in one frame, and five-minute recordings whose buttons change in every frame.
 import exec
 import json { Json }
 import settings
+import tasks
 import unix
 import web
 
 data Login is Json { name: Text, password: Text }
 data Joined is Json { token: Text }
-data Saved is Json { id: Text }
+data Level is Json { id: Text }
+data Place is Json { rank: Int, player: Text, frames: Int }
+data Ghost is Json { rival: Place, path: List<(Int, Int)> }
+data Report is Json { best: Place, ghost: Ghost? }
+data Ranking is Json { runs_to_retry: Int, places: List<Place> }
 
 // Starts the server, and waits until it says that it's ready.
 fn start() -> exec.Child {
@@ -18,13 +24,76 @@ fn start() -> exec.Child {
   server
 }
 
+fn join(url: Url, name: Str) -> web.Client {
+  var api = web.Client { site: web.site(url) }
+  token =
+    api.post_json<Joined>("/join", json.encode(Login { name, password: "a long password" })).token
+  api.auth = web.bearer_from_secret(copy token, url)
+  api
+}
+
+data Platform is Json {
+  column: Int = 0,
+  row: Int = 63,
+  to_column: Int = 255,
+  to_row: Int = 63,
+  width: Int = 1,
+  frames: Int = 1,
+}
+
+// The runner starts on the platforms, and finishes by jumping up into a row of goals.
+fn largest_level(goal_row: Int) -> Text {
+  rows = List.filled_by(64, row => {
+    if row == 62 {
+      "S" + ".".repeat(255)
+    } else if row == goal_row {
+      "G".repeat(256)
+    } else {
+      ".".repeat(256)
+    }
+  })
+
+  layout = json.object().put("rows", rows).put("platforms", List.filled(32, Platform {}))
+  json.object().put("title", "a".repeat(80)).object("layout", layout).finish()
+}
+
+fn sync(api: web.Client, level: Str, recording: Str) -> Report {
+  api.post_json<Report>("/levels/{level}/runs", json.object().put("recording", recording).finish())
+}
+
+fn settled_places(api: web.Client, level: Str) -> List<Place> {
+  for _ in 0..600 {
+    ranking = api.get_json<Ranking>("/levels/{level}/ranking")
+    if ranking.runs_to_retry == 0 { return ranking.places }
+    _ = tasks.sleep(100ms)
+  }
+
+  panic("the old runs weren't all tried again")
+}
+
 fn main() {
   url = settings.url("URL") else panic("URL isn't set")
-  var api = web.Client { site: web.site(url) }, server = start()
-  login = Login { name: "ann", password: "a long password" }
-  token = api.post_json<Joined>("/join", json.encode(login)).token
-  api.auth = web.bearer_from_secret(copy token, url)
-  _ = api.post_json<Saved>("/levels", `{"title":"Stroll","layout":{"rows":["S.G","###"]}}`)
+  var server = start()
+  (ann, bo) = (join(url, "ann"), join(url, "bo"))
+  level = ann.post_json<Level>("/levels", largest_level(61)).id
+  _ = sync(ann, level, "LR1 -1 ".repeat(8_990) + "J20")
+  for pairs in 8_995..8_999 { _ = sync(bo, level, "-1 LR1 ".repeat(pairs) + "J1") }
+
+  report = sync(bo, level, "LR1 -1 ".repeat(8_999) + "LR1 J1")
+  if report.best != (Place { rank: 2, player: "bo", frames: 17_991 }) {
+    panic("bo's place is wrong")
+  }
+
+  if report.ghost?.path.size != 17_982 { panic("the ghost is wrong") }
+
+  // With the goals a row higher, only Ann's jump is long enough. The server is killed while it's
+  // finding that out.
+  _ = ann.request("/levels/{level}", web.Request { method: "PUT", body: :json(largest_level(60)) })
+  _ = exec.stop(server, :kill, 0s)
+  server = start()
+  if settled_places(bo, level) != [Place { rank: 1, player: "ann", frames: 17_984 }] {
+    panic("the ranking is wrong after the edit")
+  }
 
   // On Windows, :term is a kill.
   stopped = exec.stop(server, :term, 10s)
