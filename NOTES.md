@@ -6,6 +6,7 @@
   has just broken the level.
 - **What is an author's "own" recording?** One that their account uploaded. The service can't tell
   a person's presses from a program's, so it only makes sure that nobody is shown another's buttons.
+  A determined player could still work buttons out from a ghost's path.
 - **Which physics?** The spec gives none, so we chose them. Changing them would change every stored
   time, and needs a release that tries every run again.
 
@@ -18,3 +19,22 @@
 5. I'm ranked by my best run, and the ghost that I chase is the closest one that's really faster.
 6. Only I can change my levels and runs, and only a curator picks the weekly levels.
 7. A run that the service has accepted is never lost, or counted twice.
+
+## Other rules
+- A run is always replayed in the level as it is now, even if it was played offline before an edit.
+- A run that doesn't finish is kept, since it may after an edit. So are presses after the goal.
+- The same presses, from the same player in the same level, are one run. Syncing them again gets 200
+  in place of 201.
+- Players who tie share a rank, and a tie isn't a rival. The leader has no ghost, and a player who
+  hasn't finished chases the slowest record.
+- An edit that leaves the layout alone keeps the revision and the records.
+- An edit tries the author's record again at once, so the level stays listed if that still finishes.
+  If only another of their runs does, it's listed again when that one's turn comes.
+- Deleting a record brings back the player's next best run. An author who deletes their last
+  finished run unlists the level.
+- Levels and accounts can't be deleted, since other players' records and ghosts depend on them.
+- A week begins on Monday at 00:00 UTC, and has at most 50 picks. Only a listed level can be picked,
+  and a pick is hidden while it's unlisted. Any week can be read or changed, past or future.
+- A level has at most 256 columns, 64 rows and 32 platforms, and a title of 80 characters. A platform
+  stays inside the level, and takes 1 to 3,600 frames each way.
+- A player may have 1,000 levels, and 10,000 runs with 1,000,000 holds in all. Past that they get 409.
