@@ -57,6 +57,8 @@ pub fn replay(layout: Layout, recording: Recording) -> Replay {
   for played, buttons in recording.each_frame() {
     invariant path.last() == some(runner.at) and terrain.has_room(runner.at.x, runner.at.y)
     invariant identical(terrain.layout, layout) and terrain.frame == played
+
+    // Nothing overflows, because there are few frames and each moves the runner only so far.
     invariant runner.has_footing_in(layout) and runner.at.is_within((played + 1) * longest_step)
     invariant every frame in 1..path.size { avoids_walls(layout, path[frame - 1], path[frame]) }
     invariant every frame in 1..path.size { not touches_goal(layout, path[frame]) }
