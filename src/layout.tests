@@ -34,3 +34,11 @@ test "there are at most 32 platforms, and they stay inside the level" {
   expect not accepts([Platform { ..widest, row: 2 }])
   expect not accepts([Platform { ..widest, to_row: 2 }])
 }
+
+test "a platform takes 1 to 3,600 frames each way" {
+  (frames, fits) = each((0, false), (1, true), (3_600, true), (3_601, false))
+  platform =
+    json.encode(Platform { column: 0, row: 0, to_column: 1, to_row: 0, width: 1, frames: 7 })
+  body = `{"rows":["SG"],"platforms":[` + platform.replace("7", "{frames}") + "]}"
+  expect (json.try_decode<Layout>(body) is not none) == fits
+}

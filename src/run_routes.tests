@@ -1,6 +1,6 @@
 import tasks
 import server/scenarios { anonymous, power_loss, start }
-import ./scenes { listed, places, share, sign_up, stroll, sync, with_server }
+import ./scenes { listed, pages, places, share, sign_up, stroll, sync, with_server }
 
 with scenarios
 
@@ -85,5 +85,30 @@ test "deleting a record brings back the next best run, and deleting the last unl
     expect places(level) == "1 ann 30" and listed() == [level]
     _ = ann.delete(next)
     expect places(level) == "" and listed().is_empty()
+  })
+}
+
+fn run_ids(page: scenarios.Reply) -> List<Text> {
+  List.filled_by(page.int_at("runs.size"), i => page.text_at("runs.{i}.id"))
+}
+
+test "`next` leads through each of a player's runs in a level once, and to nobody else's" {
+  with_server(() => {
+    (ann, bo) = (sign_up("ann"), sign_up("bo"))
+    (level, other_level) = (share(ann, stroll), share(ann, stroll))
+    anns = List.filled_by(5, i => sync(ann, level, "R1{i}").text_at("run.id"))
+    bos = List.filled_by(2, i => sync(bo, level, "L1{i}").text_at("run.id"))
+    _ = sync(ann, other_level, "J1")
+
+    runs = "/levels/{level}/runs"
+    shown = pages(ann, "{runs}?limit=2").map(run_ids)
+    expect shown.map(page => page.size) == [2, 2, 1]
+    expect shown.flat_map(page => page).sorted() == anns.sorted()
+
+    // Another player's cursor leads to the caller's own first page.
+    for (player, other, own) in [(ann, bo, anns), (bo, ann, bos)] {
+      borrowed = other.get("{runs}?limit=1").text_at("next")
+      expect run_ids(player.get("{runs}?from={borrowed}")).sorted() == own.sorted()
+    }
   })
 }

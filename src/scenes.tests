@@ -54,3 +54,13 @@ pub fn level_ids(reply: Reply) -> List<Text> {
 }
 
 pub fn listed() -> List<Text> { level_ids(anonymous().get("/levels")) }
+
+// Every page of a list, found by following `next`. `path` already has a query string.
+pub fn pages(client: TestClient, path: Str) -> List<Reply> {
+  var found: List<Reply> = [client.get(path)]
+  while found.last() is some(page) and page.json_at("next") != "null" {
+    found.push(client.get("{path}&from={page.text_at("next")}"))
+  }
+
+  found
+}

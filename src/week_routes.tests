@@ -47,6 +47,17 @@ test "only a curator picks, and only listed levels, each once" {
   })
 }
 
+test "a week has at most 50 picks" {
+  with_server(() => {
+    (ann, curator) = (sign_up("ann"), log_in("curator"))
+    levels = List.filled_by(51, _ => share_listed(ann))
+    expect choose(curator, "2027-03-01", levels[..50]).status() == 200
+    refused = choose(curator, "2027-03-01", levels)
+    expect refused.status() == 400 and refused.contains("at most 50")
+    expect this_week() == levels[..50]
+  })
+}
+
 test "a pick is hidden while its author can't finish it" {
   with_server(() => {
     ann = sign_up("ann")

@@ -1,0 +1,27 @@
+import server/scenarios
+import ./scenes { pages, share, sign_up, stroll, sync, with_server }
+
+with scenarios
+
+test "every list takes a limit of 1 to 200" {
+  with_server(() => {
+    ann = sign_up("ann")
+    level = "/levels/{share(ann, stroll)}"
+    for list in ["/levels", "/me/levels", "{level}/runs", "{level}/ranking"] {
+      statuses = [0, 1, 200, 201].map(limit => ann.get("{list}?limit={limit}").status())
+      expect statuses == [400, 200, 200, 400]
+    }
+  })
+}
+
+test "a page has 50 items, unless up to 200 are asked for" {
+  with_server(() => {
+    ann = sign_up("ann")
+    level = share(ann, stroll)
+    for frames in 1..=201 { _ = sync(ann, level, "L{frames}") }
+
+    runs = "/levels/{level}/runs"
+    expect ann.get(runs).int_at("runs.size") == 50
+    expect pages(ann, "{runs}?limit=200").map(page => page.int_at("runs.size")) == [200, 1]
+  })
+}
