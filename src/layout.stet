@@ -66,6 +66,11 @@ pub fn Layout.height(self) -> Int { @rows.size }
 
 // A level is walled in above and at both sides, and open below.
 pub fn Layout.tile_at(self, column: Int, row: Int) -> Tile {
+  // The claims about walls and goals all read the level through this function.
+  claim if 0 <= row < @rows.size and 0 <= column < @rows[0].size {
+    result.symbol == @rows[row][column]
+  }
+
   if row < 0 or not (0 <= column < @rows[0].size) { return :wall }
   if row >= @rows.size { return :air }
   tile_for(@rows[row][column]) else panic("a Row has only known tiles")

@@ -2,7 +2,9 @@
 // every stored time depends on them, so they can't be changed casually.
 import ./layout { Layout, max_columns, max_rows, Platform }
 import ./recording { Buttons, max_frames }
-import ./terrain { far, Point, runner_height, runner_width, Terrain, tile_of, tile_size }
+import ./terrain {
+  far, is_at_start, Point, runner_height, runner_width, stands_on, Terrain, tile_of, tile_size,
+}
 
 // Speeds are in units a frame, and a negative vertical speed is upward.
 const run_speed = 40
@@ -34,7 +36,7 @@ pub spec fn Runner.has_footing_in(self, layout: Layout) -> Bool {
 
 // The runner starts in the middle of the start tile, with their feet on its bottom edge.
 pub fn Runner.new(terrain: Terrain) -> Runner {
-  claim terrain.has_room(result.at.x, result.at.y)
+  claim is_at_start(terrain.layout, result.at) and terrain.has_room(result.at.x, result.at.y)
   claim result.at.is_within(longest_step) and result.has_footing_in(terrain.layout)
   claim never panics
 
@@ -62,6 +64,16 @@ pub fn Runner.step(edit self, edit terrain: Terrain, buttons: Buttons) {
 
   // Whatever their speed or their platform's, the runner never enters a tile that's solid.
   claim if (old terrain).has_room(old @at.x, old @at.y) { terrain.has_route(old @at, @at) }
+
+  // A floor only starts to crumble under the runner's feet, and that's never undone or put off.
+  claim if (old terrain).has_room(old @at.x, old @at.y) {
+    every column: Int, row: Int {
+      terrain.trodden_in.get((column, row)) == (old terrain).trodden_in.get((column, row))
+        or (not (old terrain).trodden_in.has((column, row))
+          and terrain.trodden_in.get((column, row)) == terrain.frame
+          and stands_on(@at, column, row))
+    }
+  }
 
   terrain.next_frame()
   @steer(buttons)

@@ -2,7 +2,7 @@
 import ./layout { Layout }
 import ./physics { has_fallen, longest_step, Runner }
 import ./recording { Recording }
-import ./terrain { overlaps, Point, Terrain, touches_goal }
+import ./terrain { is_at_start, overlaps, Point, stands_on, Terrain, touches_goal }
 
 pub type Ending = finished | fell | out_of_presses
 
@@ -21,15 +21,34 @@ pub fn Replay.outcome(self) -> Outcome { Outcome { ending: @ending, frames: @pat
 // The path as it's sent.
 pub fn Replay.pairs(self) -> List<(Int, Int)> { @path.map(at => (at.x, at.y)) }
 
-spec fn is_outside_walls(layout: Layout, x: Int, y: Int) -> Bool {
+// Whether the runner had stood on this tile long enough before this frame for it to be gone.
+spec fn has_worn_out(path: [Point], frame: Int, column: Int, row: Int) -> Bool {
+  any stood in 1..path.size { stood + 21 <= frame and stands_on(path[stood], column, row) }
+}
+
+// Whether a runner may be at (x, y) during this frame. It goes by the layout and the path alone,
+// and trusts nothing that the physics remember.
+spec fn is_clear(layout: Layout, path: [Point], frame: Int, x: Int, y: Int) -> Bool {
   every column: Int, row: Int {
-    if overlaps(x, y, column, row) { layout.tile_at(column, row) is not :wall | :spring }
+    if overlaps(x, y, column, row) {
+      match layout.tile_at(column, row) {
+        :wall | :spring => false
+        :crumbling => has_worn_out(path, frame, column, row)
+        :air | :start | :goal => true
+      }
+    }
   }
 }
 
-spec fn avoids_walls(layout: Layout, from: Point, to: Point) -> Bool {
-  (every x in min(from.x, to.x)..=max(from.x, to.x) { is_outside_walls(layout, x, from.y) })
-    and every y in min(from.y, to.y)..=max(from.y, to.y) { is_outside_walls(layout, to.x, y) }
+spec fn is_clear_move(layout: Layout, path: [Point], frame: Int, from: Point, to: Point) -> Bool {
+  (every x in min(from.x, to.x)..=max(from.x, to.x) { is_clear(layout, path, frame, x, from.y) })
+    and every y in min(from.y, to.y)..=max(from.y, to.y) { is_clear(layout, path, frame, to.x, y) }
+}
+
+spec fn is_clear_path(layout: Layout, path: [Point]) -> Bool {
+  every frame in 1..path.size {
+    is_clear_move(layout, path, frame, path[frame - 1], path[frame])
+  }
 }
 
 pub fn replay(layout: Layout, recording: Recording) -> Replay {
@@ -37,10 +56,10 @@ pub fn replay(layout: Layout, recording: Recording) -> Replay {
   claim never panics
   claim terminates
 
-  // No part of the path goes through a wall or a spring. `Runner.step` covers crumbling floors too.
-  claim every frame in 1..result.path.size {
-    avoids_walls(layout, result.path[frame - 1], result.path[frame])
-  }
+  // The path begins inside the start tile, and no part of it goes through a wall, a spring or a
+  // floor that hasn't crumbled.
+  claim is_at_start(layout, result.path[0])
+  claim is_clear_path(layout, result.path)
 
   // A run finishes just when it reaches the goal, and no frame is counted after that.
   claim result.path.size >= 2
@@ -60,11 +79,12 @@ pub fn replay(layout: Layout, recording: Recording) -> Replay {
 
     // Nothing overflows, because there are few frames and each moves the runner only so far.
     invariant runner.has_footing_in(layout) and runner.at.is_within((played + 1) * longest_step)
-    invariant every frame in 1..path.size { avoids_walls(layout, path[frame - 1], path[frame]) }
+    invariant path.size == played + 1 and is_at_start(layout, path[0])
+    invariant is_clear_path(layout, path) and was_trodden_along(terrain, path)
     invariant every frame in 1..path.size { not touches_goal(layout, path[frame]) }
 
     runner.step(edit terrain, buttons)
-    proof route_avoids_walls(terrain, path[path.size - 1], runner.at)
+    proof route_extends_clear_path(terrain, path, runner.at)
     path.push(runner.at)
     if touches_goal(layout, runner.at) { return Replay { ending: :finished, path } }
     if has_fallen(layout, runner.at) { return Replay { ending: :fell, path } }
@@ -73,7 +93,30 @@ pub fn replay(layout: Layout, recording: Recording) -> Replay {
   Replay { ending: :out_of_presses, path }
 }
 
-proof fn route_avoids_walls(terrain: Terrain, from: Point, to: Point) {
-  require terrain.has_route(from, to)
-  claim avoids_walls(terrain.layout, from, to)
+// Whether each floor that has begun to crumble was under the runner's feet when it began.
+spec fn was_trodden_along(terrain: Terrain, path: [Point]) -> Bool {
+  every column: Int, row: Int {
+    if terrain.trodden_in.get((column, row)) is some(frame) {
+      1 <= frame < path.size and stands_on(path[frame], column, row)
+    }
+  }
+}
+
+proof fn route_extends_clear_path(terrain: Terrain, path: [Point], to: Point) {
+  require path.size >= 1, terrain.frame == path.size, is_clear_path(terrain.layout, path)
+  require terrain.has_route(path[path.size - 1], to), was_trodden_along(terrain, path + [to])
+  claim is_clear_path(terrain.layout, path + [to])
+
+  longer = path + [to]
+  prove every frame: Int, column: Int, row: Int {
+    if has_worn_out(path, frame, column, row) { has_worn_out(longer, frame, column, row) }
+  }
+
+  prove every frame: Int, x: Int, y: Int {
+    if is_clear(terrain.layout, path, frame, x, y) { is_clear(terrain.layout, longer, frame, x, y) }
+  }
+
+  prove every x: Int, y: Int {
+    if terrain.has_room(x, y) { is_clear(terrain.layout, longer, path.size, x, y) }
+  }
 }

@@ -28,15 +28,18 @@ pub type Terrain {
   pub readonly layout: read Layout,
   pub readonly frame: Size = 0,
   // the frame in which a crumbling floor was first stood on
-  trodden_in: Map<(Int, Int), Size> = Map(),
+  pub readonly trodden_in: Map<(Int, Int), Size> = Map(),
 }
 
 pub fn Terrain.new(layout: Layout) -> Terrain { Terrain { layout } }
 
 pub fn Terrain.is_solid(self, column: Int, row: Int) -> Bool {
   claim if @layout.tile_at(column, row) is :wall | :spring { result }
-  claim if @layout.tile_at(column, row) is :crumbling and not @trodden_in.has((column, row)) {
-    result
+  claim if @layout.tile_at(column, row) is :air | :start | :goal { not result }
+
+  // The 21 is from PHYSICS.md, so that a slip in `frames_to_crumble` is noticed.
+  claim if @layout.tile_at(column, row) is :crumbling {
+    result == not (@trodden_in.get((column, row)) is some(trodden) and @frame >= trodden + 21)
   }
 
   match @layout.tile_at(column, row) {
@@ -69,6 +72,18 @@ pub spec fn overlaps(x: Int, y: Int, column: Int, row: Int) -> Bool {
     and x < (column + 1) * tile_size
     and row * tile_size < y + runner_height
     and y < (row + 1) * tile_size
+}
+
+// Whether the feet of a runner at this point are on top of this tile.
+pub spec fn stands_on(at: Point, column: Int, row: Int) -> Bool {
+  at.y + runner_height == row * tile_size and overlaps(at.x, at.y + 1, column, row)
+}
+
+// Whether a runner at this point is wholly inside the start tile.
+pub spec fn is_at_start(layout: Layout, at: Point) -> Bool {
+  every column: Int, row: Int {
+    if overlaps(at.x, at.y, column, row) { layout.tile_at(column, row) is :start }
+  }
 }
 
 pub spec fn Terrain.has_room(self, x: Int, y: Int) -> Bool {
