@@ -1,5 +1,5 @@
 // A level's ranking, which has each player's record in the level as it is now.
-import ./recording { max_frames }
+import server/store
 import ./state { Record, State }
 
 // A level's id and its revision.
@@ -7,23 +7,104 @@ pub type Board = (Text, Int)
 
 pub fn board_of(state: State, id: Str) -> Board { (id, state.level(id).revision) }
 
+type RecordKey = (Text, Text)
+type Position = (Text, Int, Int)  // a board, and a time on it
+
+// A walk through some records, fastest first.
+pub type Records = store.Iter<RecordKey, Record, store.InMemory, store.ByIndex<Position>>
+
+pub fn records_on(state: State, board: Board) -> Records {
+  state.records.all_by(it => it.board).under(board)
+}
+
+// Whether this row is on the board, and is really faster than `to_beat` if there's one.
+spec fn is_ahead(key: RecordKey, record: Record, board: Board, to_beat: Int?) -> Bool {
+  key.0 == board.0
+    and record.revision == board.1
+    and if to_beat is some(frames) { record.frames < frames }
+}
+
+fn faster_than(state: State, board: Board, frames: Int) -> Records {
+  claim if result.keys() returns keys {
+    every key: RecordKey {
+      keys.has(key)
+        == (state.records.row(key) is some(record) and is_ahead(key, record, board, frames))
+    }
+  }
+
+  records_on(state, board).before(position(board, frames))
+}
+
+fn position(board: Board, frames: Int) -> store.Prefix<Position> {
+  claim every other: Int {
+    result.follows((board.0, board.1, other)) == (other < frames)
+  } by {
+    positions_are_in_order(board.0, board.1, frames, other)
+  }
+
+  (board.0, board.1, frames)
+}
+
+spec fn as_prefix(at: Position) -> store.Prefix<Position> { at }
+
+// The prover only finds how the index orders three parts when it's asked about one pair of keys.
+proof fn positions_are_in_order(id: Text, revision: Int, frames: Int, other: Int) {
+  claim as_prefix((id, revision, frames)).follows((id, revision, other)) == (other < frames)
+}
+
 // Players who tie share a rank.
 pub fn rank_of(state: State, board: Board, frames: Int) -> Int {
-  1 + state.records.all_by(it => it.board).under(board).before((board.0, board.1, frames)).count()
+  // `faster_than` is proved to have just these rows, but the store tells a proof nothing about
+  // `count` on a walk by an index. Listing the rows instead would make a low rank slow.
+  tested claim result
+    == 1 + state.records.all()
+      .under(board.0)
+      .values()
+      .count(record => { record.revision == board.1 and record.frames < frames })
+
+  1 + faster_than(state, board, frames).count()
+}
+
+// Whether a record is really faster than this player's own, if they have one.
+pub spec fn beats(state: State, id: Str, player: Str, record: Record) -> Bool {
+  if state.record(id, player) is some(own) { record.frames < own.frames }
 }
 
 // Returns the player whose ghost this one should chase, and their record. That's the slowest record
 // that beats their own, or the slowest of all if they have none yet.
 pub fn rival_of(state: State, id: Str, player: Str) -> (Text, Record)? {
-  // A ghost is a record in the level as it is now, and is really faster than the player's own.
-  tested claim if succeeds and result is some((rival, record)) {
-    state.record(id, rival) == some(record)
-      and if state.record(id, player) is some(own) { record.frames < own.frames }
+  claim succeeds == state.levels.has(id)
+
+  // A ghost is someone else's record in the level as it is now, and is really faster.
+  claim if succeeds and result is some((rival, record)) {
+    rival != player and state.record(id, rival) == some(record) and beats(state, id, player, record)
   }
 
-  board = board_of(state, id)
-  to_beat = state.record(id, player)?.frames else max_frames + 1
-  faster = state.records.all_by(it => it.board).under(board).before((id, board.1, to_beat))
-  ((_, rival), record) = try faster.reversed().limit(1).to_list().first()
+  // If anyone is faster then there's a ghost, and none of them is closer.
+  claim if succeeds {
+    every other: Text {
+      if state.record(id, other) is some(faster) and beats(state, id, player, faster) {
+        result is some((_, record)) and faster.frames <= record.frames
+      }
+    }
+  }
+
+  ((_, rival), record) =
+    try slowest_ahead(state, board_of(state, id), state.record(id, player)?.frames)
   (rival, record)
+}
+
+fn slowest_ahead(state: State, board: Board, to_beat: Int?) -> (RecordKey, Record)? {
+  claim if result is some((key, record)) {
+    state.records.row(key) == some(record) and is_ahead(key, record, board, to_beat)
+  }
+
+  claim every key: RecordKey {
+    if state.records.row(key) is some(other) and is_ahead(key, other, board, to_beat) {
+      result is some((_, record)) and other.frames <= record.frames
+    }
+  }
+
+  frames = to_beat else return records_on(state, board).reversed().limit(1).to_list().first()
+  faster_than(state, board, frames).reversed().limit(1).to_list().first()
 }

@@ -110,3 +110,37 @@ test "once old runs have been tried again, everything matches a plain model" (st
     expect_same(state, model, level)
   }
 }
+
+// Few values, so that times tie, and so that neighboring boards have records too.
+type Few = Int where 0 <= it <= 3
+
+test "a rank counts the faster records on its own board, and no others" (
+  rows: List<(Few, u8, Few, Few)>,
+) {
+  var state = State {}, model = Map<(Int, u8), (Int, Int)>()
+  for (level, player, revision, frames) in rows {
+    state.records.put(("{level}", "{player}"), Record { run: "run", revision, frames })
+    model[(level, player)] = (revision, frames)
+  }
+
+  for (level, _), (revision, frames) in model {
+    faster =
+      model.count((key, other) => key.0 == level and other.0 == revision and other.1 < frames)
+    expect rank_of(state, ("{level}", revision), frames) == faster + 1
+  }
+}
+
+test "ranks are right on a board of thousands" {
+  var state = State {}
+  for player in 0..3_000 {
+    state.records.put(("level", "{player}"), Record {
+      run: "run",
+      revision: 2 - player % 2,
+      frames: 1 + player / 6,
+    })
+  }
+
+  for frames in [1, 2, 250, 500] {
+    expect rank_of(state, ("level", 2), frames) == 3 * frames - 2
+  }
+}

@@ -29,9 +29,7 @@ fn show_ranking(_: Anyone, request: Request, id: Str, wanted: Wanted) -> Ranking
   players = database.members()
   database.read(request, state => {
     board = ranking.board_of(state, id)
-    page = state.records
-      .all_by(it => it.board)
-      .under(board)
+    page = ranking.records_on(state, board)
       .page(wanted.from, wanted.limit, ((_, player), record) => {
         place(state, players, id, player, record)
       })
