@@ -32,7 +32,7 @@ pub fn add_routes(edit router: http.Router<Text>) {
 
 pub data Summary is Json { id: Text, title: Text, author: Text, revision: Int, listed: Bool }
 
-pub fn summary(players: Members, id: Str, level: Level) -> Summary {
+fn summary(players: Members, id: Str, level: Level) -> Summary {
   Summary {
     id,
     title: level.title,
@@ -40,6 +40,26 @@ pub fn summary(players: Members, id: Str, level: Level) -> Summary {
     revision: level.revision,
     listed: level.is_listed,
   }
+}
+
+pub fn summaries(state: State, players: Members, ids: [Text]) -> List<Summary> {
+  claim if succeeds { result.map(shown => shown.id) == ids }
+  claim if succeeds {
+    every shown in result { is_up_to_date(state, shown) }
+  }
+
+  var all = List<Summary>()
+  for id in ids {
+    all.push(error.found(state.levels.read(id, level => summary(players, id, level))))
+  }
+
+  all
+}
+
+pub spec fn is_up_to_date(state: State, shown: Summary) -> Bool {
+  state.levels.row(shown.id) is some(level)
+    and shown.revision == level.revision
+    and shown.listed == level.is_listed
 }
 
 // `recording` is saved as a run of the author's.
@@ -73,13 +93,21 @@ data LevelList { levels: List<Summary>, next: Text? }
 LevelList is Json { writes_null = true }
 
 // Newest first.
+fn listed_levels(state: State, players: Members, wanted: Wanted) -> LevelList {
+  claim if succeeds {
+    every shown in result.levels { is_up_to_date(state, shown) and shown.listed }
+  }
+
+  listed = state.levels.all_with_key(it => it.is_listed, true).reversed()
+  page = listed.page<Text>(wanted.from, wanted.limit, (id, _) => id)
+  LevelList { levels: summaries(state, players, page.items), next: page.next }
+}
+
 fn list(_: Anyone, request: Request, wanted: Wanted) -> LevelList {
+  claim if succeeds { listed_levels returned result }
+
   players = database.members()
-  database.read(request, state => {
-    listed = state.levels.all_with_key(it => it.is_listed, true).reversed()
-    page = listed.page(wanted.from, wanted.limit, (id, level) => summary(players, id, level))
-    LevelList { levels: page.items, next: page.next }
-  })
+  database.read(request, state => listed_levels(state, players, wanted))
 }
 
 // An author sees their unlisted levels too.

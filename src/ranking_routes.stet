@@ -5,7 +5,7 @@ import server/members { Members }
 import server/verbs { Verbs }
 import ./accounts { name_of }
 import ./paging { Wanted }
-import ./ranking
+import ./ranking { board_of, rank_of, records_on, rival_of }
 import ./replay { replay }
 import ./state { database, Record, State }
 
@@ -17,30 +17,50 @@ pub fn add_routes(edit router: http.Router<Text>) {
 pub data Place is Json { rank: Int, player: Text, frames: Int }
 
 fn place(state: State, players: Members, id: Str, player: Str, record: Record) -> Place {
-  rank = ranking.rank_of(state, (id, record.revision), record.frames)
+  rank = rank_of(state, (id, record.revision), record.frames)
   Place { rank, player: name_of(players, player), frames: record.frames }
+}
+
+// Whether this shows the player's name, and their record in the level as it is now.
+spec fn is_place_of(state: State, players: Members, id: Str, player: Str, shown: Place) -> Bool {
+  state.record(id, player) is some(record)
+    and shown.frames == record.frames
+    and shown.player == name_of(players, player)
+    and shown.rank == rank_of(state, (id, record.revision), record.frames)
 }
 
 // Until `runs_to_retry` is 0, the ranking lacks some runs from before an edit.
 data Ranking { revision: Int, runs_to_retry: Int, places: List<Place>, next: Text? }
 Ranking is Json { writes_null = true }
 
-fn show_ranking(_: Anyone, request: Request, id: Str, wanted: Wanted) -> Ranking {
-  players = database.members()
-  database.read(request, state => {
-    board = ranking.board_of(state, id)
-    page = ranking.records_on(state, board)
-      .page(wanted.from, wanted.limit, ((_, player), record) => {
-        place(state, players, id, player, record)
-      })
-
-    Ranking {
-      revision: board.1,
-      runs_to_retry: state.runs_to_retry(id),
-      places: page.items,
-      next: page.next,
+fn ranking_page(state: State, players: Members, id: Str, wanted: Wanted) -> Ranking {
+  // No time from an old layout is ranked. A proof only learns which rows a walk by an index has
+  // from its `keys`, so this supposes that the store can list those without a panic.
+  claim if succeeds and records_on(state, board_of(state, id)).keys() returns _ {
+    every shown in result.places {
+      any player: Text { is_place_of(state, players, id, player, shown) }
     }
-  })
+  }
+
+  board = board_of(state, id)
+  page = records_on(state, board).page(wanted.from, wanted.limit, (key, record) => (key, record))
+  prove if records_on(state, board).keys() returns keys {
+    every (key, record) in page.items { keys.has(key) and state.record(id, key.1) == some(record) }
+  }
+
+  Ranking {
+    revision: board.1,
+    runs_to_retry: state.runs_to_retry(id),
+    places: page.items.map((((_, player), record)) => place(state, players, id, player, record)),
+    next: page.next,
+  }
+}
+
+fn show_ranking(_: Anyone, request: Request, id: Str, wanted: Wanted) -> Ranking {
+  claim if succeeds { ranking_page(id: id) returned result }
+
+  players = database.members()
+  database.read(request, state => ranking_page(state, players, id, wanted))
 }
 
 // A ghost has the rival's path and not their buttons, which anyone could upload as their own.
@@ -51,9 +71,28 @@ pub data Standing { revision: Int, runs_to_retry: Int, best: Place?, ghost: Ghos
 pub Standing is Json { writes_null = true }
 
 pub fn standing(state: State, players: Members, id: Str, player: Str) -> Standing {
+  claim if succeeds {
+    match result.best {
+      some(shown) => is_place_of(state, players, id, player, shown)
+      none => state.record(id, player) is none
+    }
+  }
+
+  // The ghost is the rival's place, and the path of the run that earned it.
+  claim if succeeds and rival_of(state, id, player) returns found {
+    match found {
+      some((rival, record)) => result.ghost is some(ghost)
+        and is_place_of(state, players, id, rival, ghost.rival)
+        and state.levels.row(id) is some(level)
+        and state.runs.row((id, rival, record.run)) is some(run)
+        and ghost.path == replay(level.layout, run.recording).pairs()
+      none => result.ghost is none
+    }
+  }
+
   level = state.level(id)
   best = state.record(id, player).map(record => place(state, players, id, player, record))
-  ghost = ranking.rival_of(state, id, player).map(((rival, record)) => {
+  ghost = rival_of(state, id, player).map(((rival, record)) => {
     run = state.runs.get((id, rival, record.run)) else panic("a record has its run")
     path = replay(level.layout, run.recording).pairs()
     Ghost { rival: place(state, players, id, rival, record), path }
@@ -63,6 +102,8 @@ pub fn standing(state: State, players: Members, id: Str, player: Str) -> Standin
 }
 
 fn show_standing(caller: SignedIn<Text>, request: Request, id: Str) -> Standing {
+  claim if succeeds { standing(id: id, player: caller.id) returned result }
+
   players = database.members()
   database.read(request, state => standing(state, players, id, caller.id))
 }

@@ -6,7 +6,7 @@ import time { Date }
 import server/http { Anyone, Request, Response, Staff }
 import server/members { Members }
 import server/verbs { Verbs }
-import ./level_routes { Summary, summary }
+import ./level_routes { is_up_to_date, summaries, Summary }
 import ./state { database, Picks, State }
 
 pub fn add_routes(edit router: http.Router<Text>) {
@@ -19,16 +19,28 @@ data Week is Json { monday: Date, levels: List<Summary> }
 
 // A pick is left out for as long as an edit has unlisted it.
 fn week(state: State, players: Members, monday: Date) -> Week {
+  claim if succeeds {
+    every shown in result.levels { is_up_to_date(state, shown) and shown.listed }
+  }
+
+  claim if succeeds {
+    result.levels.map(shown => shown.id)
+      == (state.weeks.row(monday) else []).filter(id => state.is_listed(id))
+  }
+
   picks = state.weeks.get(monday) else return Week { monday, levels: [] }
-  picked = picks.map(id => summary(players, id, state.level(id)))
-  Week { monday, levels: picked.filter(level => level.listed) }
+  Week { monday, levels: summaries(state, players, picks.filter(id => state.is_listed(id))) }
 }
 
 fn show_current(caller: Anyone, request: Request) -> Week {
+  claim if succeeds { week returned result }
+
   show(caller, request, time.date(Clock.now()))
 }
 
 fn show(_: Anyone, request: Request, date: Date) -> Week {
+  claim if succeeds { week(monday: date.monday()) returned result }
+
   players = database.members()
   database.read(request, state => week(state, players, date.monday()))
 }
