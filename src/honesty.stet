@@ -1,13 +1,14 @@
 // What's true of all the stored rows at once. A new server starts out this way, and `State.rules`
 // requires a proof that every route and job keeps it so.
 import ./replay { replay }
-import ./state { State }
+import ./state { RunKey, State }
 
 pub spec fn is_honest(state: State) -> Bool {
   has_true_outcomes(state)
     and has_earned_records(state)
     and has_best_records(state)
     and has_cleared_listings(state)
+    and has_scheduled_retries(state)
 }
 
 // A run that has been tried in the level as it is now has its replay's outcome.
@@ -59,6 +60,13 @@ pub spec fn has_cleared_listings(state: State) -> Bool {
     if state.levels.row(id) is some(level) {
       level.is_listed == (state.records.row((id, level.author))?.revision == level.revision)
     }
+  }
+}
+
+// A run that's waiting to be tried again has a batch coming for it.
+pub spec fn has_scheduled_retries(state: State) -> Bool {
+  every key: RunKey {
+    if state.is_stale(key) { state.levels.row(key.0)?.retry_at is not none }
   }
 }
 

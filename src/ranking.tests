@@ -40,14 +40,14 @@ type Step =
 
 type Model { shapes: List<Shape> = [:near, :near], kept: List<(LevelName, Player, Presses)> = [] }
 
-fn Model.best(self, level: LevelName, player: Player) -> Int? {
-  times = Presses.all.filter(presses => @kept.has((level, player, presses))).filter_map(presses => {
+fn Model.times(self, level: LevelName, player: Player) -> List<Int> {
+  Presses.all.filter(presses => @kept.has((level, player, presses))).filter_map(presses => {
     (ending, path) = handheld.play(@shapes[Int(level)].layout(), presses.recording())
     if ending == "finished" { path.size - 1 } else { none }
   })
-
-  times.min()
 }
+
+fn Model.best(self, level: LevelName, player: Player) -> Int? { @times(level, player).min() }
 
 fn take_step(edit state: State, edit model: Model, step: Step) {
   now = Moment.epoch()
@@ -92,6 +92,14 @@ fn expect_same(state: State, model: Model, level: LevelName) {
   }
 }
 
+// While old runs are waiting, a record may be missing or too slow, but it's still a real time.
+fn expect_no_old_times(state: State, model: Model, level: LevelName) {
+  for player in Player.all {
+    record = state.record(level.name, player.name) else continue
+    expect model.times(level, player).has(record.frames)
+  }
+}
+
 test "once old runs have been tried again, everything matches a plain model" (steps: List<Step>) {
   var state = State {}, model = Model {}
   for level in LevelName.all {
@@ -102,7 +110,18 @@ test "once old runs have been tried again, everything matches a plain model" (st
     })
   }
 
-  for step in steps { take_step(edit state, edit model, step) }
+  for step in steps {
+    take_step(edit state, edit model, step)
+    for level in LevelName.all {
+      // Whenever a ranking is called complete, it has to be.
+      is_complete = state.runs_to_retry(level.name) == 0
+      if is_complete {
+        expect_same(state, model, level)
+      } else {
+        expect_no_old_times(state, model, level)
+      }
+    }
+  }
 
   for level in LevelName.all {
     take_step(edit state, edit model, :finish_retries(level))

@@ -91,21 +91,63 @@ const frames_in_batch = 30_000
 pub fn retry_batch(edit state: State, id: Str, now: Moment) {
   claim if succeeds and is_honest(old state) { is_honest(state) }
 
+  // Every batch leaves fewer runs waiting, so the batches come to an end.
+  claim succeeds == (old state).levels.has(id)
+  claim every key: RunKey {
+    if state.is_stale(key) { (old state).is_stale(key) }
+  }
+
+  claim if succeeds and (old state).has_stale_runs(id) {
+    any key: RunKey {
+      key.0 == id and (old state).is_stale(key) and is_tried(state, key)
+    }
+  }
+
+  // There's another batch just when it has something to do.
+  claim if succeeds {
+    state.levels.row(id)?.retry_at == if state.has_stale_runs(id) { some(now + 1ms) } else { none }
+  }
+
   var frames = 0
-  for key in state.stale_runs(id, runs_in_batch) {
+  keys = state.stale_runs(id, runs_in_batch)
+  for done, key in keys {
+    invariant if is_honest(old state) { is_honest(state) }
+    invariant only_tries(old state, state)
+    invariant if done == 0 { frames == 0 } else { is_tried(state, keys[0]) }
+
     if frames >= frames_in_batch { break }
     retry(edit state, key)
     frames += state.run(key).recording.frames()
   }
 
   var level = state.level(id)
-  level.retry_at = if state.runs_to_retry(id) == 0 { none } else { now + 1ms }
+  left = state.stale_runs(id, 1).first()
+  level.retry_at = if left is none { none } else { now + 1ms }
   state.levels.put(id, level)
+  prove if left is some(key) { state.is_stale(key) }
+}
+
+spec fn is_tried(state: State, key: RunKey) -> Bool {
+  state.runs.row(key) is some(run) and state.levels.row(key.0)?.revision == run.revision
+}
+
+// Whether the levels have the same revisions, and each run is either as it was or has been tried.
+spec fn only_tries(before: State, after: State) -> Bool {
+  (every id: Text {
+    after.levels.row(id)?.revision == before.levels.row(id)?.revision
+  })
+    and every key: RunKey {
+      after.runs.row(key)?.recording == before.runs.row(key)?.recording
+        and (after.runs.row(key)?.revision == before.runs.row(key)?.revision
+          or is_tried(after, key))
+    }
 }
 
 // Replays a run, unless that's been done since the level's last edit.
 fn retry(edit state: State, key: RunKey) {
   claim if succeeds and is_honest(old state) { is_honest(state) }
+  claim succeeds == ((old state).runs.has(key) and (old state).levels.has(key.0))
+  claim only_tries(old state, state) and if succeeds { is_tried(state, key) }
 
   run = state.run(key)
   if run.revision != state.level(key.0).revision {

@@ -1,6 +1,7 @@
 import tasks
 import server/scenarios { anonymous, becomes_true, TestClient }
 import ./scenes { draft, listed, places, share, sign_up, stroll, sync, with_server }
+import ./state { Level }
 
 with scenarios
 
@@ -115,4 +116,36 @@ test "whatever fails during an edit, every run ends up tried in the level that's
     expect is_edited or reply.end is not :status(200)
     expect places(level) == if is_edited { "1 bo 32" } else { "1 bo 26" }
   })
+}
+
+// Returns how many runs were still waiting after each batch, in a level that had these recordings
+// before its edit.
+fn waiting_after_each_batch(recordings: [Text]) -> List<Int> {
+  now = Moment.epoch()
+  var state = State {}, waiting = List<Int>()
+  state.levels.insert("level", Level {
+    author: "ann",
+    title: "A level",
+    layout: Layout { rows: ["SG"] },
+  })
+
+  for text in recordings {
+    presses = recording.parse(text) else panic("not a recording")
+    _ = add_run(edit state, ("level", "bo", presses.id()), presses, now)
+  }
+
+  change_layout(edit state, "level", Layout { rows: ["GS"] }, now)
+  while state.level("level").retry_at is not none {
+    retry_batch(edit state, "level", now)
+    waiting.push(state.runs_to_retry("level"))
+  }
+
+  waiting
+}
+
+test "a batch ends after 200 runs, or once it has tried 30,000 frames" {
+  expect waiting_after_each_batch([]) == [0]
+  expect waiting_after_each_batch(List.filled_by(401, i => "L{1 + i % 30} R{1 + i / 30}"))
+    == [201, 1, 0]
+  expect waiting_after_each_batch(List.filled_by(5, i => "L{i + 1} R{14_999 - i}")) == [3, 1, 0]
 }

@@ -100,13 +100,51 @@ pub fn State.record(self, id: Str, player: Str) -> Record? {
   if @revision(id) == record.revision { record } else { none }
 }
 
-// The first `limit` runs that haven't been tried since the level's last edit.
-pub fn State.stale_runs(self, id: Str, limit: Int) -> List<RunKey> {
+// Whether there's such a run, and it hasn't been tried since its level's last edit.
+pub spec fn State.is_stale(self, key: RunKey) -> Bool {
+  @runs.row(key) is some(run)
+    and @levels.row(key.0) is some(level)
+    and run.revision < level.revision
+}
+
+pub spec fn State.has_stale_runs(self, id: Str) -> Bool {
+  any key: RunKey { key.0 == id and @is_stale(key) }
+}
+
+// The first `limit` of a level's stale runs.
+pub fn State.stale_runs(self, id: Str, limit: u16) -> List<RunKey> {
+  claim every key in result { key.0 == id and @is_stale(key) }
+  claim if limit >= 1 { result.is_empty() == not @has_stale_runs(id) } by {
+    prove if result.size > 0 { result[0].0 == id and @is_stale(result[0]) }
+  }
+
   revision = @revision(id) else return []
   @runs.all_by(it => it.tried_in).under(id).before((id, revision)).limit(limit).keys()
 }
 
 pub fn State.runs_to_retry(self, id: Str) -> Int {
+  // A ranking isn't called complete while a run is still waiting. The proof counts the level's runs
+  // by their keys, so it supposes that the store can list those without a panic.
+  claim if @runs.keys_in(:under(id)) returns _ and @has_stale_runs(id) { result > 0 } by {
+    tried_runs_are_fewer(self, id, @revision(id) else 0, @runs.keys_in(:under(id)))
+  }
+
   revision = @revision(id) else return 0
   @runs.count_under(id) - @runs.count_by(it => it.tried_in, (id, revision))
+}
+
+proof fn tried_runs_are_fewer(state: State, id: Str, revision: Int, all: [RunKey]) {
+  require every key: RunKey {
+    if key.0 == id and state.runs.row(key) is not none { all.has(key) }
+  }
+
+  claim every key: RunKey {
+    if key.0 == id and state.runs.row(key) is some(run) and run.revision != revision {
+      state.runs.rows_with(it => it.tried_in, (id, revision)).size() < all.size
+    }
+  }
+
+  tried = state.runs.rows_with(it => it.tried_in, (id, revision)).keys()
+  prove every key in tried { key.0 == id and state.runs.row(key)?.revision == revision }
+  pigeonhole(tried, key => key, all)
 }
