@@ -1,5 +1,5 @@
 // The rules that are tested after every change, whichever route or job made it. A change that
-// breaks one saves nothing.
+// breaks one saves nothing. Where there's a `proved require`, no route or job can even try to.
 import server/saved_state { Tx }
 import ./replay { replay }
 import ./state { curator_role, Level, State }
@@ -14,13 +14,15 @@ pub fn guard(before: State, after: State, edit tx: Tx) {
     level.author == earlier.author and (level.author == tx.user_id or is_unedited(earlier, level))
   })
 
-  tx.guard_rule("only its author writes a level", by_author)
+  kept_by_author = tx.keeps_rule("only its author writes a level", by_author)
+  proved require kept_by_author
 
   by_player = runs.all_changes(before.runs, ((_, player, _), was, now) => {
     player == tx.user_id or was?.recording == now?.recording
   })
 
-  tx.guard_rule("only its player writes a run", by_player)
+  kept_by_player = tx.keeps_rule("only its player writes a run", by_player)
+  proved require kept_by_player
 
   is_replayed = runs.all_changes(before.runs, ((id, _, _), _, now) => {
     run = now else return true
@@ -45,7 +47,8 @@ pub fn guard(before: State, after: State, edit tx: Tx) {
     level.revision == earlier.revision + if level.layout == earlier.layout { 0 } else { 1 }
   })
 
-  tx.guard_rule("a new layout is a new revision", is_revised)
+  kept_is_revised = tx.keeps_rule("a new layout is a new revision", is_revised)
+  proved require kept_is_revised
 
   is_scheduled = levels.all_changes(before.levels, (id, _, now) => {
     now?.retry_at is not none or after.runs_to_retry(id) == 0
@@ -54,7 +57,16 @@ pub fn guard(before: State, after: State, edit tx: Tx) {
   tx.guard_rule("every old run is tried again", is_scheduled)
 
   by_curator = weeks.all_changes(before.weeks, (_, _, _) => tx.role >= curator_role)
-  tx.guard_rule("only a curator picks the weekly levels", by_curator)
+  kept_by_curator = tx.keeps_rule("only a curator picks the weekly levels", by_curator)
+  proved require kept_by_curator
+
+  picks_listed = weeks.all_changes(before.weeks, (_, _, now) => {
+    picks = now else return true
+    picks.all(id => after.is_listed(id))
+  })
+
+  kept_picks_listed = tx.keeps_rule("only a listed level is picked", picks_listed)
+  proved require kept_picks_listed
 
   guard_quotas(after, edit tx)
 }

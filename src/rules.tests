@@ -18,12 +18,12 @@ fn edited() -> Level {
 
 // Returns the rule that `user_id` breaks by this edit, or "" if there's none. Ann has one level,
 // and Cy has a record in it.
-fn broken_rule(user_id: Str, make_edit: fn(edit State)) -> Text {
+fn broken_rule(user_id: Str, make_edit: fn(edit State), role: Int = 0) -> Text {
   var before = State {}
   before.levels.insert("stroll", level_by("ann"))
   before.runs.insert(("stroll", "cy", "run"), run_of(12))
   before.records.insert(("stroll", "cy"), Record { run: "run", revision: 1, frames: 12 })
-  var after = copy before, tx = saved_state.fake_tx(user_id, Moment.epoch())
+  var after = copy before, tx = saved_state.fake_tx(user_id, Moment.epoch(), role)
   make_edit(edit after)
   saved_state.run_rules(before, after, edit tx)
   if tx.broken_rule is some(rule) { "{rule.text()}" } else { "" }
@@ -36,6 +36,12 @@ test "only its author writes a level" {
   expect broken_rule("bo", state => state.levels.put("stroll", level_by("bo"))) == rule
   expect broken_rule("bo", state => state.levels.put("stroll", edited())) == rule
   expect broken_rule("bo", state => state.levels.remove("stroll")) == rule
+
+  renamed = Level { ..level_by("ann"), title: "Sprint" }
+  expect broken_rule("ann", state => state.levels.put("stroll", renamed)) == ""
+  expect broken_rule(each("bo", ""), state => state.levels.put("stroll", renamed)) == rule
+  expect broken_rule("ann", state => state.levels.put("stroll", level_by("bo"))) == rule
+  expect broken_rule("ann", state => state.levels.remove("stroll")) == rule
 }
 
 fn run_of(frames: Int) -> Run {
@@ -53,6 +59,19 @@ test "only its player writes a run" {
   expect broken_rule("bo", state => state.runs.insert(key, run_of(12))) == ""
   expect broken_rule("ann", state => state.runs.insert(key, run_of(12)))
     == "only its player writes a run"
+}
+
+test "only its player removes a run, or changes its buttons" {
+  // A job is made for nobody, so its user is "".
+  user_id = each("cy", "ann", "")
+  rule = if user_id == "cy" { "" } else { "only its player writes a run" }
+  expect broken_rule(user_id, state => {
+    state.runs.remove(("stroll", "cy", "run"))
+    state.records.remove(("stroll", "cy"))
+  }) == rule
+
+  other = Run { ..run_of(12), recording: recording.parse("R98") else panic("not a recording") }
+  expect broken_rule(user_id, state => state.runs.put(("stroll", "cy", "run"), other)) == rule
 }
 
 test "a run's outcome is its replay's" {
@@ -94,10 +113,18 @@ test "every old run is tried again" {
   })) == "every old run is tried again"
 }
 
+const monday = time.Date { year: 2027, month: 3, day: 1 }
+
 test "only a curator picks the weekly levels" {
-  monday = time.Date { year: 2027, month: 3, day: 1 }
+  expect broken_rule("di", state => state.weeks.put(monday, []), curator_role) == ""
   expect broken_rule("ann", state => state.weeks.put(monday, ["stroll"]))
     == "only a curator picks the weekly levels"
+}
+
+test "only a listed level is picked" {
+  pick = each("stroll", "missing")
+  expect broken_rule("di", state => state.weeks.put(monday, [pick]), curator_role)
+    == "only a listed level is picked"
 }
 
 test "a player has at most 1,000 levels" {
