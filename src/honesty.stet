@@ -9,6 +9,7 @@ pub spec fn is_honest(state: State) -> Bool {
     and has_best_records(state)
     and has_cleared_listings(state)
     and has_scheduled_retries(state)
+    and has_no_duplicates(state)
 }
 
 // A run that has been tried in the level as it is now has its replay's outcome.
@@ -67,6 +68,15 @@ pub spec fn has_cleared_listings(state: State) -> Bool {
 pub spec fn has_scheduled_retries(state: State) -> Bool {
   every key: RunKey {
     if state.is_stale(key) { state.levels.row(key.0)?.retry_at is not none }
+  }
+}
+
+// A run is kept under its recording's id, so a player can't have the same one twice in a level.
+pub spec fn has_no_duplicates(state: State) -> Bool {
+  every key: RunKey {
+    if state.runs.row(key) is some(run) {
+      run.recording.id() returns _ and key.2 == run.recording.id()
+    }
   }
 }
 

@@ -43,6 +43,10 @@ pub Recording is FromText {
 }
 
 pub fn parse(text: Str) -> Recording? {
+  claim if result is some(parsed) {
+    every i in 1..parsed.holds.size { parsed.holds[i - 1].buttons != parsed.holds[i].buttons }
+  }
+
   var holds = List<Hold>(), total = 0
   for word in text.words() {
     var hold = try parse_hold(word)

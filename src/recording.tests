@@ -30,3 +30,8 @@ test "the same presses have the same id, however they're written" {
 test "every frame's buttons are read back as they were written" (written: Recording) {
   expect parse("{written}")?.each_frame() == some(written.each_frame())
 }
+
+test "a recording has the same id when it's sent a frame at a time" (written: Recording) {
+  frame_by_frame = written.each_frame().map(buttons => "{buttons.letters()}1").join(" ")
+  expect parse(frame_by_frame) is some(read) and parse("{written}")?.id() == read.id()
+}

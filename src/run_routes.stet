@@ -3,13 +3,15 @@
 import format
 import json { Json }
 import server/http { Request, Response, SignedIn }
+import server/members { Members }
 import server/verbs { Verbs }
+import ./honesty { is_honest }
 import ./paging { Wanted }
 import ./ranking_routes { Standing, standing }
 import ./recording { Recording }
 import ./replay { Ending, replay }
 import ./runs
-import ./state { database, Run }
+import ./state { database, Run, RunKey, State }
 
 pub fn add_routes(edit router: http.Router<Text>) {
   router.write("POST /levels/:id/runs", upload)
@@ -34,19 +36,42 @@ data Upload is Json { recording: Recording, claimed_frames: Int? = none }
 data Report { run: RunView, claim_matches: Bool?, standing: format.Flat<Standing> }
 Report is Json { writes_null = true }
 
+// Saves a run, and returns whether it's new.
+fn accept(
+  edit state: State,
+  players: Members,
+  key: RunKey,
+  sent: Upload,
+  now: Moment,
+) -> (Bool, Report) {
+  proved require sent.recording.id() returns _ and key.2 == sent.recording.id()
+  claim if succeeds and is_honest(old state) { is_honest(state) }
+
+  // The frames that are reported are those of a replay in the level as it is now.
+  claim if succeeds and is_honest(old state) {
+    state.levels.row(key.0) is some(level)
+      and state.runs.row(key) is some(run)
+      and (not result.0 or run.recording == sent.recording)
+      and result.1.run.ending == replay(level.layout, run.recording).ending
+      and result.1.run.frames == replay(level.layout, run.recording).path.size - 1
+  }
+
+  (id, player, run_id) = key
+  is_new = runs.add_run(edit state, key, sent.recording, now)
+  run = state.runs.get(key) else panic("the run has been added")
+  report = Report {
+    run: view(run_id, run, run.revision),
+    claim_matches: sent.claimed_frames.map(claimed => run.outcome.time() == claimed),
+    standing: format.Flat { value: standing(state, players, id, player) },
+  }
+
+  (is_new, report)
+}
+
 fn upload(caller: SignedIn<Text>, request: Request, id: Str, sent: Upload) -> Response {
   run_id = sent.recording.id()
   database.write(request, caller, (state, tx) => {
-    key = (id, tx.user_id, run_id)
-    is_new = runs.add_run(edit state, key, sent.recording, tx.now)
-    run = state.runs.get(key) else panic("the run has been added")
-    claim_matches = sent.claimed_frames.map(claimed => run.outcome.time() == claimed)
-    report = Report {
-      run: view(run_id, run, run.revision),
-      claim_matches,
-      standing: format.Flat { value: standing(state, tx.members, id, tx.user_id) },
-    }
-
+    (is_new, report) = accept(edit state, tx.members, (id, tx.user_id, run_id), sent, tx.now)
     http.json_of(if is_new { 201 } else { 200 }, report)
   })
 }

@@ -6,10 +6,32 @@ import ./recording { Recording }
 import ./replay { replay }
 import ./state { Record, Run, RunKey, State }
 
+pub spec fn buttons_of(state: State, key: RunKey) -> Recording? { state.runs.row(key)?.recording }
+
+// Whether no run has been lost, added or given other buttons.
+spec fn keeps_runs(before: State, after: State) -> Bool {
+  every key: RunKey { buttons_of(after, key) == buttons_of(before, key) }
+}
+
 // Replays a recording and saves it as a run. One that doesn't reach the goal is kept too, since it
 // may after an edit. Returns false if it had been saved already.
 pub fn add_run(edit state: State, key: RunKey, take recording: Recording, now: Moment) -> Bool {
+  proved require recording.id() returns _ and key.2 == recording.id()
   claim if succeeds and is_honest(old state) { is_honest(state) }
+
+  // Any recording is accepted for a level that exists, and none takes the place of another.
+  claim succeeds == (old state).levels.has(key.0)
+  claim if succeeds {
+    result == not (old state).runs.has(key) and is_tried(state, key)
+  }
+
+  claim if succeeds {
+    buttons_of(state, key) == some(buttons_of(old state, key) else old recording)
+  }
+
+  claim every other: RunKey {
+    other == key or buttons_of(state, other) == buttons_of(old state, other)
+  }
 
   if state.runs.has(key) {
     retry(edit state, key)
@@ -23,6 +45,10 @@ pub fn add_run(edit state: State, key: RunKey, take recording: Recording, now: M
 // If it was the player's record, their next best run takes its place.
 pub fn remove_run(edit state: State, key: RunKey) {
   claim if succeeds and is_honest(old state) { is_honest(state) }
+  claim if succeeds { not state.runs.has(key) }
+  claim every other: RunKey {
+    other == key or buttons_of(state, other) == buttons_of(old state, other)
+  }
 
   (id, player, _) = key
   revision = state.level(id).revision
@@ -67,6 +93,8 @@ fn time_in(run: Run?, revision: Int) -> Int? {
 // they're tried again.
 pub fn change_layout(edit state: State, id: Str, take layout: Layout, now: Moment) {
   claim if succeeds and is_honest(old state) { is_honest(state) }
+  claim if succeeds { state.levels.row(id)?.layout == some(old layout) }
+  claim keeps_runs(old state, state)
 
   var level = state.level(id)
   if level.layout == layout { return }
@@ -90,6 +118,7 @@ const frames_in_batch = 30_000
 // Tries some of a level's old runs again, and schedules the next batch if any are left.
 pub fn retry_batch(edit state: State, id: Str, now: Moment) {
   claim if succeeds and is_honest(old state) { is_honest(state) }
+  claim keeps_runs(old state, state)
 
   // Every batch leaves fewer runs waiting, so the batches come to an end.
   claim succeeds == (old state).levels.has(id)
@@ -133,13 +162,12 @@ spec fn is_tried(state: State, key: RunKey) -> Bool {
 
 // Whether the levels have the same revisions, and each run is either as it was or has been tried.
 spec fn only_tries(before: State, after: State) -> Bool {
-  (every id: Text {
-    after.levels.row(id)?.revision == before.levels.row(id)?.revision
-  })
+  keeps_runs(before, after)
+    and (every id: Text {
+      after.levels.row(id)?.revision == before.levels.row(id)?.revision
+    })
     and every key: RunKey {
-      after.runs.row(key)?.recording == before.runs.row(key)?.recording
-        and (after.runs.row(key)?.revision == before.runs.row(key)?.revision
-          or is_tried(after, key))
+      after.runs.row(key)?.revision == before.runs.row(key)?.revision or is_tried(after, key)
     }
 }
 
@@ -159,7 +187,7 @@ fn retry(edit state: State, key: RunKey) {
 fn judge(edit state: State, key: RunKey, take recording: Recording, uploaded_at: Moment) {
   proved require state.runs.row(key) is none
     or state.runs.row(key)?.revision != state.levels.row(key.0)?.revision
-  claim if succeeds and is_honest(old state) { is_honest(state) }
+  claim if succeeds and is_honest(old state) and key.2 == (old recording).id() { is_honest(state) }
 
   level = state.level(key.0)
   outcome = replay(level.layout, recording).outcome()
