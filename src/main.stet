@@ -10,6 +10,7 @@ import server/members
 import server/saved_state
 import ./accounts
 import ./level_routes
+import ./privacy
 import ./ranking_routes
 import ./run_routes
 import ./state { curator_role, database }

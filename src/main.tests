@@ -1,8 +1,9 @@
 // These tests find every route by themselves.
 import server/access_test { Customer }
 import server/request_search
-import server/scenarios
-import ./scenes { log_in, sign_up, with_server }
+import server/scenarios { anonymous }
+import server/two_worlds
+import ./scenes { draft, log_in, share, sign_up, stroll, sync, with_server }
 
 const ferry_level = """
   \{"title":"Ferry","recording":"R40","layout":\{"rows":["S...G","#####"],"platforms":[
@@ -27,7 +28,8 @@ fn set_up_player(name: Str) -> Customer {
   }
 }
 
-// Anyone may play anyone's level, and see its ranking and ghosts.
+// Anyone may play anyone's level, and see its ranking and ghosts. The last two tests here
+// check that those replies say nothing of a player's buttons.
 const open_to_all: [access_test.Exception] = [
   :shared_input("POST /levels/:id/runs", "id"),
   :shared_input("GET /levels/:id/runs", "id"),
@@ -46,4 +48,50 @@ test "no player can change another's data, or see what's private to them" with s
 
 test "no sequence of requests breaks a rule" (seed: request_search.Seed) with scenarios {
   request_search.run(with_server, seed, set_up_player)
+}
+
+// These make the same path in `stroll`. They differ before the goal and after it, and in length.
+const plain_presses = "-3 R25"
+const odd_presses = "LR1 -1 LR1 R40 LJ7"
+
+test "nobody can tell which buttons made a rival's path" with scenarios {
+  set_time_limit(5m)
+  two_worlds.run(with_server, worlds => {
+    (ann, bo, cy) = (sign_up("ann"), sign_up("bo"), sign_up("cy"))
+    level = ann.post("/levels", draft(stroll, "-9 R99")).text_at("id")
+    run = worlds
+      .secretly_either(
+        owner: bo,
+        outsiders: [ann, cy, log_in("curator"), anonymous()],
+        () => sync(bo, level, plain_presses),
+        () => sync(bo, level, odd_presses),
+      )
+      .text_at("run.id")
+
+    // Bo is the ghost of a player who's slower, and a right guess isn't told from a wrong one.
+    expect sync(cy, level, "-5 R99").text_at("ghost.rival.player") == "bo"
+    expect ann.get("/levels/{level}/standing").text_at("ghost.rival.player") == "cy"
+    expect cy.get("/levels/{level}/standing").text_at("ghost.rival.player") == "bo"
+    expect sync(ann, level, plain_presses).status() == 201
+    worlds.also_get(["/levels/{level}/runs/{run}", "/levels/{level}/ranking?limit=1"])
+  })
+}
+
+test "nobody can tell which buttons an author sent with their level" with scenarios {
+  set_time_limit(5m)
+  two_worlds.run(with_server, worlds => {
+    (ann, bo, curator) = (sign_up("ann"), sign_up("bo"), log_in("curator"))
+    level = worlds
+      .secretly_either(
+        owner: ann,
+        outsiders: [bo, curator, anonymous()],
+        () => ann.post("/levels", draft(stroll, plain_presses)),
+        () => ann.post("/levels", draft(stroll, odd_presses)),
+      )
+      .text_at("id")
+
+    // Bo hasn't finished, so he chases the slowest record.
+    expect sync(bo, level, "R3").text_at("ghost.rival.player") == "ann"
+    expect curator.put("/weeks/2027-03-01", "\{\"levels\":[\"{level}\"]}").status() == 200
+  })
 }

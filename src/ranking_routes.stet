@@ -71,6 +71,11 @@ pub data Standing { revision: Int, runs_to_retry: Int, best: Place?, ghost: Ghos
 pub Standing is Json { writes_null = true }
 
 pub fn standing(state: State, players: Members, id: Str, player: Str) -> Standing {
+  claim succeeds == state.levels.has(id)
+  claim if succeeds {
+    result.revision == state.revision(id) and result.runs_to_retry == state.runs_to_retry(id)
+  }
+
   claim if succeeds {
     match result.best {
       some(shown) => is_place_of(state, players, id, player, shown)

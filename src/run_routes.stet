@@ -56,6 +56,11 @@ fn accept(
       and result.1.run.frames == replay(level.layout, run.recording).path.size - 1
   }
 
+  // Its standing is the one that privacy.stet is about.
+  claim if succeeds {
+    identical(result.1.standing.value, standing(state, players, key.0, key.1))
+  }
+
   (id, player, run_id) = key
   is_new = runs.add_run(edit state, key, sent.recording, now)
   run = state.runs.get(key) else panic("the run has been added")

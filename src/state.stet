@@ -122,7 +122,16 @@ pub fn State.stale_runs(self, id: Str, limit: u16) -> List<RunKey> {
   @runs.all_by(it => it.tried_in).under(id).before((id, revision)).limit(limit).keys()
 }
 
+pub spec fn State.count_tried_in(self, id: Str, revision: Int) -> Int {
+  @runs.rows_with(it => it.tried_in, (id, revision)).size()
+}
+
 pub fn State.runs_to_retry(self, id: Str) -> Int {
+  claim result == match @levels.row(id) {
+    some(level) => @runs.count_in(:under(id)) - min(@count_tried_in(id, level.revision), 1 << 50)
+    none => 0
+  }
+
   // A ranking isn't called complete while a run is still waiting. The proof counts the level's runs
   // by their keys, so it supposes that the store can list those without a panic.
   claim if @runs.keys_in(:under(id)) returns _ and @has_stale_runs(id) { result > 0 } by {
@@ -140,7 +149,7 @@ proof fn tried_runs_are_fewer(state: State, id: Str, revision: Int, all: [RunKey
 
   claim every key: RunKey {
     if key.0 == id and state.runs.row(key) is some(run) and run.revision != revision {
-      state.runs.rows_with(it => it.tried_in, (id, revision)).size() < all.size
+      state.count_tried_in(id, revision) < all.size
     }
   }
 

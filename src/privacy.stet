@@ -1,0 +1,57 @@
+// Proves that a standing gives away nothing of anyone's buttons but the path that they make.
+// Nothing calls this code. A run's id is a hash of its buttons, which this leaves as it is, so it's
+// main.tests that checks that no id is shown, and that tries the other routes.
+import error
+import server/members { Members }
+import ./ranking_routes { Standing, standing }
+import ./recording { Recording }
+import ./replay { replay }
+import ./state { RunKey, State }
+
+// A refusal could give a secret away too, so it's compared like any other reply.
+type Answer = replied(Standing) | refused(error.Error)
+
+fn answer(state: State, players: Members, id: Str, viewer: Str) -> Answer {
+  :replied(standing(state, players, id, viewer) catch refusal { return :refused(refusal) })
+}
+
+// Giving any run other buttons that make the same path makes no difference to anyone's standing.
+pub fn a_standing_hides_buttons(
+  edit state: State,
+  players: Members,
+  id: Str,
+  viewer: Str,
+  secret: RunKey,
+  other_buttons: Recording,
+) -> ProofOnly<Bool> fails nothing {
+  claim result
+
+  run = state.runs.get(secret) else return proof_only(true)
+  level = state.levels.get(secret.0) else return proof_only(true)
+  if replay(level.layout, run.recording).pairs() != replay(level.layout, other_buttons).pairs() {
+    return proof_only(true)
+  }
+
+  before = answer(state, players, id, viewer)
+  replace_buttons(edit state, secret, other_buttons)
+  after = answer(state, players, id, viewer)
+  prove (before is :replied(_)) == (after is :replied(_))
+  prove if before is :replied(a) and after is :replied(b) { a.runs_to_retry == b.runs_to_retry }
+  prove if before is :replied(a) and after is :replied(b) { identical(a.best, b.best) }
+  prove if before is :replied(a) and after is :replied(b) { identical(a.ghost, b.ghost) }
+  proof_only(identical(before, after))
+}
+
+fn replace_buttons(edit state: State, key: RunKey, buttons: Recording) {
+  claim every id: Text {
+    state.runs.count_in(:under(id)) == (old state).runs.count_in(:under(id))
+  }
+
+  claim every id: Text, revision: Int {
+    state.count_tried_in(id, revision) == (old state).count_tried_in(id, revision)
+  }
+
+  var run = state.runs.get(key) else return
+  run.recording = buttons
+  state.runs.put(key, run)
+}
