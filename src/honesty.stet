@@ -82,7 +82,7 @@ pub spec fn has_no_duplicates(state: State) -> Bool {
 
 pub proof fn a_new_state_is_honest() { claim is_honest(State {}) }
 
-// These two say what follows from that, in the spec's own terms.
+// These three say what follows from that, in the spec's own terms.
 pub proof fn a_listed_level_can_be_finished(state: State, id: Text) {
   require is_honest(state)
   claim if state.levels.row(id) is some(level) and level.is_listed {
@@ -103,4 +103,18 @@ pub proof fn a_record_is_a_replays_frame_count(state: State, id: Text, player: T
       and replay(level.layout, run.recording).ending is :finished
       and replay(level.layout, run.recording).path.size - 1 == record.frames
   }
+}
+
+// Once no run is waiting, nobody has a run that would finish sooner than the time they're ranked
+// by.
+pub proof fn a_record_is_the_best_replay(state: State, id: Text, player: Text, run_id: Text) {
+  require is_honest(state), not state.has_stale_runs(id)
+  claim if state.levels.row(id) is some(level)
+      and state.runs.row((id, player, run_id)) is some(run)
+      and replay(level.layout, run.recording).ending is :finished {
+    state.record(id, player) is some(record)
+      and record.frames <= replay(level.layout, run.recording).path.size - 1
+  }
+
+  prove not state.is_stale((id, player, run_id))
 }

@@ -112,3 +112,16 @@ test "`next` leads through each of a player's runs in a level once, and to nobod
     }
   })
 }
+
+// A scene can't stop the retries at this point, so this calls `view` itself.
+test "a run that's waiting to be tried again doesn't show its old time" {
+  run = Run {
+    recording: recording.parse("R99") else panic("not a recording"),
+    uploaded_at: Moment.epoch(),
+    revision: 1,
+    outcome: replay.Outcome { ending: :finished, frames: 25 },
+  }
+
+  expect json.encode(view("run", run, 1)).ends_with(`"ending":"finished","frames":25}`)
+  expect json.encode(view("run", run, 2)).ends_with(`"ending":null,"frames":null}`)
+}
