@@ -115,6 +115,4 @@ pub proof fn a_record_is_the_best_replay(state: State, id: Text, player: Text, r
     state.record(id, player) is some(record)
       and record.frames <= replay(level.layout, run.recording).path.size - 1
   }
-
-  prove not state.is_stale((id, player, run_id))
 }

@@ -35,9 +35,6 @@ pub fn a_standing_hides_buttons(
   before = answer(state, players, id, viewer)
   replace_buttons(edit state, secret, other_buttons)
   after = answer(state, players, id, viewer)
-  prove (before is :replied(_)) == (after is :replied(_))
-  prove if before is :replied(a) and after is :replied(b) { a.runs_to_retry == b.runs_to_retry }
-  prove if before is :replied(a) and after is :replied(b) { identical(a.best, b.best) }
   prove if before is :replied(a) and after is :replied(b) { identical(a.ghost, b.ghost) }
   proof_only(identical(before, after))
 }

@@ -106,17 +106,4 @@ proof fn route_extends_clear_path(terrain: Terrain, path: [Point], to: Point) {
   require path.size >= 1, terrain.frame == path.size, is_clear_path(terrain.layout, path)
   require terrain.has_route(path[path.size - 1], to), was_trodden_along(terrain, path + [to])
   claim is_clear_path(terrain.layout, path + [to])
-
-  longer = path + [to]
-  prove every frame: Int, column: Int, row: Int {
-    if has_worn_out(path, frame, column, row) { has_worn_out(longer, frame, column, row) }
-  }
-
-  prove every frame: Int, x: Int, y: Int {
-    if is_clear(terrain.layout, path, frame, x, y) { is_clear(terrain.layout, longer, frame, x, y) }
-  }
-
-  prove every x: Int, y: Int {
-    if terrain.has_room(x, y) { is_clear(terrain.layout, longer, path.size, x, y) }
-  }
 }

@@ -140,8 +140,9 @@ pub fn retry_batch(edit state: State, id: Str, now: Moment) {
   var frames = 0
   keys = state.stale_runs(id, runs_in_batch)
   for done, key in keys {
-    invariant if is_honest(old state) { is_honest(state) }
     invariant only_tries(old state, state)
+
+    // The budget can't end a batch before its first run, and that run stays tried.
     invariant if done == 0 { frames == 0 } else { is_tried(state, keys[0]) }
 
     if frames >= frames_in_batch { break }

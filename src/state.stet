@@ -119,7 +119,11 @@ pub fn State.stale_runs(self, id: Str, limit: u16) -> List<RunKey> {
   }
 
   revision = @revision(id) else return []
-  @runs.all_by(it => it.tried_in).under(id).before((id, revision)).limit(limit).keys()
+  keys = @runs.all_by(it => it.tried_in).under(id).before((id, revision)).limit(limit).keys()
+
+  // This makes the proof quick.
+  prove every key in keys { key.0 == id }
+  keys
 }
 
 pub spec fn State.count_tried_in(self, id: Str, revision: Int) -> Int {
@@ -154,6 +158,5 @@ proof fn tried_runs_are_fewer(state: State, id: Str, revision: Int, all: [RunKey
   }
 
   tried = state.runs.rows_with(it => it.tried_in, (id, revision)).keys()
-  prove every key in tried { key.0 == id and state.runs.row(key)?.revision == revision }
   pigeonhole(tried, key => key, all)
 }
