@@ -19,7 +19,11 @@ pub data Replay { ending: Ending, path: List<Point> }
 pub fn Replay.outcome(self) -> Outcome { Outcome { ending: @ending, frames: @path.size - 1 } }
 
 // The path as it's sent.
-pub fn Replay.pairs(self) -> List<(Int, Int)> { @path.map(at => (at.x, at.y)) }
+pub fn Replay.pairs(self) -> List<(Int, Int)> {
+  claim result.size == @path.size and every frame, at in @path { result[frame] == (at.x, at.y) }
+
+  @path.map(at => (at.x, at.y))
+}
 
 // Whether the runner had stood on this tile long enough before this frame for it to be gone.
 spec fn has_worn_out(path: [Point], frame: Int, column: Int, row: Int) -> Bool {

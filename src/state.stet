@@ -92,10 +92,19 @@ pub fn State.run(self, key: RunKey) -> Run { error.found(@runs.get(key)) }
 
 pub fn State.revision(self, id: Str) -> Int? { @levels.read(id, level => level.revision) }
 
-pub fn State.is_listed(self, id: Str) -> Bool { @levels.read(id, level => level.is_listed) == true }
+pub fn State.is_listed(self, id: Str) -> Bool {
+  claim result == (@levels.row(id) is some(level) and level.is_listed)
+
+  @levels.read(id, level => level.is_listed) == true
+}
 
 // A player's record in the level as it is now.
 pub fn State.record(self, id: Str, player: Str) -> Record? {
+  // The claims about rankings and ghosts all read records through this function.
+  claim result is none or result == @records.row((id, player))
+  claim (result is not none)
+    == (@records.row((id, player)) is some(record) and @levels.row(id)?.revision == record.revision)
+
   record = try @records.get((id, player))
   if @revision(id) == record.revision { record } else { none }
 }
