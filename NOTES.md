@@ -19,6 +19,7 @@
 5. I'm ranked by my best run, and the ghost that I chase is the closest one that's really faster.
 6. Only I can change my levels and runs, and only a curator picks the weekly levels.
 7. A run that the service has accepted is never lost, or counted twice.
+8. Nobody is shown my buttons. My ghost gives away the path that they make, and no more.
 
 ## Other rules
 - A run is always replayed in the level as it is now, even if it was played offline before an edit.

@@ -58,29 +58,65 @@ account is made the first time that its name is given. In another shell:
 | `GET /weeks/current`, `GET /weeks/2027-03-01` | Anyone | The picks for this week, or for that date's |
 | `PUT /weeks/2027-03-01` | A curator | Takes `levels`, a list of ids |
 
-A list takes `?limit=` (up to 200), and `?from=` with the `next` of the page before.
+A list takes `?limit=` (1 to 200, and 50 by default), and `?from=` with the `next` of the page before.
 
 ## How sure it is
-**Proved,** for every input:
-- No speed takes a runner into a solid tile. Every point of every frame's move is clear of walls,
-  springs and floors that haven't crumbled, and a slide through tiles is cut short only by a solid
-  one. When a floor crumbles is only tested.
+### Proved, for every input
+**The game**
+- No speed takes a runner into a solid tile. A path begins in the start tile, and every point of
+  every frame's move is clear of walls and springs. It only enters a crumbling floor that the runner
+  stood on at least 21 frames before. A slide through tiles is cut short only by a solid one. That a
+  floor does crumble once it's stood on is only tested.
 - A replay always ends, and can't crash or overflow. It finishes just when a frame ends with the
   runner touching a goal, and stops at the first such frame.
-- After any route or job, a level is listed only if a run in its author's name reaches the goal in
-  its present layout.
-- After any route or job, each record in a level's present revision is the frame count of a replay in
-  its present layout, and is the fastest of that player's runs that have been tried in it.
 
-The last two take the store's library on trust, and are about what's stored. That the routes show
-those rows and no others is only tested.
+**What's stored,** after any route or job
+- A level is listed only if a run in its author's name reaches the goal in its present layout.
+- Each record in a level's present revision is the frame count of a replay in its present layout,
+  and is the fastest of that player's runs that have been tried in it. Once no run is waiting, that's
+  all of them.
+- Every run that's waiting to be tried again has a batch scheduled. A batch tries at least one of its
+  level's waiting runs, and makes no other wait, so they come to an end unless there's another edit.
+  That the server does run each batch is only tested.
+- Only a level's author edits it, and only a run's player adds, changes or deletes it. Only a
+  curator picks, and only listed levels.
+- A player never has the same recording twice in a level. Adding a run, editing a layout and trying
+  runs again lose no run, and deleting one removes just that one.
 
-**Checked at every change,** which is refused if it fails: only a level's author edits it, only a
-run's player adds or deletes it, only a curator picks, an edit schedules its old runs to be tried
-again, and each player stays within their quota.
+**What's shown**
+- `GET /levels` has only listed levels. That its pages have them all, newest first, is only tested.
+- A week has just those of its picks that are listed, in the curator's order.
+- Each place in a ranking or a standing is a player's record in the present layout. That a ranking's
+  pages have every record, fastest first, is only tested.
+- `runs_to_retry` isn't 0 while a run is waiting.
+- The ghost is the slowest record that's really faster than yours, or the slowest of all if you have
+  none. It's missing only if there's no such record, and its path is the replay of that record's run.
+- A rank is one more than the store's count of some records, and those are just the faster ones in
+  the present layout. That the store counts them rightly is only tested.
+- The ending and frames in the report on an upload are those of the saved run's replay in the present
+  layout, whatever the device claims.
+- A standing, by itself or in that report, would be the same if a run had other buttons that make
+  the same path. This leaves out a run's id, which is a hash of its buttons, and how long a reply
+  takes.
 
-**Only tested:**
+**Where the proofs stop.** All but those about the game take the store's library on trust, and say
+nothing of a request that panics. Those about a ranking's places and `runs_to_retry` also suppose
+that the store can list a level's rows. What's stored is proved from an empty server on, so it
+doesn't cover data that was changed by other means. Signing in, reading a request and writing a reply
+as JSON are only tested, and so is that an upload and a new pick send the report and the week that
+were made for them.
+
+### Checked at every change
+A change is refused if it takes a player over their quota. The rules on who may change what, on
+outcomes, records and listings, and on scheduling a batch are checked too, for the rows that it
+touches.
+
+### Only tested
 - That the physics are those in PHYSICS.md, by examples and against a second, plain version.
-- Ranks, the choice of a ghost, and that every old run does get tried again, against a plain model.
+- Ranks, against a plain count and a plain model. The model checks records, ghosts and listings too.
 - That accepted runs and edits survive crashes, a bad disk and requests that arrive together.
-- That nobody is shown another player's buttons.
+- That no route shows another player anything of your buttons but their path. Every route is tried
+  with two recordings that make the same path, and others have to be sent the same bytes.
+- That the same presses are one recording, however they're written.
+- The limits on layouts, recordings, titles, picks and pages, and that `next` leads through a list.
+- That your own list of runs shows no time from an old layout.
