@@ -54,6 +54,8 @@ proof fn positions_are_in_order(id: Text, revision: Int, frames: Int, other: Int
 
 // Players who tie share a rank.
 pub fn rank_of(state: State, board: Board, frames: Int) -> Int {
+  claim result == 1 + faster_than(state, board, frames).count()
+
   // `faster_than` is proved to have just these rows, but the store tells a proof nothing about
   // `count` on a walk by an index. Listing the rows instead would make a low rank slow.
   tested claim result

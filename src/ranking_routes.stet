@@ -42,6 +42,10 @@ fn ranking_page(state: State, players: Members, id: Str, wanted: Wanted) -> Rank
     }
   }
 
+  claim if succeeds {
+    result.revision == state.revision(id) and result.runs_to_retry == state.runs_to_retry(id)
+  }
+
   board = board_of(state, id)
   page = records_on(state, board).page(wanted.from, wanted.limit, (key, record) => (key, record))
   prove if records_on(state, board).keys() returns keys {
