@@ -1,6 +1,6 @@
 import tasks
-import server/scenarios { anonymous, power_loss, start }
-import ./scenes { listed, pages, places, share, sign_up, stroll, sync, with_server }
+import server/scenarios { anonymous, power_loss, start, stored_rows }
+import ./scenes { draft, listed, pages, places, share, sign_up, stroll, sync, with_server }
 
 with scenarios
 
@@ -67,6 +67,37 @@ test "whatever fails, an accepted run is kept, and syncing again doesn't save it
     }
 
     expect ann.get("/levels/{level}/runs").int_at("runs.size") == 2
+  })
+}
+
+fn stored_bytes() -> Int { stored_rows().sum(row => row.key.size + row.value.size) }
+
+test "syncing a run again stores nothing more, even under new idempotency keys" {
+  with_server(() => {
+    (ann, bo) = (sign_up("ann"), sign_up("bo"))
+    level = share(ann, stroll)
+    _ = sync(ann, level, "-999 R99")
+    expect sync(bo, level, "R1").int_at("ghost.path.size") == 1_025
+
+    before = stored_bytes()
+    for key in ["a", "b", "c"] {
+      expect sync(bo.with_header("idempotency-key", key), level, "R1").status() == 200
+    }
+
+    expect stored_bytes() == before
+  })
+}
+
+test "a run that's synced again after an edit gets its new time, even under the same key" {
+  with_server(() => {
+    (ann, bo) = (sign_up("ann"), sign_up("bo").with_header("idempotency-key", "k"))
+    level = share(ann, stroll)
+    expect sync(bo, level, "R99").int_at("best.frames") == 25
+    _ = ann.put("/levels/{level}", draft(["S....G", "######"]))
+
+    again = sync(bo, level, "R99")
+    expect again.int_at("run.frames") == 31 and again.int_at("best.frames") == 31
+    expect again.status() == 200
   })
 }
 
