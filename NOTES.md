@@ -25,7 +25,7 @@
 - A run is always replayed in the level as it is now, even if it was played offline before an edit.
 - A run that doesn't finish is kept, since it may after an edit. So are presses after the goal.
 - The same presses, from the same player in the same level, are one run. Syncing them again gets 200
-  in place of 201.
+  in place of 201, and a fresh report. So an upload ignores the `idempotency-key` header.
 - Players who tie share a rank, and a tie isn't a rival. The leader has no ghost, and a player who
   hasn't finished chases the slowest record.
 - An edit that leaves the layout alone keeps the revision and the records.

@@ -4,6 +4,7 @@ import format
 import json { Json }
 import server/http { Request, Response, SignedIn }
 import server/members { Members }
+import server/rules
 import server/verbs { Verbs }
 import ./honesty { is_honest }
 import ./paging { Wanted }
@@ -75,7 +76,11 @@ fn accept(
 
 fn upload(caller: SignedIn<Text>, request: Request, id: Str, sent: Upload) -> Response {
   run_id = sent.recording.id()
-  database.write(request, caller, (state, tx) => {
+
+  // A repeat is recognized by the run's id. An idempotency key would have the report kept for a
+  // day, with a ghost that no quota counts and times that an edit makes void.
+  player = rules.caller(caller).ignore_idempotency_key()
+  database.write(request, player, (state, tx) => {
     (is_new, report) = accept(edit state, tx.members, (id, tx.user_id, run_id), sent, tx.now)
     http.json_of(if is_new { 201 } else { 200 }, report)
   })
