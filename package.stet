@@ -5,5 +5,7 @@ limits src/main.stet
   may listen on ($HOST or 127.0.0.1):($PORT or 8080)
   may read $BACKUP_SENT
   nobody may use saved_state.Tx.skip_proof
+  // Accounts that are taken before a State may lack one of its players, so no route takes its own.
+  only src/accounts, src/main may use saved_state.Database.members
   // `including` lets an operator link a subfolder to another disk, which they name in MORE_DATA.
   may edit ($DATA or data) including $MORE_DATA
