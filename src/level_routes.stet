@@ -7,7 +7,7 @@ import server/jobs
 import server/members { Members }
 import server/saved_state { Tx }
 import server/verbs { Verbs }
-import ./accounts { name_of }
+import ./accounts { name_of, read_with_players }
 import ./layout { Layout }
 import ./paging { Wanted }
 import ./recording { Recording }
@@ -106,14 +106,12 @@ fn listed_levels(state: State, players: Members, wanted: Wanted) -> LevelList {
 fn list(_: Anyone, request: Request, wanted: Wanted) -> LevelList {
   claim if succeeds { listed_levels returned result }
 
-  players = database.members()
-  database.read(request, state => listed_levels(state, players, wanted))
+  read_with_players(request, (state, players) => listed_levels(state, players, wanted))
 }
 
 // An author sees their unlisted levels too.
 fn list_own(caller: SignedIn<Text>, request: Request, wanted: Wanted) -> LevelList {
-  players = database.members()
-  database.read(request, state => {
+  read_with_players(request, (state, players) => {
     own = state.levels.all_with_key(it => it.author, caller.id).reversed()
     page = own.page(wanted.from, wanted.limit, (id, level) => summary(players, id, level))
     LevelList { levels: page.items, next: page.next }
@@ -123,8 +121,7 @@ fn list_own(caller: SignedIn<Text>, request: Request, wanted: Wanted) -> LevelLi
 data Details is Json { level: format.Flat<Summary>, layout: Layout }
 
 fn show(_: Anyone, request: Request, id: Str) -> Details {
-  players = database.members()
-  database.read(request, state => {
+  read_with_players(request, (state, players) => {
     level = state.level(id)
     Details { level: format.Flat { value: summary(players, id, level) }, layout: level.layout }
   })

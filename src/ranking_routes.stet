@@ -3,11 +3,11 @@ import json { Json }
 import server/http { Anyone, Request, SignedIn }
 import server/members { Members }
 import server/verbs { Verbs }
-import ./accounts { name_of }
+import ./accounts { name_of, read_with_players }
 import ./paging { Wanted }
 import ./ranking { board_of, rank_of, records_on, rival_of }
 import ./replay { replay }
-import ./state { database, Record, State }
+import ./state { Record, State }
 
 pub fn add_routes(edit router: http.Router<Text>) {
   router.read("GET /levels/:id/ranking", show_ranking)
@@ -63,8 +63,7 @@ fn ranking_page(state: State, players: Members, id: Str, wanted: Wanted) -> Rank
 fn show_ranking(_: Anyone, request: Request, id: Str, wanted: Wanted) -> Ranking {
   claim if succeeds { ranking_page(id: id) returned result }
 
-  players = database.members()
-  database.read(request, state => ranking_page(state, players, id, wanted))
+  read_with_players(request, (state, players) => ranking_page(state, players, id, wanted))
 }
 
 // A ghost has the rival's path and not their buttons, which anyone could upload as their own.
@@ -113,6 +112,5 @@ pub fn standing(state: State, players: Members, id: Str, player: Str) -> Standin
 fn show_standing(caller: SignedIn<Text>, request: Request, id: Str) -> Standing {
   claim if succeeds { standing(id: id, player: caller.id) returned result }
 
-  players = database.members()
-  database.read(request, state => standing(state, players, id, caller.id))
+  read_with_players(request, (state, players) => standing(state, players, id, caller.id))
 }

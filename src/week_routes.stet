@@ -6,6 +6,7 @@ import time { Date }
 import server/http { Anyone, Request, Response, Staff }
 import server/members { Members }
 import server/verbs { Verbs }
+import ./accounts { read_with_players }
 import ./level_routes { is_up_to_date, summaries, Summary }
 import ./state { database, Picks, State }
 
@@ -41,8 +42,7 @@ fn show_current(caller: Anyone, request: Request) -> Week {
 fn show(_: Anyone, request: Request, date: Date) -> Week {
   claim if succeeds { week(monday: date.monday()) returned result }
 
-  players = database.members()
-  database.read(request, state => week(state, players, date.monday()))
+  read_with_players(request, (state, players) => week(state, players, date.monday()))
 }
 
 data Choice is Json { levels: Picks }
