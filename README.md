@@ -64,9 +64,11 @@ A list takes `?limit=` (1 to 200, and 50 by default), and `?from=` with the `nex
 ### Proved, for every input
 **The game**
 - No speed takes a runner into a solid tile. A path begins in the start tile, and every point of
-  every frame's move is clear of walls and springs. It only enters a crumbling floor that the runner
-  stood on at least 21 frames before. A slide through tiles is cut short only by a solid one. That a
-  floor does crumble once it's stood on is only tested.
+  every frame's move is clear of walls and springs, and of the level's top and sides. It only enters
+  a crumbling floor that the runner stood on at least 21 frames before. A slide through tiles is cut
+  short only by a solid one.
+- A frame that leaves the runner standing sets off every crumbling floor under their feet. When they
+  count as standing is only tested.
 - A replay always ends, and can't crash or overflow. It finishes just when a frame ends with the
   runner touching a goal, and stops at the first such frame.
 

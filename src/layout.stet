@@ -71,6 +71,8 @@ pub fn Layout.tile_at(self, column: Int, row: Int) -> Tile {
     result.symbol == @rows[row][column]
   }
 
+  claim if row < 0 or column < 0 or column >= @rows[0].size { result is :wall }
+
   if row < 0 or not (0 <= column < @rows[0].size) { return :wall }
   if row >= @rows.size { return :air }
   tile_for(@rows[row][column]) else panic("a Row has only known tiles")

@@ -75,6 +75,15 @@ pub fn Runner.step(edit self, edit terrain: Terrain, buttons: Buttons) {
     }
   }
 
+  // A runner who's left standing on tiles has set off every crumbling floor under their feet.
+  claim if @footing is :on_tiles {
+    every column: Int, row: Int {
+      if stands_on(@at, column, row) and terrain.layout.tile_at(column, row) is :crumbling {
+        terrain.trodden_in.has((column, row))
+      }
+    }
+  }
+
   terrain.next_frame()
   @steer(buttons)
   (carried_x, carried_y) = @ride(terrain)

@@ -65,7 +65,7 @@ pub fn replay(layout: Layout, recording: Recording) -> Replay {
   claim is_at_start(layout, result.path[0])
   claim is_clear_path(layout, result.path)
 
-  // A run finishes just when it reaches the goal, and no frame is counted after that.
+  // A run finishes just when a frame ends in a goal, and no frame is counted after that.
   claim result.path.size >= 2
   claim (result.ending is :finished) == touches_goal(layout, result.path[result.path.size - 1])
   claim every frame in 1..result.path.size - 1 { not touches_goal(layout, result.path[frame]) }
