@@ -83,7 +83,9 @@ A list takes `?limit=` (1 to 200, and 50 by default), and `?from=` with the `nex
 - Only a level's author edits it, and only a run's player adds, changes or deletes it. Only a
   curator picks, and only listed levels.
 - A player never has the same recording twice in a level. Adding a run, editing a layout and trying
-  runs again lose no run, and deleting one removes just that one.
+  runs again lose no run, and deleting one removes just that one. Only `DELETE` calls that. That
+  the routes remove runs in no other way, and that different presses are never taken for the same
+  recording, is only tested.
 
 **What's shown**
 - `GET /levels` has only listed levels. That its pages have them all, newest first, is only tested.

@@ -13,8 +13,12 @@ import ./level_routes
 import ./privacy
 import ./ranking_routes
 import ./run_routes
+import ./runs
 import ./state { curator_role, database }
 import ./week_routes
+
+// No other route or job may delete a run, even one of the caller's own.
+claim never uses runs.remove_run except [run_routes.delete]
 
 fn add_routes(edit router: http.Router<Text>) {
   accounts.add_routes(edit router)

@@ -27,6 +27,18 @@ test "the same presses have the same id, however they're written" {
   expect parse("R3 J1")?.id() != parse("R3 J2")?.id()
 }
 
+// Two recordings with one id would be taken for one run, and the second would be lost.
+test "other buttons in any one frame make another id" (written: Recording, at: Size) {
+  var frames = written.each_frame().map(buttons => "{buttons.letters()}1"), ids = Set<Text>()
+  changed = at % frames.size
+  for letters in ["-", "L", "R", "J", "LR", "LJ", "RJ", "LRJ"] {
+    frames[changed] = "{letters}1"
+    ids.add(parse(frames.join(" "))?.id() else panic("not a recording"))
+  }
+
+  expect ids.size == 8
+}
+
 test "every frame's buttons are read back as they were written" (written: Recording) {
   expect parse("{written}")?.each_frame() == some(written.each_frame())
 }

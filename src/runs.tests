@@ -57,6 +57,19 @@ test "an edit unlists a level, unless one of its author's recordings still reach
   })
 }
 
+test "a recording that comes with an edit doesn't replace the author's other runs" {
+  with_server(() => {
+    ann = sign_up("ann")
+    level = ann.post("/levels", draft(stroll, "R99")).text_at("id")
+    expect ann.put("/levels/{level}", draft(backward, "-5 L99")).status() == 200
+    expect ann.get("/levels/{level}/runs").int_at("runs.size") == 2
+
+    _ = revise(ann, level, stroll)
+    wait_for_retries(level)
+    expect places(level) == "1 ann 25"
+  })
+}
+
 test "a new title leaves the records alone, and only the author can edit" {
   with_server(() => {
     (ann, bo) = (sign_up("ann"), sign_up("bo"))
