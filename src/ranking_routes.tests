@@ -1,6 +1,6 @@
 import tasks
 import server/scenarios { anonymous }
-import ./scenes { places, share, sign_up, stroll, sync, with_server }
+import ./scenes { pages, places, share, sign_up, stroll, sync, with_server }
 
 with scenarios
 
@@ -23,6 +23,29 @@ test "each player is ranked by their best finished run, and ties share a rank" {
     rest = anonymous().get("/levels/{level}/ranking?from={first.text_at("next")}")
     expect rest.int_at("places.0.rank") == 1 and rest.int_at("places.1.rank") == 3
     expect anonymous().get("/levels/missing/ranking").status() == 404
+  })
+}
+
+test "`next` leads through every record once, fastest first, even where a page ends in a tie" {
+  with_server(() => {
+    level = share(sign_up("ann"), stroll)
+    expected = [
+      (1, "fay", 28),
+      (2, "bo", 30),
+      (2, "di", 30),
+      (2, "ed", 30),
+      (5, "cy", 45),
+      (6, "al", 300),
+    ]
+    for (_, name, frames) in reverse expected { _ = sync(sign_up(name), level, taking(frames)) }
+
+    for limit in 1..=6 {
+      shown = pages(anonymous(), "/levels/{level}/ranking?limit={limit}")
+        .flat_map(page => json.decode<List<Place>>(page.json_at("places")))
+      expect shown.map(one => one.frames).is_sorted()
+      expect shown.sorted_by(one => (one.rank, one.player[..]))
+        == expected.map(((rank, player, frames)) => Place { rank, player, frames })
+    }
   })
 }
 
