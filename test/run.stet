@@ -1,5 +1,6 @@
-// Runs the built server on its most costly input: the largest level, with every platform crossing
-// it in one frame, and five-minute recordings whose buttons change in every frame.
+// Runs the built server on the most costly input that we know of: the largest level, whose
+// platforms carry the runner through a whole row of crumbled floor in each frame, and five-minute
+// recordings whose buttons change in nearly every frame.
 import exec
 import json { Json }
 import settings
@@ -41,11 +42,16 @@ data Platform is Json {
   frames: Int = 1,
 }
 
-// The runner starts on the platforms, and finishes by jumping up into a row of goals.
+// The runner starts on a crumbling floor above the platforms, and finishes by jumping up into a row
+// of goals.
 fn largest_level(goal_row: Int) -> Text {
   rows = List.filled_by(64, row => {
-    if row == 62 {
+    if row == 61 {
       "S" + ".".repeat(255)
+    } else if row == 62 {
+      "~".repeat(256)
+    } else if row == 63 {
+      "#".repeat(256)
     } else if row == goal_row {
       "G".repeat(256)
     } else {
@@ -56,6 +62,8 @@ fn largest_level(goal_row: Int) -> Text {
   layout = json.object().put("rows", rows).put("platforms", List.filled(32, Platform {}))
   json.object().put("title", "a".repeat(80)).object("layout", layout).finish()
 }
+
+const crumble_floor = "R1700 "
 
 fn sync(api: web.Client, level: Str, recording: Str) -> Report {
   api.post_json<Report>("/levels/{level}/runs", json.object().put("recording", recording).finish())
@@ -75,23 +83,25 @@ fn main() {
   url = settings.url("URL") else panic("URL isn't set")
   var server = start()
   (ann, bo) = (join(url, "ann"), join(url, "bo"))
-  level = ann.post_json<Level>("/levels", largest_level(61)).id
-  _ = sync(ann, level, "LR1 -1 ".repeat(8_990) + "J20")
-  for pairs in 8_995..8_999 { _ = sync(bo, level, "-1 LR1 ".repeat(pairs) + "J1") }
+  level = ann.post_json<Level>("/levels", largest_level(60)).id
+  _ = sync(ann, level, crumble_floor + "LR1 -1 ".repeat(8_140) + "J20")
+  for pairs in 8_144..8_148 {
+    _ = sync(bo, level, crumble_floor + "-1 LR1 ".repeat(pairs) + "J4")
+  }
 
   report = sync(bo, level, "LR1 -1 ".repeat(8_999) + "LR1 J1")
-  if report.best != (Place { rank: 2, player: "bo", frames: 17_991 }) {
+  if report.best != (Place { rank: 2, player: "bo", frames: 17_992 }) {
     panic("bo's place is wrong")
   }
 
-  if report.ghost?.path.size != 17_982 { panic("the ghost is wrong") }
+  if report.ghost?.path.size != 17_985 { panic("the ghost is wrong") }
 
   // With the goals a row higher, only Ann's jump is long enough. The server is killed while it's
   // finding that out.
-  _ = ann.request("/levels/{level}", web.Request { method: "PUT", body: :json(largest_level(60)) })
+  _ = ann.request("/levels/{level}", web.Request { method: "PUT", body: :json(largest_level(59)) })
   _ = exec.stop(server, :kill, 0s)
   server = start()
-  if settled_places(bo, level) != [Place { rank: 1, player: "ann", frames: 17_984 }] {
+  if settled_places(bo, level) != [Place { rank: 1, player: "ann", frames: 17_988 }] {
     panic("the ranking is wrong after the edit")
   }
 
