@@ -1,12 +1,23 @@
 # Notes
 
 ## Open questions about the spec
+- **How much replaying may one caller ask for?** There's no limit, and other writes wait for a
+  replay. The costliest upload takes about 0.2 s, and accounts take turns, so 200 accounts from one
+  address can hold another player's sync for 30 s. An edit can also slow every write to 0.3 s while
+  old runs are tried again, which for one account's 10,000 would last about 17 minutes. A lower
+  limit on sign-ups (600 an hour from an address), or limits on uploads, edits or a platform's speed,
+  would curb that, but would also refuse a busy club, a long sync or a wild level.
+- **Should being carried through a goal finish a run?** Only the end of a frame counts, so a
+  platform that moves 448 units a frame or more can take its rider right past one. Counting the
+  whole move would change the physics, and some stored times.
 - **Is an unlisted level secret?** We took "listed" to mean "shown in lists". Whoever has a level's
   id can still fetch it and upload runs, so a week of offline play isn't refused because its author
   has just broken the level.
 - **What is an author's "own" recording?** One that their account uploaded. The service can't tell
   a person's presses from a program's, so it only makes sure that nobody is shown another's buttons.
-  A determined player could still work buttons out from a ghost's path.
+  But a short script found buttons for README.md's ghost from its path in under a second. So a cheat
+  can tie a record, or list a copy of a level. Refusing a rival's exact path would refuse honest
+  ties too, and a coarser ghost would only slow a cheat down.
 - **Which physics?** The spec gives none, so we chose them. Changing them would change every stored
   time, and needs a release that tries every run again.
 

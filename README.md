@@ -12,7 +12,8 @@ play the same game, and the formats of tiles and recordings.
     CURATOR_NAME=curator CURATOR_PASSWORD='pick a long one' tmp/main
 
 It listens on `HOST` and `PORT` (127.0.0.1:8080), and keeps its data in `DATA` (data/). The curator's
-account is made the first time that its name is given. In another shell:
+account is made the first time that its name is given, unless a player already has that name. In
+another shell:
 
     api=127.0.0.1:8080
     field() { python3 -c "import json, sys; print(json.load(sys.stdin)['$1'])"; }
@@ -121,6 +122,8 @@ touches.
 - That accepted runs and edits survive crashes, a bad disk and requests that arrive together.
 - That no route shows another player anything of your buttons but their path. Every route is tried
   with two recordings that make the same path, and others have to be sent the same bytes.
-- That the same presses are one recording, however they're written.
+- That the same presses are one recording, however they're written, and that syncing them again
+  stores nothing more.
+- That a read has the name of a player who joins while it runs.
 - The limits on layouts, recordings, titles, picks and pages, and that `next` leads through a list.
 - That your own list of runs shows no time from an old layout.
