@@ -1,4 +1,5 @@
 import server/scenarios { anonymous, kill, start }
+import ./layout { Platform }
 import ./scenes {
   draft, level_ids, listed, pages, places, share, sign_up, stroll, sync, with_server,
 }
@@ -92,5 +93,88 @@ test "`next` leads through each level once, newest first" with scenarios {
     next = anonymous().get("/levels?limit=2").text_at("next")
     _ = bo.post("/levels", draft(stroll, "R99"))
     expect level_ids(anonymous().get("/levels?from={next}")) == [b, a]
+  })
+}
+
+const gap: [Str] = ["S...G....", "........."]
+const ferry = Platform { column: 0, row: 1, to_column: 8, to_row: 1, width: 1, frames: 8 }
+
+fn is_refused_as_too_fast(reply: scenarios.Reply, platform: Int) -> Bool {
+  reply.status() == 400
+    and reply.text_at("field") == "layout.platforms[{platform}]"
+    and reply.text_at("message").contains("too fast")
+}
+
+test "a platform goes at most one column a frame, in either direction" with scenarios {
+  with_server(() => {
+    ann = sign_up("ann")
+    returning = Platform { ..ferry, column: 8, to_column: 0 }
+    for trip in [ferry, returning] {
+      for frames in [1, 3, 7] {
+        body = draft(gap, "-60", [Platform { ..trip, frames }])
+        expect is_refused_as_too_fast(ann.post("/levels", body), 0)
+      }
+    }
+
+    expect level_ids(ann.get("/me/levels")).is_empty()
+    expect ann.post("/levels", draft(gap, platforms: [returning])).status() == 201
+    accepted = ann.post("/levels", draft(gap, "-60", [ferry]))
+    expect accepted.status() == 201 and places(accepted.text_at("id")) == "1 ann 4"
+  })
+}
+
+test "a platform goes at most one row a frame, in either direction" with scenarios {
+  with_server(() => {
+    ann = sign_up("ann")
+    shaft: [Str] = ["S", ".", ".", ".", "G", "."]
+    sinking = Platform { column: 0, row: 1, to_column: 0, to_row: 5, width: 1, frames: 4 }
+    rising = Platform { ..sinking, row: 5, to_row: 1 }
+    for trip in [sinking, rising] {
+      body = draft(shaft, platforms: [Platform { ..trip, frames: 3 }])
+      expect is_refused_as_too_fast(ann.post("/levels", body), 0)
+    }
+
+    expect ann.post("/levels", draft(shaft, platforms: [rising])).status() == 201
+    accepted = ann.post("/levels", draft(shaft, platforms: [sinking]))
+    expect accepted.status() == 201
+
+    level = accepted.text_at("id")
+    synced = sync(ann, level, "-60")
+    expect synced.text_at("run.ending") == "finished" and synced.int_at("run.frames") == 4
+    expect ann.get("/levels/{level}/runs/{synced.text_at("run.id")}").json_at("path")
+      == "[[32,32],[32,288],[32,544],[32,800],[32,1056]]"
+  })
+}
+
+test "the speed limit is for each axis and each platform by itself" with scenarios {
+  with_server(() => {
+    ann = sign_up("ann")
+    square: List<Str> = List.filled_by(9, row => if row == 0 { "S.......G" } else { "........." })
+    diagonal = Platform { column: 0, row: 0, to_column: 8, to_row: 8, width: 1, frames: 8 }
+    still = Platform { ..diagonal, to_column: 0, to_row: 0, frames: 1 }
+    for platform in [diagonal, still] {
+      expect ann.post("/levels", draft(square, platforms: [platform])).status() == 201
+    }
+
+    body = draft(square, platforms: [diagonal, Platform { ..diagonal, frames: 7 }])
+    expect is_refused_as_too_fast(ann.post("/levels", body), 1)
+  })
+}
+
+test "an edit with a platform that's too fast changes nothing" with scenarios {
+  with_server(() => {
+    ann = sign_up("ann")
+    rows: [Str] = ["S..G", "####"]
+    level = ann.post("/levels", draft(rows, "R60")).text_at("id")
+    before = scenarios.stored_rows()
+
+    body = draft(rows, "-1 R60", [Platform { ..ferry, to_column: 3, frames: 2 }], "A new title")
+    expect is_refused_as_too_fast(ann.put("/levels/{level}", body), 0)
+
+    fetched = ann.get("/levels/{level}")
+    expect fetched.text_at("title") == "A level" and fetched.int_at("revision") == 1
+    expect ann.get("/levels/{level}/runs").int_at("runs.size") == 1
+    expect places(level) == "1 ann 19" and listed() == [level]
+    expect scenarios.stored_rows() == before
   })
 }

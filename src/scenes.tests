@@ -1,6 +1,7 @@
 // Helpers for the tests that run the real server on a simulated network, disk and clock.
 import json
 import server/scenarios { Reply, TestClient, anonymous, as_user }
+import ./layout { Platform }
 import ./main
 
 pub fn with_server(scene: fn()) {
@@ -20,10 +21,16 @@ pub fn log_in(name: Str) -> TestClient {
 pub const stroll: [Str] = ["S...G", "#####"]
 
 // The body that creates a level.
-pub fn draft(rows: [Str], recording: Str? = none) -> Text {
-  layout = json.object().put("rows", rows)
+pub fn draft(
+  rows: [Str],
+  recording: Str? = none,
+  platforms: [Platform] = [],
+  title: Str = "A level",
+) -> Text {
+  var layout = json.object().put("rows", rows)
+  if not platforms.is_empty() { layout = layout.put("platforms", platforms) }
   json.object()
-    .put("title", "A level")
+    .put("title", title)
     .object("layout", layout)
     .put("recording", recording)
     .finish()
