@@ -56,11 +56,24 @@ fn Platform.stays_inside(self, rows: [Row]) -> Bool {
   max(@row, @to_row) < rows.size and max(@column, @to_column) + @width <= rows[0].size
 }
 
+// The limit is one tile a frame, across and down. It isn't part of the type, because a level that
+// was stored before there was a limit may break it.
+pub fn Platform.is_too_fast(self) -> Bool {
+  claim result
+    != (-@frames <= @to_column - @column <= @frames and -@frames <= @to_row - @row <= @frames)
+
+  max((@to_column - @column).abs(), (@to_row - @row).abs()) > @frames
+}
+
 pub type Platforms = List<Platform> where it.size <= 32, "must be at most 32"
 
 pub data Layout is Json { rows: Rows, platforms: Platforms = [] }
   where platforms.all(platform => platform.stays_inside(rows)),
     "has a platform that leaves the level"
+
+pub fn Layout.keeps_speed_limit(self) -> Bool {
+  not @platforms.any(platform => platform.is_too_fast())
+}
 
 pub fn Layout.height(self) -> Int { @rows.size }
 

@@ -3,7 +3,8 @@
 import ./layout { Layout, max_columns, max_rows, Platform }
 import ./recording { Buttons, max_frames }
 import ./terrain {
-  far, is_at_start, Point, runner_height, runner_width, stands_on, Terrain, tile_of, tile_size,
+  far, is_at_start, Point, runner_height, runner_width, skips_tiles, stands_on, Terrain, tile_of,
+  tile_size,
 }
 
 // Speeds are in units a frame, and a negative vertical speed is upward.
@@ -65,6 +66,8 @@ pub fn Runner.step(edit self, edit terrain: Terrain, buttons: Buttons) {
   // Whatever their speed or their platform's, the runner never enters a tile that's solid.
   claim if (old terrain).has_room(old @at.x, old @at.y) { terrain.has_route(old @at, @at) }
 
+  claim if terrain.layout.keeps_speed_limit() { not skips_tiles(old @at, @at) }
+
   // A floor only starts to crumble under the runner's feet, and that's never undone or put off.
   claim if (old terrain).has_room(old @at.x, old @at.y) {
     every column: Int, row: Int {
@@ -118,8 +121,13 @@ fn Runner.steer(edit self, buttons: Buttons) {
 
 // How far the platform that the runner stands on moves in this frame.
 fn Runner.ride(self, terrain: Terrain) -> (Int, Int) {
+  claim if terrain.layout.keeps_speed_limit() {
+    result.0.abs() <= tile_size and result.1.abs() <= tile_size
+  }
+
   :on_platform(index) = @footing else return (0, 0)
   platform = terrain.layout.platforms[index]
+  proof moves_at_most_a_tile(platform, terrain.frame)
   (was, now) = (left_end(platform, terrain.frame - 1), left_end(platform, terrain.frame))
   (now.x - was.x, now.y - was.y)
 }
@@ -166,9 +174,14 @@ fn Runner.find_landing(self, terrain: Terrain, fall: Int) -> Landing? {
     found.index < terrain.layout.platforms.size and -longest_step <= found.distance <= fall
   }
 
+  claim if result is some(found) and terrain.layout.keeps_speed_limit() {
+    found.distance >= -tile_size
+  }
+
   feet = @at.y + runner_height
   var highest: Landing? = none
   for index, platform in terrain.layout.platforms {
+    proof moves_at_most_a_tile(platform, terrain.frame)
     end = left_end(platform, terrain.frame)
     distance = end.y - feet
     is_over = end.x < @at.x + runner_width and @at.x < end.x + platform.width * tile_size
@@ -192,6 +205,28 @@ fn left_end(platform: Platform, frame: Size) -> Point {
     x: column * tile_size + (to_column - column) * tile_size * progress / frames,
     y: row * tile_size + (to_row - row) * tile_size * progress / frames,
   }
+}
+
+proof fn moves_at_most_a_tile(platform: Platform, frame: Size) {
+  claim if frame >= 1 and not platform.is_too_fast() {
+    (left_end(platform, frame).x - left_end(platform, frame - 1).x).abs() <= tile_size
+      and (left_end(platform, frame).y - left_end(platform, frame - 1).y).abs() <= tile_size
+  }
+
+  if frame == 0 or platform.is_too_fast() { return }
+  Platform { column, row, to_column, to_row, frames, .. } = platform
+  (was, now) = ((frame - 1) % (2 * frames), frame % (2 * frames))
+  prove now == was + 1 or (now == 0 and was == 2 * frames - 1)
+  (earlier, later) = (min(was, 2 * frames - was), min(now, 2 * frames - now))
+  one_step_of_trip(to_column - column, frames, min(earlier, later))
+  one_step_of_trip(to_row - row, frames, min(earlier, later))
+}
+
+// Rounding toward zero never makes a step longer than a tile.
+proof fn one_step_of_trip(tiles: Int, frames: Int, progress: Int) {
+  require frames >= 1, tiles.abs() <= frames, progress >= 0
+  claim (tiles * tile_size * (progress + 1) / frames - tiles * tile_size * progress / frames).abs()
+    <= tile_size
 }
 
 // One unit of a foot on a spring or a crumbling floor is enough to set it off.

@@ -2,7 +2,7 @@
 import ./layout { Layout }
 import ./physics { has_fallen, longest_step, Runner }
 import ./recording { Recording }
-import ./terrain { is_at_start, overlaps, Point, stands_on, Terrain, touches_goal }
+import ./terrain { is_at_start, overlaps, Point, skips_tiles, stands_on, Terrain, touches_goal }
 
 pub type Ending = finished | fell | out_of_presses
 
@@ -69,6 +69,13 @@ pub fn replay(layout: Layout, recording: Recording) -> Replay {
   claim result.path.size >= 2
   claim (result.ending is :finished) == touches_goal(layout, result.path[result.path.size - 1])
   claim every frame in 1..result.path.size - 1 { not touches_goal(layout, result.path[frame]) }
+
+  // Within the speed limit, no frame takes the runner from one side of a goal to the other.
+  claim if layout.keeps_speed_limit() {
+    every frame in 1..result.path.size {
+      not skips_tiles(result.path[frame - 1], result.path[frame])
+    }
+  }
 
   // The path has a point for each recorded frame, until the run ends.
   claim result.path.size - 1 <= recording.frames()

@@ -17,6 +17,15 @@ pub fn guard(before: State, after: State, edit tx: Tx) {
   kept_by_author = tx.keeps_rule("only its author writes a level", by_author)
   proved require kept_by_author
 
+  within_speed_limit = levels.all_changes(before.levels, (_, was, now) => {
+    level = now else return true
+    (was is some(earlier) and is_unedited(earlier, level)) or level.layout.keeps_speed_limit()
+  })
+
+  kept_speed_limit =
+    tx.keeps_rule("a new or edited level keeps the speed limit", within_speed_limit)
+  proved require kept_speed_limit
+
   by_player = runs.all_changes(before.runs, ((_, player, _), was, now) => {
     player == tx.user_id or was?.recording == now?.recording
   })

@@ -1,7 +1,7 @@
 // These tests break each rule on purpose. The routes never do, so nothing else would notice if a
 // rule were weakened or removed.
 import time
-import ./layout { Layout }
+import ./layout { Layout, Platform }
 import ./recording
 import ./replay { Outcome }
 import ./state { Record, Run, RunKey }
@@ -42,6 +42,16 @@ test "only its author writes a level" {
   expect broken_rule(each("bo", ""), state => state.levels.put("stroll", renamed)) == rule
   expect broken_rule("ann", state => state.levels.put("stroll", level_by("bo"))) == rule
   expect broken_rule("ann", state => state.levels.remove("stroll")) == rule
+}
+
+test "a new or edited level keeps the speed limit" {
+  (frames, rule) = each((2, ""), (1, "a new or edited level keeps the speed limit"))
+  platform = Platform { column: 0, row: 0, to_column: 2, to_row: 0, width: 1, frames }
+  layout = Layout { rows: ["S.G", "###"], platforms: [platform] }
+  expect broken_rule("bo", state => state.levels.insert("new", Level { ..level_by("bo"), layout }))
+    == rule
+  expect broken_rule("ann", state => state.levels.put("stroll", Level { ..edited(), layout }))
+    == rule
 }
 
 fn run_of(frames: Int) -> Run {

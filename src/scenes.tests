@@ -29,11 +29,7 @@ pub fn draft(
 ) -> Text {
   var layout = json.object().put("rows", rows)
   if not platforms.is_empty() { layout = layout.put("platforms", platforms) }
-  json.object()
-    .put("title", title)
-    .object("layout", layout)
-    .put("recording", recording)
-    .finish()
+  json.object().put("title", title).object("layout", layout).put("recording", recording).finish()
 }
 
 // Returns the new level's id.

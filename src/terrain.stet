@@ -74,6 +74,12 @@ pub spec fn overlaps(x: Int, y: Int, column: Int, row: Int) -> Bool {
     and y < (row + 1) * tile_size
 }
 
+// Whether a move is long enough to take the runner from one side of a tile to the other.
+pub spec fn skips_tiles(from: Point, to: Point) -> Bool {
+  (to.x - from.x).abs() >= runner_width + tile_size
+    or (to.y - from.y).abs() >= runner_height + tile_size
+}
+
 // Whether the feet of a runner at this point are on top of this tile.
 pub spec fn stands_on(at: Point, column: Int, row: Int) -> Bool {
   at.y + runner_height == row * tile_size and overlaps(at.x, at.y + 1, column, row)
