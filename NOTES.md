@@ -25,12 +25,14 @@
 1. A level is listed only when its author's own recording reaches the goal, in the level as it is
    now.
 2. My time is the frame count from the service's replay, whatever my device claims.
-3. No speed lets a runner pass through a solid tile.
+3. No speed lets a runner pass through a solid tile, even on a stored platform that's over the limit.
 4. After an edit, no time from the old level is ranked, and every old run is tried again.
 5. I'm ranked by my best run, and the ghost that I chase is the closest one that's really faster.
 6. Only I can change my levels and runs, and only a curator picks the weekly levels.
 7. A run that the service has accepted is never lost, or counted twice.
 8. Nobody is shown my buttons. My ghost gives away the path that they make, and no more.
+9. A new or edited level has no platform that goes over one tile a frame, across or down.
+10. A refused upload or edit of a level changes nothing.
 
 ## Other rules
 - A run is always replayed in the level as it is now, even if it was played offline before an edit.
@@ -49,4 +51,6 @@
   and a pick is hidden while it's unlisted. Any week can be read or changed, past or future.
 - A level has at most 256 columns, 64 rows and 32 platforms, and a title of 80 characters. A platform
   stays inside the level, and takes 1 to 3,600 frames each way.
+- A platform that's too fast gets 400, with a `field` such as `layout.platforms[1]`. That's the first
+  such platform, counting from 0.
 - A player may have 1,000 levels, and 10,000 runs with 1,000,000 holds in all. Past that they get 409.

@@ -22,6 +22,10 @@ A platform is a surface `width` tiles wide, which holds the runner only from abo
     left     = column * 256 + (to_column - column) * 256 * progress / frames
     top      = row * 256 + (to_row - row) * 256 * progress / frames
 
+A platform may go at most one tile a frame. So `frames` has to be at least the distance from `column`
+to `to_column`, and at least that from `row` to `to_row`, or the service refuses the level. A level
+that was stored before this limit may have a faster platform, and plays by the same rules.
+
 ## The runner
 The runner is 192 units wide and 224 high. Their position (x, y) is their top left corner, and their
 feet are at y + 224. They start at rest, at (column * 256 + 32, row * 256 + 32) of the start tile.

@@ -65,7 +65,17 @@ pub spec fn is_up_to_date(state: State, shown: Summary) -> Bool {
 // `recording` is saved as a run of the author's.
 data Draft is Json { title: Title, layout: Layout, recording: Recording? = none }
 
+// Fails with a 400 that points to the first platform that's too fast.
+fn check_speeds(layout: Layout) {
+  claim succeeds == layout.keeps_speed_limit()
+
+  index = layout.platforms.find_where(platform => platform.is_too_fast()) else return
+  refusal = error.bad_request("is too fast, and may go at most one tile a frame")
+  fail error.with_logged_field(refusal, "layout.platforms[{index}]")
+}
+
 fn create(caller: SignedIn<Text>, request: Request, draft: Draft) -> Response {
+  check_speeds(draft.layout)
   database.write(request, caller, (state, tx) => {
     id = tx.new_id()
     state.levels.insert(id, Level { author: tx.user_id, title: draft.title, layout: draft.layout })
@@ -75,6 +85,7 @@ fn create(caller: SignedIn<Text>, request: Request, draft: Draft) -> Response {
 }
 
 fn revise(caller: SignedIn<Text>, request: Request, id: Str, draft: Draft) -> Response {
+  check_speeds(draft.layout)
   database.write(request, caller, (state, tx) => {
     if state.level(id).author != tx.user_id { fail error.forbidden(code: "not_author") }
     _ = state.levels.update(id, level => { level.title = draft.title })

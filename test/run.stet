@@ -1,6 +1,6 @@
-// Runs the built server on the most costly input that we know of: the largest level, whose
-// platforms carry the runner through a whole row of crumbled floor in each frame, and five-minute
-// recordings whose buttons change in nearly every frame.
+// Runs the built server on the most costly input that we know it accepts: the largest level, whose
+// platforms all carry the runner a tile across and a tile down through crumbled floor in each
+// frame, and five-minute recordings whose buttons change in nearly every frame.
 import exec
 import json { Json }
 import settings
@@ -35,20 +35,20 @@ fn join(url: Url, name: Str) -> web.Client {
 
 data Platform is Json {
   column: Int = 0,
-  row: Int = 63,
-  to_column: Int = 255,
+  row: Int = 62,
+  to_column: Int = 1,
   to_row: Int = 63,
-  width: Int = 1,
+  width: Int = 255,
   frames: Int = 1,
 }
 
-// The runner starts on a crumbling floor above the platforms, and finishes by jumping up into a row
-// of goals.
+// The runner starts on two rows of crumbling floor above the platforms, and finishes by jumping up
+// into a row of goals.
 fn largest_level(goal_row: Int) -> Text {
   rows = List.filled_by(64, row => {
-    if row == 61 {
+    if row == 60 {
       "S" + ".".repeat(255)
-    } else if row == 62 {
+    } else if row == 61 or row == 62 {
       "~".repeat(256)
     } else if row == 63 {
       "#".repeat(256)
@@ -63,7 +63,7 @@ fn largest_level(goal_row: Int) -> Text {
   json.object().put("title", "a".repeat(80)).object("layout", layout).finish()
 }
 
-const crumble_floor = "R1700 "
+const crumble_floor = "R60 -60 L20 -100 "
 
 fn sync(api: web.Client, level: Str, recording: Str) -> Report {
   api.post_json<Report>("/levels/{level}/runs", json.object().put("recording", recording).finish())
@@ -83,9 +83,9 @@ fn main() {
   url = settings.url("URL") else panic("URL isn't set")
   var server = start()
   (ann, bo) = (join(url, "ann"), join(url, "bo"))
-  level = ann.post_json<Level>("/levels", largest_level(60)).id
-  _ = sync(ann, level, crumble_floor + "LR1 -1 ".repeat(8_140) + "J20")
-  for pairs in 8_144..8_148 {
+  level = ann.post_json<Level>("/levels", largest_level(59)).id
+  _ = sync(ann, level, crumble_floor + "LR1 -1 ".repeat(8_870) + "J20")
+  for pairs in 8_874..8_878 {
     _ = sync(bo, level, crumble_floor + "-1 LR1 ".repeat(pairs) + "J4")
   }
 
@@ -98,7 +98,7 @@ fn main() {
 
   // With the goals a row higher, only Ann's jump is long enough. The server is killed while it's
   // finding that out.
-  _ = ann.request("/levels/{level}", web.Request { method: "PUT", body: :json(largest_level(59)) })
+  _ = ann.request("/levels/{level}", web.Request { method: "PUT", body: :json(largest_level(58)) })
   _ = exec.stop(server, :kill, 0s)
   server = start()
   if settled_places(bo, level) != [Place { rank: 1, player: "ann", frames: 17_988 }] {
