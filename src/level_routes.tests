@@ -77,6 +77,41 @@ test "a title has 1 to 80 characters, however many bytes they take" with scenari
   })
 }
 
+test "a title can't be blank or have a control character" with scenarios {
+  with_server(() => {
+    ann = sign_up("ann")
+    level = "/levels/{share(ann, stroll)}"
+    before = scenarios.stored_rows()
+
+    blanks = [`   `, `\u00a0\u3000`]
+    controls = [`a\u0000b`, `a\nb`, `a\tb`, `a\u007f`, `a\u009b`, `\u001b[2Jhi`]
+    for escaped in blanks[..] + controls {
+      body = draft(["S..G", "####"], "R60").replace("A level", escaped)
+      for refused in [ann.post("/levels", body), ann.put(level, body)] {
+        expect refused.status() == 400 and refused.text_at("field") == "title"
+      }
+    }
+
+    expect scenarios.stored_rows() == before
+  })
+}
+
+test "any other title is kept exactly as it's sent" with scenarios {
+  with_server(() => {
+    ann = sign_up("ann")
+    edited = share(ann, stroll)
+
+    // A zero-width space isn't white space to Unicode, and a line separator isn't a control.
+    for title in [" Up ", "Café 跳 🐸", "e\u{301}", "\u{200b}", "a\u{2028}b"] {
+      body = draft(stroll, title: title)
+      expect ann.put("/levels/{edited}", body).text_at("title") == title
+      for level in [ann.post("/levels", body).text_at("id"), edited] {
+        expect ann.get("/levels/{level}").text_at("title") == title
+      }
+    }
+  })
+}
+
 test "`next` leads through each level once, newest first" with scenarios {
   with_server(() => {
     (ann, bo) = (sign_up("ann"), sign_up("bo"))
