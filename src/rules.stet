@@ -2,7 +2,7 @@
 // breaks one saves nothing. Where there's a `proved require`, no route or job can even try to.
 import server/saved_state { Tx }
 import ./replay { replay }
-import ./state { curator_role, Level, State }
+import ./state { curator_role, Level, ReadableTitle, State }
 
 pub fn guard(before: State, after: State, edit tx: Tx) {
   // A new table won't compile until it's listed here.
@@ -25,6 +25,15 @@ pub fn guard(before: State, after: State, edit tx: Tx) {
   kept_speed_limit =
     tx.keeps_rule("a new or edited level keeps the speed limit", within_speed_limit)
   proved require kept_speed_limit
+
+  is_readable = levels.all_changes(before.levels, (_, was, now) => {
+    level = now else return true
+    (was is some(earlier) and is_unedited(earlier, level))
+      or ReadableTitle.of(level.title) is not none
+  })
+
+  kept_is_readable = tx.keeps_rule("a new or edited level has a readable title", is_readable)
+  proved require kept_is_readable
 
   by_player = runs.all_changes(before.runs, ((_, player, _), was, now) => {
     player == tx.user_id or was?.recording == now?.recording

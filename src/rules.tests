@@ -4,7 +4,7 @@ import time
 import ./layout { Layout, Platform }
 import ./recording
 import ./replay { Outcome }
-import ./state { Record, Run, RunKey }
+import ./state { Record, Run, RunKey, Title }
 
 fn level_by(author: Str) -> Level {
   Level { author, title: "Stroll", layout: Layout { rows: ["S.G", "###"] } }
@@ -51,6 +51,15 @@ test "a new or edited level keeps the speed limit" {
   expect broken_rule("bo", state => state.levels.insert("new", Level { ..level_by("bo"), layout }))
     == rule
   expect broken_rule("ann", state => state.levels.put("stroll", Level { ..edited(), layout }))
+    == rule
+}
+
+test "a new or edited level has a readable title" {
+  rule = "a new or edited level has a readable title"
+  title: Title = each(" ", "a\nb")
+  expect broken_rule("bo", state => state.levels.insert("new", Level { ..level_by("bo"), title }))
+    == rule
+  expect broken_rule("ann", state => state.levels.put("stroll", Level { ..level_by("ann"), title }))
     == rule
 }
 

@@ -11,6 +11,12 @@ import ./rules
 
 pub type Title = Text where 1 <= it.char_count() <= 80, "must have 1 to 80 characters"
 
+// The title of a new or edited level. One that was stored before this rule may be any Title.
+pub type ReadableTitle = Title
+  where not it.chars.all(char => char.is_space()), "can't be all white space",
+    not it.chars.any(char => char is '\u{0}'..='\u{1f}' | '\u{7f}'..='\u{9f}'),
+    "can't have a control character"
+
 pub data Level {
   author: Text,
   title: Title,
