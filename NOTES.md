@@ -32,7 +32,9 @@
 7. A run that the service has accepted is never lost, or counted twice.
 8. Nobody is shown my buttons. My ghost gives away the path that they make, and no more.
 9. A new or edited level has no platform that goes over one tile a frame, across or down.
-10. A refused upload or edit of a level changes nothing.
+10. A new or edited level's title isn't all Unicode white space, and has no control character
+    (U+0000 to U+001F, or U+007F to U+009F).
+11. A refused upload or edit of a level changes nothing.
 
 ## Other rules
 - A run is always replayed in the level as it is now, even if it was played offline before an edit.
@@ -53,4 +55,6 @@
   stays inside the level, and takes 1 to 3,600 frames each way.
 - A platform that's too fast gets 400, with a `field` such as `layout.platforms[1]`. That's the first
   such platform, counting from 0.
+- A title that's refused gets 400, with the `field` `title`. Any other is kept exactly as sent, even
+  if it has only zero-width characters, which Unicode doesn't count as white space.
 - A player may have 1,000 levels, and 10,000 runs with 1,000,000 holds in all. Past that they get 409.

@@ -12,7 +12,7 @@ import ./layout { Layout }
 import ./paging { Wanted }
 import ./recording { Recording }
 import ./runs
-import ./state { database, Level, State, Title }
+import ./state { database, Level, ReadableTitle, State }
 
 pub fn add_routes(edit router: http.Router<Text>) {
   router.write("POST /levels", create)
@@ -63,7 +63,7 @@ pub spec fn is_up_to_date(state: State, shown: Summary) -> Bool {
 }
 
 // `recording` is saved as a run of the author's.
-data Draft is Json { title: Title, layout: Layout, recording: Recording? = none }
+data Draft is Json { title: ReadableTitle, layout: Layout, recording: Recording? = none }
 
 // Fails with a 400 that points to the first platform that's too fast.
 fn check_speeds(layout: Layout) {
