@@ -4,34 +4,13 @@
 import exec
 import json { Json }
 import settings
-import tasks
 import unix
 import web
+import ./client { join, Place, settled_places, start }
 
-data Login is Json { name: Text, password: Text }
-data Joined is Json { token: Text }
 data Level is Json { id: Text }
-data Place is Json { rank: Int, player: Text, frames: Int }
 data Ghost is Json { rival: Place, path: List<(Int, Int)> }
 data Report is Json { best: Place, ghost: Ghost? }
-data Ranking is Json { runs_to_retry: Int, places: List<Place> }
-
-// Starts the server, and waits until it says that it's ready.
-fn start() -> exec.Child {
-  program = settings.program("PROGRAM") else panic("PROGRAM isn't set")
-  options = exec.Start { output: :pipe, error: :inherit, overrides: exec.any_environment() }
-  :started(server) = exec.start(program, options) else panic("the server didn't start")
-  if Exec.stream(server, :output)?.next() is none { panic("the server didn't start") }
-  server
-}
-
-fn join(url: Url, name: Str) -> web.Client {
-  var api = web.Client { site: web.site(url) }
-  token =
-    api.post_json<Joined>("/join", json.encode(Login { name, password: "a long password" })).token
-  api.auth = web.bearer_from_secret(copy token, url)
-  api
-}
 
 data Platform is Json {
   column: Int = 0,
@@ -67,16 +46,6 @@ const crumble_floor = "R60 -60 L20 -100 "
 
 fn sync(api: web.Client, level: Str, recording: Str) -> Report {
   api.post_json<Report>("/levels/{level}/runs", json.object().put("recording", recording).finish())
-}
-
-fn settled_places(api: web.Client, level: Str) -> List<Place> {
-  for _ in 0..600 {
-    ranking = api.get_json<Ranking>("/levels/{level}/ranking")
-    if ranking.runs_to_retry == 0 { return ranking.places }
-    _ = tasks.sleep(100ms)
-  }
-
-  panic("the old runs weren't all tried again")
 }
 
 fn main() {

@@ -1,0 +1,2 @@
+
+2193896564 5239 7 2 3948
