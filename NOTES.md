@@ -1,25 +1,7 @@
 # Notes
 
 ## Open questions about the spec
-- **How much replaying may one caller ask for?** There's no limit, and other writes wait for a
-  replay. The costliest upload takes about 0.2 s, and accounts take turns, so 200 accounts from one
-  address can hold another player's sync for 30 s. An edit can also slow every write to 0.3 s while
-  old runs are tried again, which for one account's 10,000 would last about 17 minutes. A lower
-  limit on sign-ups (600 an hour from an address), or limits on uploads, edits or a platform's speed,
-  would curb that, but would also refuse a busy club, a long sync or a wild level.
-- **Should being carried through a goal finish a run?** Only the end of a frame counts, so a
-  platform that moves 448 units a frame or more can take its rider right past one. Counting the
-  whole move would change the physics, and some stored times.
-- **Is an unlisted level secret?** We took "listed" to mean "shown in lists". Whoever has a level's
-  id can still fetch it and upload runs, so a week of offline play isn't refused because its author
-  has just broken the level.
-- **What is an author's "own" recording?** One that their account uploaded. The service can't tell
-  a person's presses from a program's, so it only makes sure that nobody is shown another's buttons.
-  But a short script found buttons for README.md's ghost from its path in under a second. So a cheat
-  can tie a record, or list a copy of a level. Refusing a rival's exact path would refuse honest
-  ties too, and a coarser ghost would only slow a cheat down.
-- **Which physics?** The spec gives none, so we chose them. Changing them would change every stored
-  time, and needs a release that tries every run again.
+None.
 
 ## What must always hold
 1. A level is listed only when its author's own recording reaches the goal, in the level as it is
@@ -37,6 +19,10 @@
 11. A refused upload or edit of a level changes nothing.
 
 ## Other rules
+- The physics are those in PHYSICS.md. Changing them would change stored times, and needs a release
+  that tries every run again.
+- An author's own recording is one that their account uploaded.
+- An unlisted level isn't secret. It can be fetched and played by its id.
 - A run is always replayed in the level as it is now, even if it was played offline before an edit.
 - A run that doesn't finish is kept, since it may after an edit. So are presses after the goal.
 - The same presses, from the same player in the same level, are one run. Syncing them again gets 200
@@ -57,4 +43,6 @@
   such platform, counting from 0.
 - A title that's refused gets 400, with the `field` `title`. Any other is kept exactly as sent, even
   if it has only zero-width characters, which Unicode doesn't count as white space.
+- A stored level that breaks rule 9 or 10 is still shown, takes runs, and keeps its listing, records
+  and ghosts. Any edit to it has to meet both, even in the part that the edit leaves alone.
 - A player may have 1,000 levels, and 10,000 runs with 1,000,000 holds in all. Past that they get 409.

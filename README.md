@@ -61,13 +61,26 @@ another shell:
 
 A list takes `?limit=` (1 to 200, and 50 by default), and `?from=` with the `next` of the page before.
 
+## What to expect
+- **Writes wait for each other's replays.** The costliest upload or edit that we found takes about
+  30 ms on our machine, and so does a batch of old runs after an edit. An upload takes up to about
+  0.2 s in a level that was stored before there was a limit on a platform's speed. A busy club has
+  to be able to sync, so there's no limit on sign-ups, uploads or edits but the quotas in NOTES.md
+  and the library's 600 sign-ups an hour from an address.
+- **A time proves that the buttons finish the level, but not who pressed them.** Ghosts are exact,
+  and buttons can be worked out from one. Ties are allowed, so that's enough to tie a record, or to
+  list a copy of a level.
+- **Names that only look alike are allowed,** such as "curator" with a Cyrillic c.
+
 ## How sure it is
 ### Proved, for every input
 **The game**
-- No speed takes a runner into a solid tile. A path begins in the start tile, and every point of
-  every frame's move is clear of walls and springs, and of the level's top and sides. It only enters
-  a crumbling floor that the runner stood on at least 21 frames before. A slide through tiles is cut
-  short only by a solid one.
+- No speed takes a runner into a solid tile, even on a platform that's over the speed limit. A path
+  begins in the start tile, and every point of every frame's move is clear of walls and springs, and
+  of the level's top and sides. It only enters a crumbling floor that the runner stood on at least
+  21 frames before. A slide through tiles is cut short only by a solid one.
+- If no platform goes over a tile a frame, no frame takes the runner from one side of a tile to the
+  other. They can still cut a goal's corner without finishing.
 - A frame that leaves the runner standing sets off every crumbling floor under their feet. When they
   count as standing is only tested.
 - A replay always ends, and can't crash or overflow. It finishes just when a frame ends with the
@@ -83,6 +96,9 @@ A list takes `?limit=` (1 to 200, and 50 by default), and `?from=` with the `nex
   That the server does run each batch is only tested.
 - Only a level's author edits it, and only a run's player adds, changes or deletes it. Only a
   curator picks, and only listed levels.
+- A level that's added, or given another title or layout, has no platform that goes over a tile a
+  frame, and its title isn't all white space and has no control character. Which characters those
+  are is only tested, on all of Unicode.
 - A player never has the same recording twice in a level. Adding a run, editing a layout and trying
   runs again lose no run, and deleting one removes just that one. Only `DELETE` calls that. That
   the routes remove runs in no other way, and that different presses are never taken for the same
@@ -113,8 +129,8 @@ were made for them.
 
 ### Checked at every change
 A change is refused if it takes a player over their quota. The rules on who may change what, on
-outcomes, records and listings, and on scheduling a batch are checked too, for the rows that it
-touches.
+platforms' speeds and titles, on outcomes, records and listings, and on scheduling a batch are
+checked too, for the rows that it touches.
 
 ### Only tested
 - That the physics are those in PHYSICS.md, by examples and against a second, plain version.
@@ -125,5 +141,9 @@ touches.
 - That the same presses are one recording, however they're written, and that syncing them again
   stores nothing more.
 - That a read has the name of a player who joins while it runs.
-- The limits on layouts, recordings, titles, picks and pages, and that `next` leads through a list.
+- The other limits on layouts and titles, those on recordings, picks and pages, and that `next` leads
+  through a list.
+- That a level that's refused for its title or a platform gets a 400 that says which, and changes
+  nothing, and that any other title is kept as it's sent.
+- That a level that was stored before those two rules still opens, is shown and takes runs.
 - That your own list of runs shows no time from an old layout.
