@@ -8,6 +8,7 @@ import server/members { Members }
 import server/saved_state { Tx }
 import server/verbs { Verbs }
 import ./accounts { name_of, read_with_players }
+import ./honesty { is_honest }
 import ./layout { Layout }
 import ./paging { Wanted }
 import ./recording { Recording }
@@ -88,14 +89,22 @@ fn revise(caller: SignedIn<Text>, request: Request, id: Str, draft: Draft) -> Re
   check_speeds(draft.layout)
   database.write(request, caller, (state, tx) => {
     if state.level(id).author != tx.user_id { fail error.forbidden(code: "not_author") }
-    _ = state.levels.update(id, level => { level.title = draft.title })
+    change_title(edit state, id, draft.title)
     runs.change_layout(edit state, id, draft.layout, tx.now)
     add_authors_run(edit state, tx, id, draft)
     http.json_of(200, summary(tx.members, id, state.level(id)))
   })
 }
 
+fn change_title(edit state: State, id: Str, title: ReadableTitle) {
+  claim if is_honest(old state) { is_honest(state) }
+
+  _ = state.levels.update(id, level => { level.title = title })
+}
+
 fn add_authors_run(edit state: State, tx: Tx, id: Str, draft: Draft) {
+  claim if succeeds and is_honest(old state) { is_honest(state) }
+
   recording = draft.recording else return
   _ = runs.add_run(edit state, (id, tx.user_id, recording.id()), recording, tx.now)
 }
