@@ -35,6 +35,8 @@ pub fn a_standing_hides_buttons(
   before = answer(state, players, id, viewer)
   replace_buttons(edit state, secret, other_buttons)
   after = answer(state, players, id, viewer)
+
+  // The ghost is the only part of a standing that's made from buttons.
   prove if before is :replied(a) and after is :replied(b) { identical(a.ghost, b.ghost) }
   proof_only(identical(before, after))
 }

@@ -90,8 +90,12 @@ pub fn replay(layout: Layout, recording: Recording) -> Replay {
 
     // Nothing overflows, because there are few frames and each moves the runner only so far.
     invariant runner.has_footing_in(layout) and runner.at.is_within((played + 1) * longest_step)
+
+    // The path so far has a point for each frame, and began at the start.
     invariant path.size == played + 1 and is_at_start(layout, path[0])
     invariant is_clear_path(layout, path) and was_trodden_along(terrain, path)
+
+    // A goal would have ended the loop.
     invariant every frame in 1..path.size { not touches_goal(layout, path[frame]) }
 
     runner.step(edit terrain, buttons)
