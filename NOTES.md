@@ -1,7 +1,11 @@
 # Notes
 
 ## Open questions about the spec
-None.
+1. After `more`, the ticket has a handheld name the picks in `levels` too, but `levels` takes only
+   100, and there may be 50 picks besides. A pick that isn't named has no tag, so its path is sent
+   every time, and `more` stays true if such picks have over 50,000 points between them. Should
+   picks be left out of the 100? For now they count, so such a handheld has to name the picks, and
+   spread its other levels over two syncs.
 
 ## What must always hold
 1. A level is listed only when its author's own recording reaches the goal, in the level as it is
@@ -11,12 +15,16 @@ None.
 4. After an edit, no time from the old level is ranked, and every old run is tried again.
 5. I'm ranked by my best run, and the ghost that I chase is the closest one that's really faster.
 6. Only I can change my levels and runs, and only a curator picks the weekly levels.
-7. A run that the service has accepted is never lost, or counted twice.
-8. Nobody is shown my buttons. My ghost gives away the path that they make, and no more.
+7. A run that the service has accepted is never lost, or counted twice, however often I send a sync
+   and even across a crash. A run that it refuses isn't saved.
+8. Nobody is shown my buttons. My ghost and its tag give away the path that they make, and no more.
 9. A new or edited level has no platform that goes over one tile a frame, across or down.
 10. A new or edited level's title isn't all Unicode white space, and has no control character
     (U+0000 to U+001F, or U+007F to U+009F).
 11. A refused upload or edit of a level changes nothing.
+12. If my handheld keeps what each sync gives it, then whenever `more` is false, its layouts, places
+    and ghosts for that reply's levels are just what fresh reads would have shown.
+13. A sync's reply has at most 50,000 points of path.
 
 ## Other rules
 - The physics are those in PHYSICS.md. Changing them would change stored times, and needs a release
@@ -26,7 +34,14 @@ None.
 - A run is always replayed in the level as it is now, even if it was played offline before an edit.
 - A run that doesn't finish is kept, since it may after an edit. So are presses after the goal.
 - The same presses, from the same player in the same level, are one run. Syncing them again gets 200
-  in place of 201, and a fresh report. So an upload ignores the `idempotency-key` header.
+  in place of 201, and a fresh report. So an upload or a sync ignores the `idempotency-key` header.
+- A sync's run that has several faults gets the status that an upload would: 400 before 404, and 404
+  before 409. A repeat gets 200 even at the quota, and a smaller run may fit after one that didn't.
+- A well-formed recording counts toward a sync's 180,000 frames even if its run is refused.
+- A sync's body may take 20 MB, which is room for 200 of the longest recordings. Past that it gets 413.
+- A sync that gets a 5xx, or no reply, may have saved its first runs. It's safe to send again.
+- A ghost's tag depends only on its path. So a new rival, run or revision with the same path keeps
+  the tag, and the handheld isn't sent that path again.
 - Players who tie share a rank, and a tie isn't a rival. The leader has no ghost, and a player who
   hasn't finished chases the slowest record.
 - An edit that leaves the layout alone keeps the revision and the records.
