@@ -15,6 +15,7 @@ import ./ranking_routes
 import ./run_routes
 import ./runs
 import ./state { curator_role, database }
+import ./sync_routes
 import ./week_routes
 
 // No other route or job may delete a run, even one of the caller's own.
@@ -26,6 +27,7 @@ fn add_routes(edit router: http.Router<Text>) {
   run_routes.add_routes(edit router)
   ranking_routes.add_routes(edit router)
   week_routes.add_routes(edit router)
+  sync_routes.add_routes(edit router)
   router.health("/healthz", () => true)
 }
 

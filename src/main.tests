@@ -3,7 +3,7 @@ import server/access_test { Customer }
 import server/request_search
 import server/scenarios { anonymous }
 import server/two_worlds
-import ./scenes { draft, log_in, share, sign_up, stroll, sync, with_server }
+import ./scenes { draft, log_in, post_sync, run_in, share, sign_up, stroll, sync, with_server }
 
 const ferry_level = """
   \{"title":"Ferry","recording":"R40","layout":\{"rows":["S...G","#####"],"platforms":[
@@ -16,6 +16,7 @@ fn set_up_player(name: Str) -> Customer {
   expect spare.post("/levels/{level}/runs", `{"recording":"R3"}`).status() == 201
   expect player.post("/levels/{level}/runs", `{"recording":"R30","claimed_frames":25}`).status()
     == 201
+  expect post_sync(player, [run_in(level, "R31", 25, 1)]).int_at("runs.0.status") == 201
   expect spare.put("/levels/{level}", ferry_level.replace("60", "30")).status() == 200
   curator = log_in("curator")
   expect curator.put("/weeks/2027-03-01", "\{\"levels\":[\"{level}\"]}").status() == 200

@@ -37,8 +37,10 @@ pub Recording is Shown {
   }
 }
 
+pub const advice = `must be holds such as "R40 RJ12 -5", for 1 to 18000 frames in all`
+
 pub Recording is FromText {
-  misfit = `must be holds such as "R40 RJ12 -5", for 1 to 18000 frames in all`
+  misfit = advice
   fn read(text: Str) -> Recording? { parse(text) }
 }
 

@@ -22,10 +22,10 @@ pub fn add_routes(edit router: http.Router<Text>) {
 }
 
 // A run that's waiting to be tried again after an edit has no `ending` or `frames`.
-data RunView { id: Text, uploaded_at: Moment, ending: Ending?, frames: Int? }
-RunView is Json { writes_null = true }
+pub data RunView { id: Text, uploaded_at: Moment, ending: Ending?, frames: Int? }
+pub RunView is Json { writes_null = true }
 
-fn view(id: Str, run: Run, revision: Int) -> RunView {
+pub fn view(id: Str, run: Run, revision: Int) -> RunView {
   outcome = if run.revision == revision { some(run.outcome) } else { none }
   RunView { id, uploaded_at: run.uploaded_at, ending: outcome?.ending, frames: outcome?.frames }
 }

@@ -3,6 +3,7 @@ import json
 import server/scenarios { Reply, TestClient, anonymous, as_user }
 import ./layout { Platform }
 import ./main
+import ./sync_runs { SentRun }
 
 pub fn with_server(scene: fn()) {
   settings = ["CURATOR_NAME=curator", "CURATOR_PASSWORD=curator password"]
@@ -39,6 +40,31 @@ pub fn share(author: TestClient, rows: [Str]) -> Text {
 
 pub fn sync(player: TestClient, level: Str, recording: Str) -> Reply {
   player.post("/levels/{level}/runs", json.object().put("recording", recording).finish())
+}
+
+// A short level, which `R60` finishes in 19 frames.
+pub const short: [Str] = ["S..G", "####"]
+
+pub fn share_short(author: TestClient, recording: Str = "R60") -> Text {
+  author.post("/levels", draft(short, recording)).text_at("id")
+}
+
+pub fn run_in(
+  level: Str,
+  recording: Str,
+  claimed_frames: Int? = none,
+  revision: Int? = none,
+) -> SentRun {
+  SentRun { level, recording, claimed_frames, revision }
+}
+
+pub fn post_sync(player: TestClient, runs: [SentRun]) -> Reply {
+  player.post("/sync", json.object().put("runs", runs).finish())
+}
+
+// The status of each run in a sync's reply.
+pub fn statuses(reply: Reply) -> List<Int> {
+  List.filled_by(reply.int_at("runs.size"), i => reply.int_at("runs.{i}.status"))
 }
 
 // The level's ranking, as in "1 ann 30, 2 bo 45".

@@ -1,0 +1,126 @@
+import server/scenarios { anonymous, Reply, stored_rows, TestClient }
+import ./scenes { draft, post_sync, run_in, share_short, sign_up, statuses, sync, with_server }
+
+with scenarios
+
+fn run_count(player: TestClient, level: Str) -> Int {
+  player.get("/levels/{level}/runs?limit=200").int_at("runs.size")
+}
+
+// Whether a sync's run was refused in the same words as an upload.
+fn is_refused_like(synced: Reply, index: Int, uploaded: Reply) -> Bool {
+  synced.json_at("runs.{index}")
+    == json.object()
+      .put("status", uploaded.status())
+      .put("error", uploaded.text_at("error"))
+      .put("message", uploaded.text_at("message"))
+      .finish()
+}
+
+test "a sync needs a player, and may be empty" {
+  with_server(() => {
+    expect anonymous().post("/sync", `{}`).status() == 401
+    reply = sign_up("bo").post("/sync", `{}`)
+    expect reply.status() == 200 and reply.body == `{"runs":[]}`
+  })
+}
+
+test "each run gets the status that it would have had alone, and sending it again saves nothing" {
+  with_server(() => {
+    (level, bo) = (share_short(sign_up("ann")), sign_up("bo").with_header("idempotency-key", "k"))
+    evening = [
+      run_in(level, "-5 R60", 24),
+      run_in(level, "JR5"),
+      run_in("nope", "R60"),
+      run_in(level, "-5 R30 R30"),
+      run_in(level, "-2 R60", 99),
+    ]
+
+    reply = post_sync(bo, evening)
+    expect reply.status() == 200 and statuses(reply) == [201, 400, 404, 200, 201]
+    expect reply.json_at("runs.0.run") == reply.json_at("runs.3.run")
+    for (index, frames, matches) in [(0, 24, "true"), (3, 24, "null"), (4, 21, "false")] {
+      expect reply.int_at("runs.{index}.run.frames") == frames
+      expect reply.json_at("runs.{index}.claim_matches") == matches
+      expect reply.json_at("runs.{index}.outdated") == "false"
+    }
+
+    stored = stored_rows()
+    expect statuses(post_sync(bo, evening)) == [200, 400, 404, 200, 200]
+    expect stored_rows() == stored and run_count(bo, level) == 2
+    expect reply.json_at("runs.0.run") == sync(bo, level, "-5 R60").json_at("run")
+  })
+}
+
+test "a run is refused in the words that an upload is, and for the same fault first" {
+  with_server(() => {
+    (level, bo) = (share_short(sign_up("ann")), sign_up("bo"))
+    for (id, presses) in [(level, "JR5"), (level, ""), ("nope", "R60"), ("nope", "R18001")] {
+      expect is_refused_like(post_sync(bo, [run_in(id, presses)]), 0, sync(bo, id, presses))
+    }
+
+    odd_ids = [run_in("", "R60"), run_in("x".repeat(40_000), "R60")]
+    expect statuses(post_sync(bo, odd_ids)) == [404, 404]
+  })
+}
+
+test "a run from another revision is saved with its present time, and its claim isn't judged" {
+  with_server(() => {
+    (ann, bo) = (sign_up("ann"), sign_up("bo"))
+    level = share_short(ann)
+    _ = ann.put("/levels/{level}", draft(["S...G", "#####"]))
+    reply = post_sync(bo, [
+      run_in(level, "-2 R60", 21, revision: 1),
+      run_in(level, "-1 R60", 26, revision: 2),
+      run_in(level, "-1 R60", 26, revision: 3),
+      run_in(level, "R5", 5),
+    ])
+
+    expect statuses(reply) == [201, 201, 200, 201]
+    for index, (frames, outdated, matches) in [
+      (27, true, "null"),
+      (26, false, "true"),
+      (26, true, "null"),
+      (5, false, "false"),
+    ] {
+      expect reply.int_at("runs.{index}.run.frames") == frames
+      expect reply.json_at("runs.{index}.outdated") == "{outdated}"
+      expect reply.json_at("runs.{index}.claim_matches") == matches
+    }
+  })
+}
+
+test "a sync has at most 200 runs, and only its well-formed recordings count toward 180,000 frames" {
+  with_server(() => {
+    (level, bo) = (share_short(sign_up("ann")), sign_up("bo"))
+    many = List.filled_by(201, i => run_in(level, "L{i + 1}"))
+    longest = List.filled(10, run_in(level, "R18000"))
+    expect post_sync(bo, many).status() == 400
+    expect post_sync(bo, longest + [run_in(level, "R1")]).status() == 400
+    expect post_sync(bo, [run_in("nope", "R1")] + longest).status() == 400
+    expect run_count(bo, level) == 0
+
+    expect statuses(post_sync(bo, longest + [run_in(level, "R18001")]))
+      == [201] + List.filled(9, 200) + [400]
+    expect statuses(post_sync(bo, many[..200])) == List.filled(200, 201)
+  })
+}
+
+test "a run of the wrong shape stops the whole sync" {
+  with_server(() => {
+    (level, bo) = (share_short(sign_up("ann")), sign_up("bo"))
+    for odd in [
+      `{"level":"ID"}`,
+      `{"recording":"R1"}`,
+      `{"level":"ID","recording":1}`,
+      `{"level":"ID","recording":"R1","revision":"1"}`,
+      `null`,
+    ] {
+      body =
+        `{"runs":[{"level":"ID","recording":"R60"},ODD]}`.replace("ODD", odd).replace("ID", level)
+      expect bo.post("/sync", body).status() == 400
+    }
+
+    expect run_count(bo, level) == 0
+  })
+}
