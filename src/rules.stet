@@ -99,10 +99,17 @@ fn guard_quotas(state: State, edit tx: Tx) {
 
   tx.guard_rule(
     "a player has at most 10,000 runs, with 1,000,000 holds in all",
-    state.runs.count_by(it => it.player, tx.user_id) <= 10_000
-      and state.runs.sum_by(it => it.player, tx.user_id) <= 1_000_000,
-    message: "You have no room for this run. Delete some old ones.",
+    has_room(state, tx.user_id, runs: 0, holds: 0),
+    message: no_room,
   )
+}
+
+pub const no_room: Literal = "You have no room for this run. Delete some old ones."
+
+// Whether a player would be within their quota with this many more runs and holds.
+pub fn has_room(state: State, player: Str, runs: Size, holds: Size) -> Bool {
+  state.runs.count_by(it => it.player, player) + runs <= 10_000
+    and state.runs.sum_by(it => it.player, player) + holds <= 1_000_000
 }
 
 fn is_unedited(earlier: Level, level: Level) -> Bool {

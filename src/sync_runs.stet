@@ -2,6 +2,7 @@
 import error
 import json { Json }
 import ./recording { Recording }
+import ./rules { has_room }
 import ./run_routes { RunView, view }
 import ./runs
 import ./state { RunKey, State }
@@ -59,11 +60,17 @@ const malformed = RunResult {
 }
 
 const unknown_level = RunResult { status: 404, error: "not_found", message: "it wasn't found" }
+const over_quota = RunResult { status: 409, error: "conflict", message: rules.no_room }
 
 pub fn take_run(edit state: State, player: Str, played: Played, now: Moment) -> RunResult {
   presses = played.recording else return malformed
   revision = state.revision(played.level) else return unknown_level
   key: RunKey = (played.level, player, presses.id())
+
+  // Left to the rules, a run that's over the quota would undo the others in its change.
+  if not state.runs.has(key) and not has_room(state, player, runs: 1, holds: presses.holds.size) {
+    return over_quota
+  }
 
   is_new = runs.add_run(edit state, key, presses, now)
   run = state.runs.get(key) else panic("the run has been added")

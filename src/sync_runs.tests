@@ -1,5 +1,9 @@
 import server/scenarios { anonymous, Reply, stored_rows, TestClient }
-import ./scenes { draft, post_sync, run_in, share_short, sign_up, statuses, sync, with_server }
+import ./layout { Layout }
+import ./state { Level }
+import ./scenes {
+  draft, pages, places, post_sync, run_in, share_short, sign_up, statuses, sync, with_server,
+}
 
 with scenarios
 
@@ -123,4 +127,63 @@ test "a run of the wrong shape stops the whole sync" {
 
     expect run_count(bo, level) == 0
   })
+}
+
+test "a run past 10,000 is refused, and a repeat still isn't" {
+  set_time_limit(120s)
+  with_server(() => {
+    (ann, bo) = (sign_up("ann"), sign_up("bo"))
+    (level, other) = (share_short(ann), share_short(ann))
+    earlier = List.filled_by(9_999, i => run_in(other, "L{1 + i % 100} -{1 + i / 100}"))
+    for runs in earlier.chunks(200) { expect statuses(post_sync(bo, runs)).all(it => it == 201) }
+
+    reply = post_sync(bo, ["-5 R60", "-2 R60", "-5 R60"].map(presses => run_in(level, presses)))
+    expect statuses(reply) == [201, 409, 200]
+    expect is_refused_like(reply, 1, sync(bo, level, "-2 R60"))
+    expect statuses(post_sync(bo, [run_in("nope", "R1"), run_in(level, "")])) == [404, 400]
+
+    kept = pages(bo, "/levels/{other}/runs?limit=200").sum(page => page.int_at("runs.size"))
+    expect kept == 9_999 and run_count(bo, level) == 1
+    expect places(level) == "1 ann 19, 2 bo 24"
+  })
+}
+
+fn presses_with(holds: Int) -> Recording {
+  text = List.filled_by(holds, i => if i % 2 == 0 { "L1" } else { "R1" }).join(" ")
+  recording.parse(text) else panic("not a recording")
+}
+
+test "a run past 1,000,000 holds is refused, and a smaller one after it still fits" {
+  var state = State {}
+  for level in 0..100 {
+    state.levels.insert("{level}", Level {
+      author: "ann",
+      title: "A",
+      layout: Layout { rows: ["SG"] },
+    })
+
+    presses = presses_with(if level == 0 { 9_995 } else { 10_000 })
+    _ = runs.add_run(edit state, ("{level}", "bo", presses.id()), presses, Moment.epoch())
+  }
+
+  for (player, holds, status) in [
+    ("bo", 6, 409),
+    ("bo", 2, 201),
+    ("bo", 4, 409),
+    ("bo", 3, 201),
+    ("bo", 1, 409),
+    ("bo", 2, 200),
+    ("cy", 6, 201),
+  ] {
+    played = Played {
+      level: "0",
+      recording: presses_with(holds),
+      claimed_frames: none,
+      revision: none,
+    }
+
+    expect take_run(edit state, player, played, Moment.epoch()).status == status
+  }
+
+  expect state.runs.sum_by(it => it.player, "bo") == 1_000_000
 }
