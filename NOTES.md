@@ -39,7 +39,8 @@
   before 409. A repeat gets 200 even at the quota, and a smaller run may fit after one that didn't.
 - A well-formed recording counts toward a sync's 180,000 frames even if its run is refused.
 - A sync's body may take 20 MB, which is room for 200 of the longest recordings. Past that it gets 413.
-- A sync that gets a 5xx, or no reply, may have saved its first runs. It's safe to send again.
+- A long sync is saved in batches, in order. If it fails after one has saved a run, as when the disk
+  fills, it gets 500. That, or one that gets no reply, is safe to send again.
 - A ghost's tag depends only on its path. So a new rival, run or revision with the same path keeps
   the tag, and the handheld isn't sent that path again.
 - Players who tie share a rank, and a tie isn't a rival. The leader has no ghost, and a player who

@@ -3,7 +3,7 @@ import json { Json }
 import server/http { Request, SignedIn }
 import server/verbs { Verbs }
 import ./state { database }
-import ./sync_runs { read_recordings, RunResult, SentRuns, take_run }
+import ./sync_runs { read_recordings, RunResult, SentRuns, take_batch }
 
 pub fn add_routes(edit router: http.Router<Text>) {
   // 200 of the longest recordings take 18 MB, and have to be read to be told from malformed ones.
@@ -16,10 +16,20 @@ data Synced is Json { runs: List<RunResult> }
 fn sync(caller: SignedIn<Text>, request: Request, sent: Sync) -> Synced {
   played = request.compute(() => read_recordings(sent.runs))
 
-  // Unlike `write`, `change` ignores an idempotency key. A repeat is recognized by its run's id.
-  runs = database.change(caller, (state, tx) => {
-    played.map(run => take_run(edit state, tx.user_id, run, tx.now))
-  })
+  var runs = List<RunResult>()
 
-  Synced { runs }
+  {
+    // Unlike `write`, `change` ignores an idempotency key. A repeat is recognized by its run's id.
+    while runs.size < played.size {
+      waiting = played[runs.size..]
+      runs += database.change(caller, (state, tx) => {
+        take_batch(edit state, tx.user_id, waiting, tx.now)
+      })
+    }
+
+    Synced { runs }
+  } catch failure {
+    // A status such as 507 says that nothing was saved.
+    fail if runs.any(run => run.status == 201) { failure.as_partly_done() } else { failure }
+  }
 }

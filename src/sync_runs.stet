@@ -1,7 +1,7 @@
 // The runs in a sync. Each is taken as if it had been uploaded alone.
 import error
 import json { Json }
-import ./recording { Recording }
+import ./recording { max_frames, Recording }
 import ./rules { has_room }
 import ./run_routes { RunView, view }
 import ./runs
@@ -62,7 +62,26 @@ const malformed = RunResult {
 const unknown_level = RunResult { status: 404, error: "not_found", message: "it wasn't found" }
 const over_quota = RunResult { status: 409, error: "conflict", message: rules.no_room }
 
-pub fn take_run(edit state: State, player: Str, played: Played, now: Moment) -> RunResult {
+// Takes the first few of these runs. Other writers wait for a batch, so it has no more frames than
+// one upload may. In a level with a runaway platform, a whole sync's would take longer than the
+// store allows a change.
+pub fn take_batch(
+  edit state: State,
+  player: Str,
+  waiting: [Played],
+  now: Moment,
+) -> List<RunResult> {
+  var results = List<RunResult>(), frames = 0
+  for played in waiting {
+    frames += played.frames()
+    if frames > max_frames { break }
+    results.push(take_run(edit state, player, played, now))
+  }
+
+  results
+}
+
+fn take_run(edit state: State, player: Str, played: Played, now: Moment) -> RunResult {
   presses = played.recording else return malformed
   revision = state.revision(played.level) else return unknown_level
   key: RunKey = (played.level, player, presses.id())

@@ -1,4 +1,5 @@
-import server/scenarios { anonymous, Reply, stored_rows, TestClient }
+import tasks
+import server/scenarios { anonymous, power_loss, Reply, start, stored_rows, TestClient }
 import ./layout { Layout }
 import ./state { Level }
 import ./scenes {
@@ -186,4 +187,77 @@ test "a run past 1,000,000 holds is refused, and a smaller one after it still fi
   }
 
   expect state.runs.sum_by(it => it.player, "bo") == 1_000_000
+}
+
+test "a batch has as many runs as fit in 18,000 frames" {
+  (recordings, size) = each<(List<Text>, Int)>(
+    (["R18000", "R1"], 1),
+    (["R1", "R18000", "R1"], 1),
+    (["R17999", "R18001", "R1", "R1"], 3),
+    (List.filled(200, "R90"), 200),
+  )
+
+  waiting = read_recordings(recordings.map(presses => run_in("nope", presses)))
+  var state = State {}
+  expect take_batch(edit state, "bo", waiting, Moment.epoch()).size == size
+}
+
+// These take two batches, and the second repeats a run from the first.
+fn long_evening(level: Str) -> List<SentRun> {
+  ["-5 R9000", "JR5", "-3 R60", "-2 R9000", "R18001", "-3 R60"].map(
+    presses => run_in(level, presses)
+  )
+}
+
+test "the same sync, sent several times at once, saves each run once" {
+  with_server(() => {
+    (level, bo) = (share_short(sign_up("ann")), sign_up("bo"))
+    replies = simulate(only: [], () => tasks.map_index(3, _ => post_sync(bo, long_evening(level))))
+    for index, expected in [
+      [200, 200, 201],
+      [400, 400, 400],
+      [200, 200, 201],
+      [200, 200, 201],
+      [400, 400, 400],
+      [200, 200, 200],
+    ] {
+      expect replies.map(reply => statuses(reply)[index]).sorted() == expected
+    }
+
+    power_loss()
+    start([])
+    expect run_count(bo, level) == 3 and places(level) == "1 ann 19, 2 bo 21"
+  })
+}
+
+test "whatever fails, a sync's accepted runs are kept, and sending it again saves just the rest" {
+  with_server(() => {
+    (level, bo) = (share_short(sign_up("ann")), sign_up("bo"))
+    first = simulate(() => post_sync(bo, long_evening(level)))
+    kept = run_count(bo, level)
+    if first.end is :status(200) {
+      expect statuses(first) == [201, 400, 201, 201, 400, 200] and kept == 3
+    }
+
+    // A reply that says that nothing was saved has to be right.
+    if first.end is :status(507) { expect kept == 0 }
+
+    // The runs are saved in order, so those that were kept are the first.
+    again = statuses(post_sync(bo, long_evening(level)))
+    [a, b, c] =
+      List.filled_by(3, i => if i < kept { 200 } else { 201 }) else panic("there are three")
+    expect again == [a, 400, b, c, 400, 200]
+
+    power_loss()
+    start([])
+    expect run_count(bo, level) == 3 and places(level) == "1 ann 19, 2 bo 21"
+  })
+}
+
+test "a sync that fills the disk partway doesn't say that nothing was saved" {
+  with_server(() => {
+    (level, bo) = (share_short(sign_up("ann")), sign_up("bo"))
+    reply = simulate(replay: "disk_full(write, 2)", () => post_sync(bo, long_evening(level)))
+    expect reply.status() == 500 and run_count(bo, level) == 2
+  })
 }
