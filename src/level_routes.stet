@@ -33,7 +33,7 @@ pub fn add_routes(edit router: http.Router<Text>) {
 
 pub data Summary is Json { id: Text, title: Text, author: Text, revision: Int, listed: Bool }
 
-fn summary(players: Members, id: Str, level: Level) -> Summary {
+pub fn summary(players: Members, id: Str, level: Level) -> Summary {
   Summary {
     id,
     title: level.title,

@@ -4,6 +4,7 @@ import server/request_search
 import server/scenarios { anonymous }
 import server/two_worlds
 import ./scenes { draft, log_in, post_sync, run_in, share, sign_up, stroll, sync, with_server }
+import ./sync_levels { Held }
 
 const ferry_level = """
   \{"title":"Ferry","recording":"R40","layout":\{"rows":["S...G","#####"],"platforms":[
@@ -16,7 +17,8 @@ fn set_up_player(name: Str) -> Customer {
   expect spare.post("/levels/{level}/runs", `{"recording":"R3"}`).status() == 201
   expect player.post("/levels/{level}/runs", `{"recording":"R30","claimed_frames":25}`).status()
     == 201
-  expect post_sync(player, [run_in(level, "R31", 25, 1)]).int_at("runs.0.status") == 201
+  held = [Held { id: level, revision: 1, tag: "a tag" }, Held { id: "nope" }]
+  expect post_sync(player, [run_in(level, "R31", 25, 1)], held).int_at("runs.0.status") == 201
   expect spare.put("/levels/{level}", ferry_level.replace("60", "30")).status() == 200
   curator = log_in("curator")
   expect curator.put("/weeks/2027-03-01", "\{\"levels\":[\"{level}\"]}").status() == 200
@@ -40,6 +42,7 @@ const open_to_all: [access_test.Exception] = [
   :shared("GET /levels/:id/ranking"),
   :shared("GET /levels/:id/standing"),
   :shared_reply("POST /levels/:id/runs"),
+  :shared("POST /sync"),
 ]
 
 test "no player can change another's data, or see what's private to them" with scenarios {

@@ -37,10 +37,8 @@ pub Recording is Shown {
   }
 }
 
-pub const advice = `must be holds such as "R40 RJ12 -5", for 1 to 18000 frames in all`
-
 pub Recording is FromText {
-  misfit = advice
+  misfit = `must be holds such as "R40 RJ12 -5", for 1 to 18000 frames in all`
   fn read(text: Str) -> Recording? { parse(text) }
 }
 

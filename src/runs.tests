@@ -1,6 +1,8 @@
 import tasks
-import server/scenarios { anonymous, becomes_true, TestClient }
-import ./scenes { draft, listed, places, share, sign_up, stroll, sync, with_server }
+import server/scenarios { anonymous, TestClient }
+import ./scenes {
+  draft, listed, places, share, sign_up, stroll, sync, wait_for_retries, with_server,
+}
 import ./state { Level }
 
 with scenarios
@@ -10,13 +12,6 @@ const backward: [Str] = ["G...S", "#####"]
 
 fn revise(author: TestClient, level: Str, rows: [Str]) -> scenarios.Reply {
   author.put("/levels/{level}", draft(rows))
-}
-
-fn wait_for_retries(level: Str) {
-  expect becomes_true(
-    1m,
-    () => anonymous().get("/levels/{level}/ranking").int_at("runs_to_retry") == 0,
-  )
 }
 
 test "an edit tries every run again, even those that weren't records or didn't finish" {

@@ -1,8 +1,9 @@
 // Helpers for the tests that run the real server on a simulated network, disk and clock.
 import json
-import server/scenarios { Reply, TestClient, anonymous, as_user }
+import server/scenarios { Reply, TestClient, anonymous, as_user, becomes_true }
 import ./layout { Platform }
 import ./main
+import ./sync_levels { Held }
 import ./sync_runs { SentRun }
 
 pub fn with_server(scene: fn()) {
@@ -58,8 +59,8 @@ pub fn run_in(
   SentRun { level, recording, claimed_frames, revision }
 }
 
-pub fn post_sync(player: TestClient, runs: [SentRun]) -> Reply {
-  player.post("/sync", json.object().put("runs", runs).finish())
+pub fn post_sync(player: TestClient, runs: [SentRun], levels: [Held] = []) -> Reply {
+  player.post("/sync", json.object().put("runs", runs).put("levels", levels).finish())
 }
 
 // The status of each run in a sync's reply.
@@ -75,6 +76,13 @@ pub fn places(level: Str) -> Text {
   })
 
   lines.join(", ")
+}
+
+pub fn wait_for_retries(level: Str) {
+  expect becomes_true(
+    1m,
+    () => anonymous().get("/levels/{level}/ranking").int_at("runs_to_retry") == 0,
+  )
 }
 
 // The ids of the levels in a reply.

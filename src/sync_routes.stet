@@ -1,8 +1,12 @@
 // The route that saves an evening's runs, and tells a handheld what has changed.
+import format
 import json { Json }
+import time
 import server/http { Request, SignedIn }
 import server/verbs { Verbs }
+import ./accounts { read_with_players }
 import ./state { database }
+import ./sync_levels { Changes, changes, HeldLevels }
 import ./sync_runs { read_recordings, RunResult, SentRuns, take_batch }
 
 pub fn add_routes(edit router: http.Router<Text>) {
@@ -10,12 +14,11 @@ pub fn add_routes(edit router: http.Router<Text>) {
   router.with(http.Options { max_body: 20_000_000 }, group => group.write("POST /sync", sync))
 }
 
-data Sync is Json { runs: SentRuns = [] }
-data Synced is Json { runs: List<RunResult> }
+data Sync is Json { runs: SentRuns = [], levels: HeldLevels = [] }
+data Synced is Json { runs: List<RunResult>, changes: format.Flat<Changes> }
 
 fn sync(caller: SignedIn<Text>, request: Request, sent: Sync) -> Synced {
   played = request.compute(() => read_recordings(sent.runs))
-
   var runs = List<RunResult>()
 
   {
@@ -27,7 +30,13 @@ fn sync(caller: SignedIn<Text>, request: Request, sent: Sync) -> Synced {
       })
     }
 
-    Synced { runs }
+    // Ghosts are replayed in a read, so that no writer waits for them.
+    monday = time.date(Clock.now()).monday()
+    changed = read_with_players(request, (state, players) => {
+      changes(state, players, caller.id, sent.levels, monday)
+    })
+
+    Synced { runs, changes: format.Flat { value: changed } }
   } catch failure {
     // A status such as 507 says that nothing was saved.
     fail if runs.any(run => run.status == 201) { failure.as_partly_done() } else { failure }

@@ -56,7 +56,7 @@ pub data RunResult is Json {
 const malformed = RunResult {
   status: 400,
   error: "bad_request",
-  message: "recording: {recording.advice}",
+  message: "recording: {Recording.misfit}",
 }
 
 const unknown_level = RunResult { status: 404, error: "not_found", message: "it wasn't found" }

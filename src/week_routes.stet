@@ -16,10 +16,10 @@ pub fn add_routes(edit router: http.Router<Text>) {
   router.write("PUT /weeks/:date", pick)
 }
 
-data Week is Json { monday: Date, levels: List<Summary> }
+pub data Week is Json { monday: Date, levels: List<Summary> }
 
 // A pick is left out for as long as an edit has unlisted it.
-fn week(state: State, players: Members, monday: Date) -> Week {
+pub fn week(state: State, players: Members, monday: Date) -> Week {
   claim if succeeds {
     every shown in result.levels { is_up_to_date(state, shown) and shown.listed }
   }

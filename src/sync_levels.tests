@@ -1,0 +1,152 @@
+import server/scenarios { anonymous, kill, move_clock, Reply, start, TestClient }
+import ./scenes {
+  draft, level_ids, log_in, post_sync, run_in, share_short, sign_up, statuses, sync,
+  wait_for_retries, with_server,
+}
+
+with scenarios
+
+fn ids_at(reply: Reply, field: Str) -> List<Text> { json.decode<List<Text>>(reply.json_at(field)) }
+
+test "an entry has the fields of a level and a standing, after the sync's runs" {
+  with_server(() => {
+    (level, bo) = (share_short(sign_up("ann")), sign_up("bo"))
+    runs = [run_in(level, "-5 R60"), run_in(level, "-2 R60")]
+    reply = post_sync(bo, runs, [Held { id: "nope" }, Held { id: level }])
+    expect ids_at(reply, "missing") == ["nope"] and level_ids(reply) == [level]
+    expect reply.int_at("levels.0.revision") == 1
+    expect reply.json_at("levels.0.best") == `{"rank":2,"player":"bo","frames":21}`
+    expect reply.json_at("levels.0.ghost.rival") == `{"rank":1,"player":"ann","frames":19}`
+    expect reply.int_at("levels.0.ghost.path.size") == 20
+    expect reply.json_at("levels.0.ghost.path.0") == "[32,32]"
+    expect reply.json_at("levels.0.ghost.path.19") == "[612,32]"
+
+    tag = reply.text_at("levels.0.ghost.tag")
+    expect 1 <= tag.size <= 64
+    details = bo.get("/levels/{level}").body.trim_suffix("}")
+    fresh = bo.get("/levels/{level}/standing").body.trim_prefix(`{"revision":1`).trim_suffix("}}")
+    expect reply.json_at("levels.0") == "{details}{fresh},\"tag\":\"{tag}\"}}"
+  })
+}
+
+// Bo takes 24 frames in Ann's short level. Returns what he holds after that sync.
+fn start_chasing(bo: TestClient, level: Str) -> Held {
+  reply = post_sync(bo, [run_in(level, "-5 R60")], [Held { id: level }])
+  Held { id: level, revision: 1, tag: reply.text_at("levels.0.ghost.tag") }
+}
+
+test "a layout and a path aren't sent again until they change, even across a restart" {
+  with_server(() => {
+    (level, bo, cy) = (share_short(sign_up("ann")), sign_up("bo"), sign_up("cy"))
+    held = start_chasing(bo, level)
+    same = post_sync(bo, [], [held])
+    expect same.json_at("levels.0.layout") == "null"
+    expect same.json_at("levels.0.ghost.path") == "null"
+    expect same.text_at("levels.0.ghost.tag") == held.tag
+    expect same.json_at("levels.0.ghost.rival") == `{"rank":1,"player":"ann","frames":19}`
+
+    kill()
+    start([])
+    expect post_sync(bo, [], [held]).body == same.body
+    _ = sync(cy, level, "L9")
+    expect post_sync(bo, [], [held]).body == same.body
+
+    _ = sync(cy, level, "-2 R60")
+    passed = post_sync(bo, [], [held])
+    expect passed.json_at("levels.0.layout") == "null" and passed.int_at("levels.0.best.rank") == 3
+    expect passed.json_at("levels.0.ghost.rival") == `{"rank":2,"player":"cy","frames":21}`
+    expect passed.text_at("levels.0.ghost.tag") != held.tag
+    expect passed.int_at("levels.0.ghost.path.size") == 22
+  })
+}
+
+test "any other tag or revision just doesn't match" {
+  with_server(() => {
+    (level, bo) = (share_short(sign_up("ann")), sign_up("bo"))
+    whole = post_sync(bo, [], [Held { id: level }])
+    for (revision, tag) in [(0, ""), (2, "é\n"), (-1, "x".repeat(1_000))] {
+      expect post_sync(bo, [], [Held { id: level, revision, tag }]).body == whole.body
+    }
+  })
+}
+
+test "a rival's other run with the same time has another tag, even if one sync saved both" {
+  with_server(() => {
+    (ann, bo) = (sign_up("ann"), sign_up("bo"))
+    level = share_short(ann, if each(true, false) { "R60" } else { "L1" })
+    saved = post_sync(ann, [run_in(level, "R60"), run_in(level, "RJ1 R59")])
+    [old_run, new_run] = [0, 1].map(i => {
+      "/levels/{level}/runs/{saved.text_at("runs.{i}.run.id")}"
+    }) else panic("there are two")
+
+    held = start_chasing(bo, level)
+    expect ann.delete(old_run).status() == 204
+    reply = post_sync(bo, [], [held])
+    expect reply.json_at("levels.0.ghost.rival") == `{"rank":1,"player":"ann","frames":19}`
+    expect reply.text_at("levels.0.ghost.tag") != held.tag
+    expect reply.json_at("levels.0.ghost.path") == ann.get(new_run).json_at("path")
+  })
+}
+
+test "after an edit, a sync has the new layout and ghost" {
+  with_server(() => {
+    (ann, bo) = (sign_up("ann"), sign_up("bo"))
+    level = share_short(ann)
+    held = start_chasing(bo, level)
+    _ = ann.put("/levels/{level}", draft(["S...G", "#####"]))
+    wait_for_retries(level)
+
+    runs = [run_in(level, "-2 R60", 21, revision: 1), run_in(level, "-1 R60", 26, revision: 2)]
+    reply = post_sync(bo, runs, [held])
+    expect statuses(reply) == [201, 201] and reply.int_at("levels.0.revision") == 2
+    expect reply.json_at("levels.0.layout.rows") == `["S...G","#####"]`
+    expect reply.json_at("levels.0.best") == `{"rank":2,"player":"bo","frames":26}`
+    expect reply.json_at("levels.0.ghost.rival") == `{"rank":1,"player":"ann","frames":25}`
+    expect reply.int_at("levels.0.ghost.path.size") == 26
+  })
+}
+
+test "this week's listed picks come after the levels that were sent" {
+  with_server(() => {
+    (ann, bo) = (sign_up("ann"), sign_up("bo"))
+    (a, b, c) = (share_short(ann), share_short(ann), share_short(ann))
+    _ = log_in("curator").put("/weeks/2027-03-01", json.object().put("levels", [a, b, c]).finish())
+    _ = ann.delete("/levels/{b}/runs/{ann.get("/levels/{b}/runs").text_at("runs.0.id")}")
+
+    bos = post_sync(bo, [], [Held { id: c, revision: 1 }])
+    expect ids_at(bos, "picks") == [a, c] and level_ids(bos) == [c, a]
+    expect bos.json_at("levels.0.layout") == "null"
+    expect bos.json_at("levels.1.layout") == bo.get("/levels/{a}").json_at("layout")
+
+    unlisted = post_sync(bo, [], [Held { id: "z" }, Held { id: b }, Held { id: "" }])
+    expect level_ids(unlisted) == [b, a, c] and unlisted.json_at("levels.0.listed") == "false"
+    expect ids_at(unlisted, "missing") == ["z", ""]
+
+    anns = post_sync(ann, [run_in(b, "R60")])
+    expect ids_at(anns, "picks") == [a, b, c] and level_ids(anns) == [a, b, c]
+    for i in 0..3 {
+      expect anns.json_at("levels.{i}.listed") == "true"
+        and anns.int_at("levels.{i}.best.rank") == 1
+      expect anns.json_at("levels.{i}.ghost") == "null"
+    }
+
+    move_clock(24h * 6 + 14h)
+    expect ids_at(post_sync(bo, []), "picks") == [a, b, c]
+    move_clock(1h)
+    expect ids_at(post_sync(bo, []), "picks").is_empty()
+  })
+}
+
+test "a sync has at most 100 levels, all different, or it saves nothing" {
+  with_server(() => {
+    (level, bo) = (share_short(sign_up("ann")), sign_up("bo"))
+    (runs, many) = ([run_in(level, "R60")], List.filled_by(101, i => Held { id: "{i}" }))
+    expect post_sync(bo, runs, many).status() == 400
+    expect post_sync(bo, runs, [Held { id: level }, Held { id: level, revision: 1 }]).status()
+      == 400
+    expect bo.post("/sync", `{"levels":[{"revision":1}]}`).status() == 400
+
+    reply = post_sync(bo, runs, many[..99] + [Held { id: "x".repeat(40_000) }])
+    expect statuses(reply) == [201] and reply.int_at("missing.size") == 100
+  })
+}
