@@ -22,14 +22,17 @@ pub type HeldLevels = List<Held>
 // a player can have two runs with the same frames and time of upload, but different paths.
 pub fn tag_of(path: [(Int, Int)]) -> Text { codec.hex(sha256.sha256(json.encode(path))[..16]) }
 
-// `path` is none if the handheld has it.
-pub data TaggedGhost { rival: Place, path: List<(Int, Int)>?, tag: Text }
+// `path` is none if the handheld has it. If it's held back for a later sync, so is `tag`.
+pub data TaggedGhost { rival: Place, path: List<(Int, Int)>?, tag: Text? }
 pub TaggedGhost is Json { writes_null = true }
 
-fn tagged(take ghost: Ghost, held_tag: Text?) -> TaggedGhost {
+// `room` is how many more points of path the reply may carry.
+fn tagged(take ghost: Ghost, held_tag: Text?, room: Int) -> TaggedGhost {
   Ghost { rival, path } = take ghost
   tag = tag_of(path)
-  TaggedGhost { rival, path: if held_tag == tag { none } else { path }, tag }
+  if held_tag == tag { return TaggedGhost { rival, path: none, tag } }
+  if path.size > room { return TaggedGhost { rival, path: none, tag: none } }
+  TaggedGhost { rival, path, tag }
 }
 
 // A level and the player's standing in it. `layout` is none if the handheld has it.
@@ -43,7 +46,10 @@ pub data Entry {
 
 pub Entry is Json { writes_null = true }
 
-fn entry(state: State, players: Members, player: Str, held: Held) -> Entry {
+fn Entry.points(self) -> Int { @ghost?.path?.size else 0 }
+fn Entry.is_held_back(self) -> Bool { @ghost is some(ghost) and ghost.tag is none }
+
+fn entry(state: State, players: Members, player: Str, held: Held, room: Int) -> Entry {
   level = state.level(held.id)
   fresh = standing(state, players, held.id, player)
   Entry {
@@ -51,11 +57,14 @@ fn entry(state: State, players: Members, player: Str, held: Held) -> Entry {
     layout: if held.revision == level.revision { none } else { level.layout },
     runs_to_retry: fresh.runs_to_retry,
     best: fresh.best,
-    ghost: fresh.ghost.map(ghost => tagged(ghost, held.tag)),
+    ghost: fresh.ghost.map(ghost => tagged(ghost, held.tag, room)),
   }
 }
 
-pub data Changes is Json { picks: List<Text>, missing: List<Text>, levels: List<Entry> }
+pub data Changes is Json { picks: List<Text>, missing: List<Text>, levels: List<Entry>, more: Bool }
+
+// Handhelds have little memory.
+const max_points = 50_000
 
 pub fn changes(state: State, players: Members, player: Str, sent: [Held], monday: Date) -> Changes {
   picks = week(state, players, monday).levels.map(level => level.id)
@@ -63,5 +72,13 @@ pub fn changes(state: State, players: Members, player: Str, sent: [Held], monday
   wanted = sent.filter(held => state.levels.has(held.id))
     + picks.filter(id => not sent.any(held => held.id == id)).map(id => Held { id })
 
-  Changes { picks, missing, levels: wanted.map(held => entry(state, players, player, held)) }
+  var levels = List<Entry>(), room = max_points
+  for held in wanted {
+    next = entry(state, players, player, held, room)
+    room -= next.points()
+    levels.push(next)
+  }
+
+  more = levels.any(shown => shown.is_held_back())
+  Changes { picks, missing, levels, more }
 }

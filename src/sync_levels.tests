@@ -150,3 +150,54 @@ test "a sync has at most 100 levels, all different, or it saves nothing" {
     expect statuses(reply) == [201] and reply.int_at("missing.size") == 100
   })
 }
+
+// The size of each entry's path, or 0 if it's null.
+fn path_sizes(reply: Reply) -> List<Int> {
+  List.filled_by(reply.int_at("levels.size"), i => {
+    path = "levels.{i}.ghost.path"
+    if reply.json_at(path) == "null" { 0 } else { reply.int_at("{path}.size") }
+  })
+}
+
+fn by_id(ids: [Text]) -> List<Held> { ids.map(id => Held { id }) }
+
+test "a path that doesn't fit is held back for the next sync, and later ones are still sent" {
+  with_server(() => {
+    (ann, bo) = (sign_up("ann"), sign_up("bo"))
+    levels =
+      ["-17981 R19", "-17981 R19", "-17981 R19", "R60"].map(presses => share_short(ann, presses))
+    first = post_sync(bo, [], by_id(levels))
+    expect path_sizes(first) == [18_001, 18_001, 0, 20] and first.json_at("more") == "true"
+    expect first.json_at("levels.2.layout") != "null"
+    expect first.json_at("levels.2.ghost")
+      == `{"rival":{"rank":1,"player":"ann","frames":18000},"path":null,"tag":null}`
+
+    held = List.filled_by(4, i => {
+      Held { id: levels[i], tag: json.decode<Text?>(first.json_at("levels.{i}.ghost.tag")) }
+    })
+
+    second = post_sync(bo, [], held)
+    expect path_sizes(second) == [0, 0, 18_001, 0] and second.json_at("more") == "false"
+  })
+}
+
+test "a reply may have exactly 50,000 points, counting those of its picks" {
+  with_server(() => {
+    (ann, bo) = (sign_up("ann"), sign_up("bo"))
+    full = ["-17981 R19", "-17981 R19", "-13978 R19"].map(presses => share_short(ann, presses))
+    small = share_short(ann)
+    exact = post_sync(bo, [], by_id(full))
+    expect path_sizes(exact) == [18_001, 18_001, 13_998] and exact.json_at("more") == "false"
+    over = post_sync(bo, [], by_id(full + [small]))
+    expect path_sizes(over) == [18_001, 18_001, 13_998, 0] and over.json_at("more") == "true"
+
+    _ = log_in("curator").put("/weeks/2027-03-01", json.object().put("levels", [small]).finish())
+    picked = post_sync(bo, [], by_id(full))
+    expect picked.json_at("levels") == over.json_at("levels") and picked.json_at("more") == "true"
+
+    // A path that the handheld has needs no room.
+    tag = post_sync(bo, []).text_at("levels.0.ghost.tag")
+    known = post_sync(bo, [], by_id(full) + [Held { id: small, tag }])
+    expect known.text_at("levels.3.ghost.tag") == tag and known.json_at("more") == "false"
+  })
+}

@@ -26,7 +26,8 @@ test "a sync needs a player, and may be empty" {
   with_server(() => {
     expect anonymous().post("/sync", `{}`).status() == 401
     reply = sign_up("bo").post("/sync", `{}`)
-    expect reply.status() == 200 and reply.body == `{"runs":[],"picks":[],"missing":[],"levels":[]}`
+    expect reply.status() == 200
+      and reply.body == `{"runs":[],"picks":[],"missing":[],"levels":[],"more":false}`
   })
 }
 
