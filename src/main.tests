@@ -76,6 +76,7 @@ test "nobody can tell which buttons made a rival's path" with scenarios {
     expect sync(cy, level, "-5 R99").text_at("ghost.rival.player") == "bo"
     expect ann.get("/levels/{level}/standing").text_at("ghost.rival.player") == "cy"
     expect cy.get("/levels/{level}/standing").text_at("ghost.rival.player") == "bo"
+    expect post_sync(cy, [], [Held { id: level }]).text_at("levels.0.ghost.rival.player") == "bo"
     expect sync(ann, level, plain_presses).status() == 201
     worlds.also_get(["/levels/{level}/runs/{run}", "/levels/{level}/ranking?limit=1"])
   })
@@ -97,5 +98,6 @@ test "nobody can tell which buttons an author sent with their level" with scenar
     // Bo hasn't finished, so he chases the slowest record.
     expect sync(bo, level, "R3").text_at("ghost.rival.player") == "ann"
     expect curator.put("/weeks/2027-03-01", "\{\"levels\":[\"{level}\"]}").status() == 200
+    expect post_sync(bo, []).text_at("levels.0.ghost.rival.player") == "ann"
   })
 }

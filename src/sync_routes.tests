@@ -1,0 +1,180 @@
+// Plays a handheld that keeps what each sync gives it, and compares that with fresh reads.
+import sim
+import tasks
+import server/scenarios { kill, Reply, start, TestClient }
+import ./recording
+import ./scenes {
+  draft, level_ids, log_in, post_sync, run_in, share_short, short, sign_up, stroll,
+  wait_for_retries, with_server,
+}
+import ./sync_levels { Held }
+
+with scenarios
+
+// What the handheld has of one level. Apart from the revision and the tag, it's kept as JSON.
+type Kept {
+  revision: Int? = none,
+  tag: Text? = none,
+  layout: Text = "",
+  best: Text = "",
+  rival: Text = "",
+  path: Text = "",
+}
+
+fn Kept.update(edit self, entry: json.Node) {
+  @revision = entry.at("revision").int()
+  @best = entry.at("best").json()
+  if entry.at("layout").json() != "null" { @layout = entry.at("layout").json() }
+
+  ghost = entry.at("ghost")
+  if ghost.json() == "null" {
+    @rival = ""
+    return
+  }
+
+  @rival = ghost.at("rival").json()
+  if ghost.at("path").json() != "null" {
+    @path = ghost.at("path").json()
+    @tag = ghost.at("tag").text()
+  }
+}
+
+fn expect_fresh(player: TestClient, id: Str, kept: Kept) {
+  expect kept.layout == player.get("/levels/{id}").json_at("layout")
+  fresh = player.get("/levels/{id}/standing")
+  expect kept.best == fresh.json_at("best")
+  ghost = if kept.rival == "" { "null" } else { "\{\"rival\":{kept.rival},\"path\":{kept.path}}" }
+  expect ghost == fresh.json_at("ghost")
+}
+
+// Syncs until there's no more, and returns how many requests that took.
+fn catch_up(player: TestClient, edit handheld: Map<Text, Kept>, take wanted: List<Text>) -> Int {
+  for requests in 1..=2 {
+    held = wanted.map(id => {
+      Held { id, revision: handheld.get(id)?.revision, tag: handheld.get(id)?.tag }
+    })
+
+    reply = post_sync(player, [], held)
+    body = json.parse(reply.body)
+    for entry in body.at("levels").items() {
+      handheld.get_or_insert(entry.at("id").text(), Kept {}).update(entry)
+    }
+
+    wanted = level_ids(reply)
+    if not body.at("more").bool() {
+      for id in wanted {
+        expect_fresh(player, id, handheld.get(id) else panic("it was sent"))
+      }
+
+      return requests
+    }
+  }
+
+  panic("any two paths fit in a reply, and there are only three levels")
+}
+
+// Ann is the author and Bo has the handheld. There are few of everything, so that steps meet.
+type Player = ann | bo | cy
+type LevelName = first | second | third
+
+// `dash` and `hop` take the same time by different paths, and the two waits have the same path.
+table Presses | text: Str {
+  dash        | "R60"
+  hop         | "RJ1 R59"
+  wait        | "-3 R60"
+  odd_wait    | "LR3 R60"
+  dash_back   | "L60"
+}
+
+type Shape = near | far | backward
+
+fn Shape.rows(self) -> [Str] {
+  match self {
+    :near => short
+    :far => stroll
+    :backward => ["G..S", "####"]
+  }
+}
+
+type Step =
+  | upload(LevelName, Player, Presses)
+  | delete(LevelName, Player, Presses)
+  | revise(LevelName, Shape)
+  | pick(LevelName)
+  | restart
+  | sync_without(LevelName)
+
+type Steps = List<Step> where it.size <= 30
+
+test "whenever there's no more, a handheld has just what fresh reads would show" (steps: Steps) {
+  set_time_limit(120s)
+  with_server(() => {
+    (players, curator) = (Player.all.map(player => sign_up(player.name)), log_in("curator"))
+    (ann, bo) = (players[0], players[1])
+
+    // These ghosts don't all fit in one reply.
+    levels = List.filled_by(3, i => share_short(ann, "-1700{i} R60"))
+    var handheld = Map<Text, Kept>()
+    expect catch_up(bo, edit handheld, levels) == 2
+
+    for step in steps {
+      match step {
+        :upload(level, player, presses) => {
+          _ = post_sync(players[Int(player)], [run_in(levels[Int(level)], presses.text)])
+        }
+        :delete(level, player, presses) => {
+          run = recording.parse(presses.text)?.id() else panic("not a recording")
+          _ = players[Int(player)].delete("/levels/{levels[Int(level)]}/runs/{run}")
+        }
+        :revise(level, shape) => {
+          _ = ann.put("/levels/{levels[Int(level)]}", draft(shape.rows()))
+          wait_for_retries(levels[Int(level)])
+        }
+        :pick(level) => {
+          _ = curator.put("/weeks/2027-03-01", "\{\"levels\":[\"{levels[Int(level)]}\"]}")
+        }
+        :restart => {
+          kill()
+          start([])
+        }
+        :sync_without(level) => {
+          _ = catch_up(bo, edit handheld, levels.filter(id => id != levels[Int(level)]))
+        }
+      }
+    }
+
+    _ = catch_up(bo, edit handheld, levels)
+  })
+}
+
+test "a sync that overlaps an edit and a newcomer shows one moment" (_seed: sim.Seed) {
+  with_server(() => {
+    (ann, bo) = (sign_up("ann"), sign_up("bo"))
+    level = share_short(ann)
+    replies = simulate(only: [], () => {
+      tasks.all(
+        () => tasks.map_index(
+          2,
+          _ => post_sync(bo, [run_in(level, "-5 R60")], [Held { id: level }]),
+        ),
+        () => ann.put("/levels/{level}", draft(stroll)),
+        () => post_sync(sign_up("cy"), [run_in(level, "R60")]),
+      ).0
+    })
+
+    for reply in replies {
+      is_edited = reply.int_at("levels.0.revision") == 2
+      (rows, fastest) = if is_edited { (stroll, 25) } else { (short, 19) }
+      expect reply.json_at("levels.0.layout.rows") == json.encode(rows)
+      expect reply.int_at("levels.0.ghost.rival.frames") == fastest
+      expect reply.int_at("levels.0.ghost.path.size") == fastest + 1
+
+      // Bo's run is saved by then, so he has no place only if it's waiting to be tried again.
+      if reply.json_at("levels.0.best") == "null" {
+        expect reply.int_at("levels.0.runs_to_retry") > 0
+      } else {
+        expect reply.int_at("levels.0.best.frames") == fastest + 5
+      }
+    }
+  })
+}
