@@ -24,6 +24,8 @@ data Summary is Json { id: Text, title: Text }
 data Listing is Json { levels: List<Summary> }
 data Ghost is Json { path: List<(Int, Int)> }
 data Standing is Json { ghost: Ghost }
+data Held is Json { id: Text }
+data Synced is Json { levels: List<Standing> }
 
 fn ferry(title: Str, frames: Int) -> Draft {
   platform = Platform { column: 0, row: 1, to_column: 8, to_row: 1, width: 1, frames }
@@ -58,6 +60,11 @@ fn main() {
   if settled_places(bo, level) != tied(1)[..1] { panic("the ranking has changed") }
   if bo.get_json<Standing>("/levels/{level}/standing").ghost.path != [(32, 32), (1_056, 32)] {
     panic("the ghost has changed")
+  }
+
+  synced = bo.post_json<Synced>("/sync", json.object().put("levels", [Held { id: level }]).finish())
+  if synced.levels != [bo.get_json<Standing>("/levels/{level}/standing")] {
+    panic("a sync has another ghost")
   }
 
   if bo.post("/levels/{level}/runs", :json(`{"recording":"-30"}`)).status != 201 {

@@ -1,48 +1,16 @@
-// Runs the built server on the most costly input that we know it accepts: the largest level, whose
-// platforms all carry the runner a tile across and a tile down through crumbled floor in each
-// frame, and five-minute recordings whose buttons change in nearly every frame.
+// Runs the built server on the most costly upload and edit that we know it accepts: five-minute
+// recordings whose buttons change in nearly every frame, in the costliest level.
 import exec
 import json { Json }
 import settings
 import unix
 import web
 import ./client { join, Place, settled_places, start }
+import ./costliest { crumble_floor, largest_level }
 
 data Level is Json { id: Text }
 data Ghost is Json { rival: Place, path: List<(Int, Int)> }
 data Report is Json { best: Place, ghost: Ghost? }
-
-data Platform is Json {
-  column: Int = 0,
-  row: Int = 62,
-  to_column: Int = 1,
-  to_row: Int = 63,
-  width: Int = 255,
-  frames: Int = 1,
-}
-
-// The runner starts on two rows of crumbling floor above the platforms, and finishes by jumping up
-// into a row of goals.
-fn largest_level(goal_row: Int) -> Text {
-  rows = List.filled_by(64, row => {
-    if row == 60 {
-      "S" + ".".repeat(255)
-    } else if row == 61 or row == 62 {
-      "~".repeat(256)
-    } else if row == 63 {
-      "#".repeat(256)
-    } else if row == goal_row {
-      "G".repeat(256)
-    } else {
-      ".".repeat(256)
-    }
-  })
-
-  layout = json.object().put("rows", rows).put("platforms", List.filled(32, Platform {}))
-  json.object().put("title", "a".repeat(80)).object("layout", layout).finish()
-}
-
-const crumble_floor = "R60 -60 L20 -100 "
 
 fn sync(api: web.Client, level: Str, recording: Str) -> Report {
   api.post_json<Report>("/levels/{level}/runs", json.object().put("recording", recording).finish())
