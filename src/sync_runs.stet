@@ -1,10 +1,12 @@
 // The runs in a sync. Each is taken as if it had been uploaded alone.
 import error
 import json { Json }
+import ./honesty { is_honest }
 import ./recording { max_frames, Recording }
+import ./replay { replay }
 import ./rules { has_room }
 import ./run_routes { RunView, view }
-import ./runs
+import ./runs { buttons_of }
 import ./state { RunKey, State }
 
 // `recording` is any text, because one that's malformed mustn't stop the other runs.
@@ -21,6 +23,15 @@ pub type SentRuns = List<SentRun> where it.size <= 200, "must be at most 200"
 pub data Played { level: Text, recording: Recording?, claimed_frames: Int?, revision: Int? }
 
 fn Played.frames(self) -> Int { @recording?.frames() else 0 }
+
+// Whether this is where the run belongs.
+spec fn Played.has_key(self, player: Str, key: RunKey) -> Bool {
+  @recording is some(presses)
+    and presses.id() returns _
+    and key.0 == @level
+    and key.1 == player
+    and key.2 == presses.id()
+}
 
 // Fails with 400 if the well-formed recordings have too many frames between them.
 pub fn read_recordings(sent: SentRuns) -> List<Played> {
@@ -71,6 +82,34 @@ pub fn take_batch(
   waiting: [Played],
   now: Moment,
 ) -> List<RunResult> {
+  claim if succeeds and is_honest(old state) { is_honest(state) }
+
+  // Each batch takes at least one run, so a sync comes to an end.
+  claim if succeeds { min(waiting.size, 1) <= result.size <= waiting.size }
+  claim if succeeds {
+    waiting[..result.size].sum(played => played.frames()) <= 18_000
+  }
+
+  // No run is lost, each that's accepted is saved, and no other is.
+  claim every key: RunKey {
+    if (old state).runs.has(key) { buttons_of(state, key) == buttons_of(old state, key) }
+  }
+
+  claim if succeeds {
+    every i in 0..result.size {
+      every key: RunKey {
+        if waiting[i].has_key(player, key) and result[i].status < 400 { state.runs.has(key) }
+      }
+    }
+  }
+
+  claim if succeeds {
+    every key: RunKey {
+      (state.runs.has(key) and not (old state).runs.has(key))
+        == any i in 0..result.size { waiting[i].has_key(player, key) and result[i].status == 201 }
+    }
+  }
+
   var results = List<RunResult>(), frames = 0
   for played in waiting {
     frames += played.frames()
@@ -82,6 +121,39 @@ pub fn take_batch(
 }
 
 fn take_run(edit state: State, player: Str, played: Played, now: Moment) -> RunResult {
+  claim succeeds and if is_honest(old state) { is_honest(state) }
+
+  // A run is refused for just these three faults, and then nothing changes.
+  claim succeeds
+    and result.status == match played.recording {
+      none => 400
+      some(_) if not (old state).levels.has(played.level) => 404
+      some(sent) if (old state).runs.has((played.level, player, sent.id())) => 200
+      some(sent) => if has_room(old state, player, 1, sent.holds.size) { 201 } else { 409 }
+    }
+
+  claim if succeeds and result.status >= 400 { identical(state, old state) }
+
+  // One that's accepted is saved, and no other is touched.
+  claim succeeds and every key: RunKey {
+    buttons_of(state, key)
+      == if result.status == 201 and played.has_key(player, key) {
+        played.recording
+      } else {
+        buttons_of(old state, key)
+      }
+  }
+
+  // What's reported is a replay in the level as it is now, whichever revision it was played in.
+  claim if succeeds and result.status < 400 and is_honest(old state) {
+    result.run is some(shown)
+      and state.levels.row(played.level) is some(level)
+      and state.runs.row((played.level, player, shown.id)) is some(run)
+      and played.has_key(player, (played.level, player, shown.id))
+      and shown.ending == replay(level.layout, run.recording).ending
+      and shown.frames == replay(level.layout, run.recording).path.size - 1
+  }
+
   presses = played.recording else return malformed
   revision = state.revision(played.level) else return unknown_level
   key: RunKey = (played.level, player, presses.id())
