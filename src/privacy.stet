@@ -7,6 +7,7 @@ import ./ranking_routes { Standing, standing }
 import ./recording { Recording }
 import ./replay { replay }
 import ./state { RunKey, State }
+import ./sync_levels { entry, Held }
 
 // A refusal could give a secret away too, so it's compared like any other reply.
 type Answer = replied(Standing) | refused(error.Error)
@@ -38,6 +39,25 @@ pub fn a_standing_hides_buttons(
 
   // The ghost is the only part of a standing that's made from buttons.
   prove if before is :replied(a) and after is :replied(b) { identical(a.ghost, b.ghost) }
+  proof_only(identical(before, after))
+}
+
+// The same goes for an entry in a sync, with its tag, whatever tag is sent as a guess.
+pub fn a_sync_hides_buttons(
+  edit state: State,
+  players: Members,
+  held: Held,
+  room: Int,
+  viewer: Str,
+  secret: RunKey,
+  other_buttons: Recording,
+) -> ProofOnly<Bool> fails nothing {
+  claim result
+
+  if not state.levels.has(held.id) { return proof_only(true) }
+  before = entry(state, players, viewer, held, room) catch _ { return proof_only(false) }
+  _ = a_standing_hides_buttons(edit state, players, held.id, viewer, secret, other_buttons)
+  after = entry(state, players, viewer, held, room) catch _ { return proof_only(false) }
   proof_only(identical(before, after))
 }
 

@@ -6,7 +6,7 @@ import sha256
 import time { Date }
 import server/members { Members }
 import ./layout { Layout }
-import ./level_routes { Summary, summary }
+import ./level_routes { is_up_to_date, Summary, summary }
 import ./ranking_routes { Ghost, Place, standing }
 import ./state { State }
 import ./week_routes { week }
@@ -46,10 +46,53 @@ pub data Entry {
 
 pub Entry is Json { writes_null = true }
 
-fn Entry.points(self) -> Int { @ghost?.path?.size else 0 }
+fn Entry.points(self) -> Int {
+  claim if @ghost is some(ghost) and ghost.path is some(path) { result == path.size }
+
+  @ghost?.path?.size else 0
+}
+
 fn Entry.is_held_back(self) -> Bool { @ghost is some(ghost) and ghost.tag is none }
 
-fn entry(state: State, players: Members, player: Str, held: Held, room: Int) -> Entry {
+// Whether an entry has what fresh reads would show. It may leave out only what the handheld says
+// that it has, or a path that's marked as held back.
+spec fn is_fresh(state: State, players: Members, player: Str, held: Held, shown: Entry) -> Bool {
+  state.levels.row(held.id) is some(level)
+    and shown.level.value.id == held.id
+    and is_up_to_date(state, shown.level.value)
+    and shown.layout == (if held.revision == level.revision { none } else { some(level.layout) })
+    and standing(state, players, held.id, player) returns fresh
+    and shown.runs_to_retry == fresh.runs_to_retry
+    and shown.best == fresh.best
+    and match (shown.ghost, fresh.ghost) {
+      (some(sent), some(ghost)) => is_same_ghost(sent, ghost, held.tag)
+      (none, none) => true
+      else => false
+    }
+}
+
+spec fn is_same_ghost(sent: TaggedGhost, ghost: Ghost, held_tag: Text?) -> Bool {
+  sent.rival == ghost.rival
+    and tag_of(ghost.path) returns _
+    and if held_tag == tag_of(ghost.path) {
+      sent.tag == held_tag and sent.path is none
+    } else {
+      (sent.tag == tag_of(ghost.path) and sent.path == some(ghost.path))
+        or (sent.tag is none and sent.path is none)
+    }
+}
+
+pub fn entry(state: State, players: Members, player: Str, held: Held, room: Int) -> Entry {
+  claim succeeds == state.levels.has(held.id)
+  claim if succeeds { is_fresh(state, players, player, held, result) }
+  claim if succeeds { result.points() <= max(room, 0) }
+
+  // A path is held back only if there's no room for it, and an empty reply has room for any.
+  claim if succeeds and result.is_held_back() {
+    standing(state, players, held.id, player).ghost is some(ghost)
+      and room < ghost.path.size <= 18_001
+  }
+
   level = state.level(held.id)
   fresh = standing(state, players, held.id, player)
   Entry {
@@ -66,14 +109,51 @@ pub data Changes is Json { picks: List<Text>, missing: List<Text>, levels: List<
 // Handhelds have little memory.
 const max_points = 50_000
 
+// The levels that get an entry. The handheld is taken to have nothing of a pick that it didn't
+// send.
+fn wanted_levels(state: State, sent: [Held], picks: [Text]) -> List<Held> {
+  claim every held in sent {
+    if state.levels.has(held.id) { result.has(held) }
+  }
+
+  claim every id in picks { sent.any(held => held.id == id) or result.has(Held { id }) }
+  claim every held in result {
+    sent.has(held) or (held.revision is none and held.tag is none and picks.has(held.id))
+  }
+
+  sent.filter(held => state.levels.has(held.id))
+    + picks.filter(id => not sent.any(held => held.id == id)).map(id => Held { id })
+}
+
 pub fn changes(state: State, players: Members, player: Str, sent: [Held], monday: Date) -> Changes {
+  claim if succeeds {
+    result.picks == week(state, players, monday).levels.map(level => level.id)
+  }
+
+  claim if succeeds {
+    spec wanted = wanted_levels(state, sent, result.picks)
+    result.levels.size == wanted.size
+      and every i, shown in result.levels { is_fresh(state, players, player, wanted[i], shown) }
+  }
+
+  claim if succeeds { result.levels.sum(shown => shown.points()) <= 50_000 }
+
+  // Unless there's more, every ghost has its tag, and so the handheld has its path.
+  claim if succeeds {
+    result.more == any shown in result.levels { shown.ghost is some(ghost) and ghost.tag is none }
+  }
+
+  // A reply that has more to come has sent a path, so syncing again gets further.
+  claim if succeeds and result.more { result.levels.sum(shown => shown.points()) > 0 }
+
   picks = week(state, players, monday).levels.map(level => level.id)
   missing = sent.filter(held => not state.levels.has(held.id)).map(held => held.id)
-  wanted = sent.filter(held => state.levels.has(held.id))
-    + picks.filter(id => not sent.any(held => held.id == id)).map(id => Held { id })
 
   var levels = List<Entry>(), room = max_points
-  for held in wanted {
+  for held in wanted_levels(state, sent, picks) {
+    invariant room == max_points - levels.sum(shown => shown.points()) and 0 <= room <= max_points
+    invariant room < max_points or not levels.any(shown => shown.is_held_back())
+
     next = entry(state, players, player, held, room)
     room -= next.points()
     levels.push(next)

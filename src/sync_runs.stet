@@ -35,6 +35,10 @@ spec fn Played.has_key(self, player: Str, key: RunKey) -> Bool {
 
 // Fails with 400 if the well-formed recordings have too many frames between them.
 pub fn read_recordings(sent: SentRuns) -> List<Played> {
+  claim if succeeds {
+    result.size == sent.size and result.sum(played => played.frames()) <= 180_000
+  }
+
   var all = List<Played>(), frames = 0
   for SentRun { level, recording: text, claimed_frames, revision } in sent {
     played = Played { level, recording: recording.parse(text), claimed_frames, revision }
