@@ -93,6 +93,8 @@ pub fn replay(layout: Layout, recording: Recording) -> Replay {
 
     // The path so far has a point for each frame, and began at the start.
     invariant path.size == played + 1 and is_at_start(layout, path[0])
+
+    // It has been clear so far, and each floor that crumbles is one that it stood on.
     invariant is_clear_path(layout, path) and was_trodden_along(terrain, path)
 
     // A goal would have ended the loop.

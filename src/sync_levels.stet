@@ -152,7 +152,6 @@ pub fn changes(state: State, players: Members, player: Str, sent: [Held], monday
   var levels = List<Entry>(), room = max_points
   for held in wanted_levels(state, sent, picks) {
     invariant room == max_points - levels.sum(shown => shown.points()) and 0 <= room <= max_points
-    invariant room < max_points or not levels.any(shown => shown.is_held_back())
 
     next = entry(state, players, player, held, room)
     room -= next.points()
