@@ -47,7 +47,7 @@ pub data Entry {
 pub Entry is Json { writes_null = true }
 
 fn Entry.points(self) -> Int {
-  claim if @ghost is some(ghost) and ghost.path is some(path) { result == path.size }
+  claim result == if @ghost is some(ghost) and ghost.path is some(path) { path.size } else { 0 }
 
   @ghost?.path?.size else 0
 }

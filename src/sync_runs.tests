@@ -2,6 +2,7 @@ import tasks
 import server/scenarios { anonymous, power_loss, Reply, start, stored_rows, TestClient }
 import ./layout { Layout }
 import ./state { Level }
+import ./sync_levels { Held }
 import ./scenes {
   draft, pages, places, post_sync, run_in, share_short, sign_up, statuses, sync, with_server,
 }
@@ -139,8 +140,9 @@ test "a run past 10,000 is refused, and a repeat still isn't" {
     earlier = List.filled_by(9_999, i => run_in(other, "L{1 + i % 100} -{1 + i / 100}"))
     for runs in earlier.chunks(200) { expect statuses(post_sync(bo, runs)).all(it => it == 201) }
 
-    reply = post_sync(bo, ["-5 R60", "-2 R60", "-5 R60"].map(presses => run_in(level, presses)))
-    expect statuses(reply) == [201, 409, 200]
+    last = ["-5 R60", "-2 R60", "-5 R60"].map(presses => run_in(level, presses))
+    reply = post_sync(bo, last, [Held { id: level }])
+    expect statuses(reply) == [201, 409, 200] and reply.int_at("levels.0.best.frames") == 24
     expect is_refused_like(reply, 1, sync(bo, level, "-2 R60"))
     expect statuses(post_sync(bo, [run_in("nope", "R1"), run_in(level, "")])) == [404, 400]
 
