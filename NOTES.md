@@ -4,8 +4,8 @@
 1. After `more`, the ticket has a handheld name the picks in `levels` too, but `levels` takes only
    100, and there may be 50 picks besides. A pick that isn't named has no tag, so its path is sent
    every time, and `more` stays true if such picks have over 50,000 points between them. Should
-   picks be left out of the 100? For now they count, so such a handheld has to name the picks, and
-   spread its other levels over two syncs.
+   picks be left out of the 100? For now they count, so a handheld with over 100 in all has to name
+   the picks, and spread its other levels over two syncs.
 
 ## What must always hold
 1. A level is listed only when its author's own recording reaches the goal, in the level as it is
@@ -38,7 +38,7 @@
 - A sync's run that has several faults gets the status that an upload would: 400 before 404, and 404
   before 409. A repeat gets 200 even at the quota, and a smaller run may fit after one that didn't.
 - A well-formed recording counts toward a sync's 180,000 frames even if its run is refused.
-- A sync's body may take 20 MB, which is room for 200 of the longest recordings. Past that it gets 413.
+- A sync's body may take 20 MB, which is room for 200 of the longest recordings. More gets 413.
 - A long sync is saved in batches, in order. If it fails after one has saved a run, as when the disk
   fills, it gets 500. That, or one that gets no reply, is safe to send again.
 - A ghost's tag depends only on its path. So a new rival, run or revision with the same path keeps

@@ -42,6 +42,12 @@ another shell:
 
     curl -s $api/levels/$level/ranking
 
+    # After an evening offline, Bo sends his runs and asks what has changed, in one request.
+    curl -s $api/sync -H "Authorization: Bearer $bo" --json '{
+      "runs": [{"level": "'$level'", "recording": "-2 R43 RJ27 R5 RJ15 R4 RJ90", "revision": 1},
+               {"level": "'$level'", "recording": "JR5"}],
+      "levels": [{"id": "'$level'", "revision": 1}]}'
+
 ## Routes
 | Route | Who | What |
 |-|-|-|
@@ -56,10 +62,39 @@ another shell:
 | `GET /levels/:id/standing` | Players | Your `best` place, and the `ghost` to chase, whose `path` is its start and then its `[x, y]` after each frame |
 | `GET /levels/:id/runs` | Players | Your runs. One that's waiting to be tried again has a null `ending` and `frames` |
 | `GET`, `DELETE /levels/:id/runs/:run` | Its player | One run, with its recording and path |
+| `POST /sync` | Players | Takes an evening's `runs` and the `levels` to keep fresh. See below |
 | `GET /weeks/current`, `GET /weeks/2027-03-01` | Anyone | The picks for this week, or for that date's |
 | `PUT /weeks/2027-03-01` | A curator | Takes `levels`, a list of ids |
 
 A list takes `?limit=` (1 to 200, and 50 by default), and `?from=` with the `next` of the page before.
+
+## Syncing
+A sync has two lists, each empty if it's left out. One that breaks a limit here, or has the wrong
+shape, gets 400 and saves nothing.
+- `runs` has up to 200, each with a `level` and a `recording` and, if you like, `claimed_frames` and
+  the `revision` that it was played in. The well-formed recordings may have 180,000 frames in all.
+- `levels` has up to 100 different ones, each with an `id` and, if you have them, its `revision` and
+  its ghost's `tag`.
+
+The reply to Bo's sync above is this, with the long parts cut:
+
+    {"runs": [{"status": 201, "run": {"id": "…", "uploaded_at": "…", "ending": "finished", "frames": 142},
+               "claim_matches": null, "outdated": false},
+              {"status": 400, "error": "bad_request", "message": "recording: must be holds such as …"}],
+     "picks": [], "missing": [],
+     "levels": [{"id": "…", "title": "Bridge, ferry, spring", "author": "ann", "revision": 1, "listed": true,
+                 "layout": null, "runs_to_retry": 0, "best": {"rank": 2, "player": "bo", "frames": 142},
+                 "ghost": {"rival": {"rank": 1, "player": "ann", "frames": 140}, "path": […], "tag": "…"}}],
+     "more": false}
+
+- Each run has the `status` that it would have had alone: 201, 200 for a repeat, 400, 404 or 409. A
+  refused one doesn't stop the others. One from another revision is `outdated`. It's replayed in the
+  present layout, and its `claim_matches` is null.
+- The rest shows one moment, after the runs are saved. `picks` has this week's ids, and `missing`
+  those that no level has. `levels` has the others that you sent, and then the picks that you didn't.
+- `layout` is null if you sent the present revision, and `path` if you sent the present tag.
+- A reply has at most 50,000 points of path. A ghost that doesn't fit has a null `path` and `tag`,
+  and `more` is true. Sync again with the tags that you have, and name the picks in `levels` too.
 
 ## What to expect
 - **Writes wait for each other's replays.** The costliest upload or edit that we found takes about
@@ -67,6 +102,13 @@ A list takes `?limit=` (1 to 200, and 50 by default), and `?from=` with the `nex
   0.2 s in a level that was stored before there was a limit on a platform's speed. A busy club has
   to be able to sync, so there's no limit on sign-ups, uploads or edits but the quotas in NOTES.md
   and the library's 600 sign-ups an hour from an address.
+- **The costliest sync holds up other players' writes for about 0.3 s in all, and 30 ms at a time.**
+  Its runs are saved in batches of at most 18,000 frames, and other writes go between them. In levels
+  from before the speed limit, that's up to 3 s in all, and 0.25 s at a time.
+- **A sync replays the ghost of each of its levels,** even one whose path isn't sent, since a tag is a
+  hash of the path. No write waits for that. It takes 20 ms for 100 ghosts of 25 seconds in small
+  levels, and 1.7 s for 150 of five minutes in the costliest, or 11 s if they're all from before the
+  speed limit.
 - **A time proves that the buttons finish the level, but not who pressed them.** Ghosts are exact,
   and buttons can be worked out from one. Ties are allowed, so that's enough to tie a record, or to
   list a copy of a level.
@@ -103,6 +145,11 @@ A list takes `?limit=` (1 to 200, and 50 by default), and `?from=` with the `nex
   runs again lose no run, and deleting one removes just that one. Only `DELETE` calls that. That
   the routes remove runs in no other way, and that different presses are never taken for the same
   recording, is only tested.
+- A sync's run is refused just when its recording is malformed, its level is unknown or it's a new
+  one that's over the quota, and then it changes nothing. A batch saves the runs that it accepts,
+  adds just those that get 201, and loses none. It takes at least one run, and at most 18,000
+  frames. Where the quota lies, and that a sync's batches take each of its runs in order, is only
+  tested.
 
 **What's shown**
 - `GET /levels` has only listed levels. That its pages have them all, newest first, is only tested.
@@ -114,18 +161,24 @@ A list takes `?limit=` (1 to 200, and 50 by default), and `?from=` with the `nex
   none. It's missing only if there's no such record, and its path is the replay of that record's run.
 - A rank is one more than the store's count of some records, and those are just the faster ones in
   the present layout. That the store counts them rightly is only tested.
-- The ending and frames in the report on an upload are those of the saved run's replay in the present
-  layout, whatever the device claims.
-- A standing, by itself or in that report, would be the same if a run had other buttons that make
-  the same path. This leaves out a run's id, which is a hash of its buttons, and how long a reply
-  takes.
+- The ending and frames in the report on an upload, or on a sync's run, are those of the saved run's
+  replay in the present layout, whatever the device claims.
+- A sync has an entry for each level that's sent and exists, and for each pick that its week shows.
+  An entry has the level's present revision and layout, and the place and ghost of the player's
+  standing. It leaves out the layout just when that revision was sent. It leaves out the path only
+  when that path's tag was sent, or when `more` is true. That different paths get different tags is
+  only tested.
+- A sync's reply has at most 50,000 points of path, and has at least one path if `more` is true.
+- A standing, by itself, in an upload's report or as a sync's entry with its tag, would be the same
+  if a run had other buttons that make the same path. This leaves out a run's id, which is a hash of
+  its buttons, and how long a reply takes.
 
 **Where the proofs stop.** All but those about the game take the store's library on trust, and say
 nothing of a request that panics. Those about a ranking's places and `runs_to_retry` also suppose
 that the store can list a level's rows. What's stored is proved from an empty server on, so it
 doesn't cover data that was changed by other means. Signing in, reading a request and writing a reply
-as JSON are only tested, and so is that an upload and a new pick send the report and the week that
-were made for them.
+as JSON are only tested, and so is that an upload, a sync and a new pick send the reply that was made
+for them.
 
 ### Checked at every change
 A change is refused if it takes a player over their quota. The rules on who may change what, on
@@ -135,7 +188,12 @@ checked too, for the rows that it touches.
 ### Only tested
 - That the physics are those in PHYSICS.md, by examples and against a second, plain version.
 - Ranks, against a plain count and a plain model. The model checks records, ghosts and listings too.
-- That accepted runs and edits survive crashes, a bad disk and requests that arrive together.
+- That accepted runs and edits survive crashes, a bad disk and requests that arrive together, and
+  that a sync that's sent again after any of those saves just what's left.
+- That a handheld that keeps what each sync gives it ends up with what fresh reads show, through
+  uploads, deletions, edits and restarts, and that a sync shows one moment.
+- A sync's limits on what's sent, the order of its entries, which paths it holds back, and its
+  `missing`, `outdated` and `claim_matches`.
 - That no route shows another player anything of your buttons but their path. Every route is tried
   with two recordings that make the same path, and others have to be sent the same bytes.
 - That the same presses are one recording, however they're written, and that syncing them again
