@@ -1,11 +1,7 @@
 # Notes
 
 ## Open questions about the spec
-1. After `more`, the ticket has a handheld name the picks in `levels` too, but `levels` takes only
-   100, and there may be 50 picks besides. A pick that isn't named has no tag, so its path is sent
-   every time, and `more` stays true if such picks have over 50,000 points between them. Should
-   picks be left out of the 100? For now they count, so a handheld with over 100 in all has to name
-   the picks, and spread its other levels over two syncs.
+None.
 
 ## What must always hold
 1. A level is listed only when its author's own recording reaches the goal, in the level as it is
@@ -17,14 +13,18 @@
 6. Only I can change my levels and runs, and only a curator picks the weekly levels.
 7. A run that the service has accepted is never lost, or counted twice, however often I send a sync
    and even across a crash. A run that it refuses isn't saved.
-8. Nobody is shown my buttons. My ghost and its tag give away the path that they make, and no more.
+8. Nobody is shown my buttons. My run as a ghost or a leader, and its tag, give away the path that
+   they make, and no more.
 9. A new or edited level has no platform that goes over one tile a frame, across or down.
 10. A new or edited level's title isn't all Unicode white space, and has no control character
     (U+0000 to U+001F, or U+007F to U+009F).
 11. A refused upload or edit of a level changes nothing.
 12. If my handheld keeps what each sync gives it, then whenever `more` is false, its layouts, places
-    and ghosts for that reply's levels are just what fresh reads would have shown.
-13. A sync's reply has at most 50,000 points of path.
+    and ghosts for that reply's levels, and the leaders that it asked for, are just what fresh reads
+    would have shown.
+13. A sync's reply has at most 50,000 points of path, counting both ghosts and leaders.
+14. The leader's path is the replay, in the level as it is now, of the run that heads the ranking.
+15. A sync that asks for no leader has nothing of one: no field, and no path that takes up room.
 
 ## Other rules
 - The physics are those in PHYSICS.md. Changing them would change stored times, and needs a release
@@ -41,10 +41,15 @@
 - A sync's body may take 20 MB, which is room for 200 of the longest recordings. More gets 413.
 - A long sync is saved in batches, in order. If it fails after one has saved a run, as when the disk
   fills, it gets 500. That, or one that gets no reply, is safe to send again.
-- A ghost's tag depends only on its path. So a new rival, run or revision with the same path keeps
-  the tag, and the handheld isn't sent that path again.
-- Players who tie share a rank, and a tie isn't a rival. The leader has no ghost, and a player who
-  hasn't finished chases the slowest record.
+- A ghost's or a leader's tag depends only on its path. So a new player, run or revision with the
+  same path keeps the tag, and the handheld isn't sent that path again.
+- A ghost is only compared with `tag`, and a leader with `leader_tag`. A path that's both is sent
+  twice, and counts twice toward the 50,000 points.
+- A sync's `leader` has to be true or false, so null gets 400. So does a `leader_tag` that's neither
+  a text nor null, even where it would be ignored.
+- Players who tie share a rank, and a tie isn't a rival. Nobody at rank 1 has a ghost, and a player
+  who hasn't finished chases the slowest record.
+- While old runs wait to be tried again, the leader is the head of the ranking so far.
 - An edit that leaves the layout alone keeps the revision and the records.
 - An edit tries the author's record again at once, so the level stays listed if that still finishes.
   If only another of their runs does, it's listed again when that one's turn comes.
