@@ -31,7 +31,7 @@ fn set_up_player(name: Str) -> Customer {
   }
 }
 
-// Anyone may play anyone's level, and see its ranking and ghosts. The last two tests here
+// Anyone may play anyone's level, and see its ranking, ghosts and leader. The last two tests here
 // check that those replies say nothing of a player's buttons.
 const open_to_all: [access_test.Exception] = [
   :shared_input("POST /levels/:id/runs", "id"),
@@ -41,6 +41,7 @@ const open_to_all: [access_test.Exception] = [
   :shared("GET /levels/:id"),
   :shared("GET /levels/:id/ranking"),
   :shared("GET /levels/:id/standing"),
+  :shared("GET /levels/:id/leader"),
   :shared_reply("POST /levels/:id/runs"),
   :shared("POST /sync"),
 ]
@@ -77,6 +78,7 @@ test "nobody can tell which buttons made a rival's path" with scenarios {
     expect ann.get("/levels/{level}/standing").text_at("ghost.rival.player") == "cy"
     expect cy.get("/levels/{level}/standing").text_at("ghost.rival.player") == "bo"
     expect post_sync(cy, [], [Held { id: level }]).text_at("levels.0.ghost.rival.player") == "bo"
+    expect ann.get("/levels/{level}/leader").text_at("leader.place.player") == "bo"
     expect sync(ann, level, plain_presses).status() == 201
     worlds.also_get(["/levels/{level}/runs/{run}", "/levels/{level}/ranking?limit=1"])
   })

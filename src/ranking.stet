@@ -67,6 +67,12 @@ pub fn rank_of(state: State, board: Board, frames: Int) -> Int {
   1 + faster_than(state, board, frames).count()
 }
 
+// Returns the player whom the ranking lists first, even in a tie, and their record.
+pub fn leader_of(state: State, id: Str) -> (Text, Record)? {
+  ((_, leader), record) = try records_on(state, board_of(state, id)).limit(1).to_list().first()
+  (leader, record)
+}
+
 // Whether a record is really faster than this player's own, if they have one.
 pub spec fn beats(state: State, id: Str, player: Str, record: Record) -> Bool {
   if state.record(id, player) is some(own) { record.frames < own.frames }

@@ -1,5 +1,5 @@
-// Compares rankings, ghosts and listings with a plain model, which keeps only the recordings, and
-// plays them all on the handheld whenever it's asked.
+// Compares rankings, ghosts, leaders and listings with a plain model, which keeps only the
+// recordings, and plays them all on the handheld whenever it's asked.
 import ./handheld
 import ./layout { Layout }
 import ./recording { Recording }
@@ -78,6 +78,7 @@ fn take_step(edit state: State, edit model: Model, step: Step) {
 fn expect_same(state: State, model: Model, level: LevelName) {
   id = level.name
   times = Player.all.filter_map(player => model.best(level, player))
+  expect leader_of(state, id).map(((_, record)) => record.frames) == times.min()
   expect state.is_listed(id) == (model.best(level, :ann) is not none)
 
   for player in Player.all {
@@ -98,6 +99,9 @@ fn expect_no_old_times(state: State, model: Model, level: LevelName) {
     record = state.record(level.name, player.name) else continue
     expect model.times(level, player).has(record.frames)
   }
+
+  ranked = Player.all.filter_map(player => state.record(level.name, player.name)?.frames)
+  expect leader_of(state, level.name).map(((_, record)) => record.frames) == ranked.min()
 }
 
 test "once old runs have been tried again, everything matches a plain model" (steps: List<Step>) {

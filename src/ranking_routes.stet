@@ -1,17 +1,19 @@
-// The routes for rankings and ghosts.
+// The routes for rankings, ghosts and leaders.
 import json { Json }
 import server/http { Anyone, Request, SignedIn }
 import server/members { Members }
 import server/verbs { Verbs }
 import ./accounts { name_of, read_with_players }
+import ./layout { Layout }
 import ./paging { Wanted }
-import ./ranking { board_of, rank_of, records_on, rival_of }
+import ./ranking { board_of, leader_of, rank_of, records_on, rival_of }
 import ./replay { replay }
-import ./state { Record, State }
+import ./state { Record, RunKey, State }
 
 pub fn add_routes(edit router: http.Router<Text>) {
   router.read("GET /levels/:id/ranking", show_ranking)
   router.read("GET /levels/:id/standing", show_standing)
+  router.read("GET /levels/:id/leader", show_leader)
 }
 
 pub data Place is Json { rank: Int, player: Text, frames: Int }
@@ -66,6 +68,12 @@ fn show_ranking(_: Anyone, request: Request, id: Str, wanted: Wanted) -> Ranking
   read_with_players(request, (state, players) => ranking_page(state, players, id, wanted))
 }
 
+// Replays the run that earned a record.
+fn path_of(state: State, layout: Layout, key: RunKey) -> List<(Int, Int)> {
+  run = state.runs.get(key) else panic("a record has its run")
+  replay(layout, run.recording).pairs()
+}
+
 // A ghost has the rival's path and not their buttons, which anyone could upload as their own.
 pub data Ghost is Json { rival: Place, path: List<(Int, Int)> }
 
@@ -101,8 +109,7 @@ pub fn standing(state: State, players: Members, id: Str, player: Str) -> Standin
   level = state.level(id)
   best = state.record(id, player).map(record => place(state, players, id, player, record))
   ghost = rival_of(state, id, player).map(((rival, record)) => {
-    run = state.runs.get((id, rival, record.run)) else panic("a record has its run")
-    path = replay(level.layout, run.recording).pairs()
+    path = path_of(state, level.layout, (id, rival, record.run))
     Ghost { rival: place(state, players, id, rival, record), path }
   })
 
@@ -113,4 +120,24 @@ fn show_standing(caller: SignedIn<Text>, request: Request, id: Str) -> Standing 
   claim if succeeds { standing(id: id, player: caller.id) returned result }
 
   read_with_players(request, (state, players) => standing(state, players, id, caller.id))
+}
+
+pub data Leader is Json { place: Place, path: List<(Int, Int)> }
+
+// The head of a level's ranking. Until `runs_to_retry` is 0, an old run may still overtake it.
+pub data Lead { revision: Int, runs_to_retry: Int, leader: Leader? }
+pub Lead is Json { writes_null = true }
+
+pub fn lead(state: State, players: Members, id: Str) -> Lead {
+  level = state.level(id)
+  leader = leader_of(state, id).map(((player, record)) => {
+    path = path_of(state, level.layout, (id, player, record.run))
+    Leader { place: place(state, players, id, player, record), path }
+  })
+
+  Lead { revision: level.revision, runs_to_retry: state.runs_to_retry(id), leader }
+}
+
+fn show_leader(_: SignedIn<Text>, request: Request, id: Str) -> Lead {
+  read_with_players(request, (state, players) => lead(state, players, id))
 }

@@ -1,6 +1,9 @@
 import tasks
 import server/scenarios { anonymous }
-import ./scenes { pages, places, share, sign_up, stroll, sync, with_server }
+import ./scenes {
+  busy_level, draft, pages, places, share, short, sign_up, stroll, sync, wait_for_retries,
+  with_server,
+}
 
 with scenarios
 
@@ -81,5 +84,74 @@ test "runs that arrive together are all ranked" {
       () => tasks.map_index(4, i => sync(players[i % 2], level, taking(40 - i))),
     )
     expect places(level) == "1 bo 37, 2 ann 38"
+  })
+}
+
+test "any player can watch the leader, and still chases the closest ghost" {
+  with_server(() => {
+    (level, ann, bo) = busy_level()
+    reply = bo.get("/levels/{level}/leader")
+    path = reply.json_at("leader.path")
+    expect reply.body
+      == `{"revision":1,"runs_to_retry":0,"leader":{"place":{"rank":1,"player":"ann","frames":19},`
+        + "\"path\":{path}}}"
+    expect reply.int_at("leader.path.size") == 20
+    expect path.starts_with("[[32,32],") and path.ends_with(",[612,32]]")
+    expect ann.get("/levels/{level}/leader").body == reply.body
+
+    own = bo.get("/levels/{level}/standing")
+    expect own.text_at("ghost.rival.player") == "cy" and not own.body.contains("leader")
+    expect anonymous().get("/levels/{level}/leader").status() == 401
+    expect bo.get("/levels/nope/leader").status() == 404
+  })
+}
+
+test "a level has a leader once anyone finishes it, even if it isn't listed" {
+  with_server(() => {
+    (level, bo) = (share(sign_up("ann"), short), sign_up("bo"))
+    nobody = `{"revision":1,"runs_to_retry":0,"leader":null}`
+    expect bo.get("/levels/{level}/leader").body == nobody
+    _ = sync(bo, level, "L9")
+    expect bo.get("/levels/{level}/leader").body == nobody
+
+    _ = sync(bo, level, "-5 R60")
+    expect bo.get("/levels/{level}").json_at("listed") == "false"
+    reply = bo.get("/levels/{level}/leader")
+    expect reply.json_at("leader.place") == `{"rank":1,"player":"bo","frames":24}`
+    expect reply.int_at("leader.path.size") == 25
+  })
+}
+
+test "after an edit, the leader's path is in the new layout" {
+  with_server(() => {
+    (level, ann, bo) = busy_level()
+    _ = ann.put("/levels/{level}", draft(stroll))
+    wait_for_retries(level)
+    reply = bo.get("/levels/{level}/leader")
+    expect reply.int_at("revision") == 2
+    expect reply.json_at("leader.place") == `{"rank":1,"player":"ann","frames":25}`
+    expect reply.int_at("leader.path.size") == 26 and reply.json_at("leader.path.25") == "[852,32]"
+  })
+}
+
+test "in a tie, the leader is whoever the ranking lists first, with their own path" {
+  with_server(() => {
+    // Dee joins before Ann or after her, so that each has a chance to be listed first.
+    early = if each(true, false) { some(sign_up("dee")) } else { none }
+    (level, ann, bo) = busy_level()
+    dee = early else sign_up("dee")
+    paths = [(ann, "R60"), (dee, "RJ1 R59")].map(((player, presses)) => {
+      run = sync(player, level, presses).text_at("run.id")
+      player.get("/levels/{level}/runs/{run}").json_at("path")
+    })
+
+    ranking = anonymous().get("/levels/{level}/ranking")
+    expect ranking.int_at("places.1.rank") == 1 and paths[0] != paths[1]
+    for player in [ann, bo, dee] {
+      reply = player.get("/levels/{level}/leader")
+      expect reply.json_at("leader.place") == ranking.json_at("places.0")
+      expect reply.json_at("leader.path")
+        == if ranking.text_at("places.0.player") == "ann" { paths[0] } else { paths[1] }
+    }
   })
 }

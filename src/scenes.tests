@@ -50,6 +50,15 @@ pub fn share_short(author: TestClient, recording: Str = "R60") -> Text {
   author.post("/levels", draft(short, recording)).text_at("id")
 }
 
+// A short level where Ann takes 19 frames, Cy 21 and Bo 24. Returns its id, Ann and Bo.
+pub fn busy_level() -> (Text, TestClient, TestClient) {
+  (ann, bo) = (sign_up("ann"), sign_up("bo"))
+  level = share_short(ann)
+  _ = sync(sign_up("cy"), level, "-2 R60")
+  _ = sync(bo, level, "-5 R60")
+  (level, ann, bo)
+}
+
 pub fn run_in(
   level: Str,
   recording: Str,
