@@ -23,16 +23,30 @@ pub type HeldLevels = List<Held>
 pub fn tag_of(path: [(Int, Int)]) -> Text { codec.hex(sha256.sha256(json.encode(path))[..16]) }
 
 // `path` is none if the handheld has it. If it's held back for a later sync, so is `tag`.
-pub data TaggedGhost { rival: Place, path: List<(Int, Int)>?, tag: Text? }
-pub TaggedGhost is Json { writes_null = true }
+pub data TaggedPath { path: List<(Int, Int)>?, tag: Text? }
+pub TaggedPath is Json { writes_null = true }
 
 // `room` is how many more points of path the reply may carry.
-fn tagged(take ghost: Ghost, held_tag: Text?, room: Int) -> TaggedGhost {
-  Ghost { rival, path } = take ghost
+fn tagged(take path: List<(Int, Int)>, held_tag: Text?, room: Int) -> TaggedPath {
   tag = tag_of(path)
-  if held_tag == tag { return TaggedGhost { rival, path: none, tag } }
-  if path.size > room { return TaggedGhost { rival, path: none, tag: none } }
-  TaggedGhost { rival, path, tag }
+  if held_tag == tag { return TaggedPath { path: none, tag } }
+  if path.size > room { return TaggedPath { path: none, tag: none } }
+  TaggedPath { path, tag }
+}
+
+fn points_in(sent: TaggedPath?) -> Int {
+  claim result == if sent is some(given) and given.path is some(path) { path.size } else { 0 }
+
+  sent?.path?.size else 0
+}
+
+fn is_held_back(sent: TaggedPath?) -> Bool { sent is some(given) and given.tag is none }
+
+pub data TaggedGhost is Json { rival: Place, track: format.Flat<TaggedPath> }
+
+fn tagged_ghost(take ghost: Ghost, held_tag: Text?, room: Int) -> TaggedGhost {
+  Ghost { rival, path } = take ghost
+  TaggedGhost { rival, track: format.Flat { value: tagged(path, held_tag, room) } }
 }
 
 // A level and the player's standing in it. `layout` is none if the handheld has it.
@@ -46,13 +60,8 @@ pub data Entry {
 
 pub Entry is Json { writes_null = true }
 
-fn Entry.points(self) -> Int {
-  claim result == if @ghost is some(ghost) and ghost.path is some(path) { path.size } else { 0 }
-
-  @ghost?.path?.size else 0
-}
-
-fn Entry.is_held_back(self) -> Bool { @ghost is some(ghost) and ghost.tag is none }
+fn Entry.points(self) -> Int { points_in(@ghost?.track.value) }
+fn Entry.is_held_back(self) -> Bool { is_held_back(@ghost?.track.value) }
 
 // Whether an entry has what fresh reads would show. It may leave out only what the handheld says
 // that it has, or a path that's marked as held back.
@@ -65,19 +74,19 @@ spec fn is_fresh(state: State, players: Members, player: Str, held: Held, shown:
     and shown.runs_to_retry == fresh.runs_to_retry
     and shown.best == fresh.best
     and match (shown.ghost, fresh.ghost) {
-      (some(sent), some(ghost)) => is_same_ghost(sent, ghost, held.tag)
+      (some(sent), some(ghost)) =>
+        sent.rival == ghost.rival and is_same_path(sent.track.value, ghost.path, held.tag)
       (none, none) => true
       else => false
     }
 }
 
-spec fn is_same_ghost(sent: TaggedGhost, ghost: Ghost, held_tag: Text?) -> Bool {
-  sent.rival == ghost.rival
-    and tag_of(ghost.path) returns _
-    and if held_tag == tag_of(ghost.path) {
+spec fn is_same_path(sent: TaggedPath, path: List<(Int, Int)>, held_tag: Text?) -> Bool {
+  tag_of(path) returns _
+    and if held_tag == tag_of(path) {
       sent.tag == held_tag and sent.path is none
     } else {
-      (sent.tag == tag_of(ghost.path) and sent.path == some(ghost.path))
+      (sent.tag == tag_of(path) and sent.path == some(path))
         or (sent.tag is none and sent.path is none)
     }
 }
@@ -100,7 +109,7 @@ pub fn entry(state: State, players: Members, player: Str, held: Held, room: Int)
     layout: if held.revision == level.revision { none } else { level.layout },
     runs_to_retry: fresh.runs_to_retry,
     best: fresh.best,
-    ghost: fresh.ghost.map(ghost => tagged(ghost, held.tag, room)),
+    ghost: fresh.ghost.map(ghost => tagged_ghost(ghost, held.tag, room)),
   }
 }
 
@@ -140,7 +149,8 @@ pub fn changes(state: State, players: Members, player: Str, sent: [Held], monday
 
   // Unless there's more, every ghost has its tag, and so the handheld has its path.
   claim if succeeds {
-    result.more == any shown in result.levels { shown.ghost is some(ghost) and ghost.tag is none }
+    result.more
+      == any shown in result.levels { shown.ghost is some(ghost) and ghost.track.value.tag is none }
   }
 
   // A reply that has more to come has sent a path, so syncing again gets further.
