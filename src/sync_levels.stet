@@ -7,12 +7,18 @@ import time { Date }
 import server/members { Members }
 import ./layout { Layout }
 import ./level_routes { is_up_to_date, Summary, summary }
-import ./ranking_routes { Ghost, Place, standing }
+import ./ranking_routes { Ghost, lead, Leader, Place, standing }
 import ./state { State }
 import ./week_routes { week }
 
-// A level that a handheld wants kept fresh, with the revision and the ghost's tag that it has.
-pub data Held is Json { id: Text, revision: Int? = none, tag: Text? = none }
+// A level that a handheld wants kept fresh, with the revision and the tags that it has.
+pub data Held is Json {
+  id: Text,
+  revision: Int? = none,
+  tag: Text? = none,     // the ghost's
+  leader: Bool = false,  // whether it wants the leader too
+  leader_tag: Text? = none,
+}
 
 pub type HeldLevels = List<Held>
   where it.size <= 100, "must be at most 100",
@@ -49,19 +55,32 @@ fn tagged_ghost(take ghost: Ghost, held_tag: Text?, room: Int) -> TaggedGhost {
   TaggedGhost { rival, track: format.Flat { value: tagged(path, held_tag, room) } }
 }
 
-// A level and the player's standing in it. `layout` is none if the handheld has it.
+pub data TaggedLeader is Json { place: Place, track: format.Flat<TaggedPath> }
+
+fn tagged_leader(take leader: Leader, held_tag: Text?, room: Int) -> TaggedLeader {
+  Leader { place, path } = take leader
+  TaggedLeader { place, track: format.Flat { value: tagged(path, held_tag, room) } }
+}
+
+// A level and the player's standing in it. `layout` is none if the handheld has it. `leader` is
+// left out unless it was asked for, and is null if the level has none.
 pub data Entry {
   level: format.Flat<Summary>,
   layout: Layout?,
   runs_to_retry: Int,
   best: Place?,
   ghost: TaggedGhost?,
+  leader: TaggedLeader??,
 }
 
 pub Entry is Json { writes_null = true }
 
-fn Entry.points(self) -> Int { points_in(@ghost?.track.value) }
-fn Entry.is_held_back(self) -> Bool { is_held_back(@ghost?.track.value) }
+fn Entry.ghost_path(self) -> read TaggedPath? { @ghost?.track.value }
+fn Entry.leader_path(self) -> read TaggedPath? { (try @leader)?.track.value }
+
+fn Entry.points(self) -> Int { points_in(@ghost_path()) + points_in(@leader_path()) }
+
+fn Entry.is_held_back(self) -> Bool { is_held_back(@ghost_path()) or is_held_back(@leader_path()) }
 
 // Whether an entry has what fresh reads would show. It may leave out only what the handheld says
 // that it has, or a path that's marked as held back.
@@ -97,19 +116,37 @@ pub fn entry(state: State, players: Members, player: Str, held: Held, room: Int)
   claim if succeeds { result.points() <= max(room, 0) }
 
   // A path is held back only if there's no room for it, and an empty reply has room for any.
-  claim if succeeds and result.is_held_back() {
+  claim if succeeds and is_held_back(result.ghost_path()) {
     standing(state, players, held.id, player).ghost is some(ghost)
       and room < ghost.path.size <= 18_001
   }
 
+  claim if succeeds and is_held_back(result.leader_path()) {
+    lead(state, players, held.id).leader is some(leader)
+      and room - points_in(result.ghost_path()) < leader.path.size <= 18_001
+  }
+
   level = state.level(held.id)
   fresh = standing(state, players, held.id, player)
+  ghost = fresh.ghost.map(found => tagged_ghost(found, held.tag, room))
+
+  // The ghost has the first call on the room.
+  left = room - points_in(ghost?.track.value)
+  leader = if held.leader {
+    some(
+      lead(state, players, held.id).leader.map(found => tagged_leader(found, held.leader_tag, left))
+    )
+  } else {
+    none
+  }
+
   Entry {
     level: format.Flat { value: summary(players, held.id, level) },
     layout: if held.revision == level.revision { none } else { level.layout },
     runs_to_retry: fresh.runs_to_retry,
     best: fresh.best,
-    ghost: fresh.ghost.map(ghost => tagged_ghost(ghost, held.tag, room)),
+    ghost,
+    leader,
   }
 }
 
@@ -147,10 +184,12 @@ pub fn changes(state: State, players: Members, player: Str, sent: [Held], monday
 
   claim if succeeds { result.levels.sum(shown => shown.points()) <= 50_000 }
 
-  // Unless there's more, every ghost has its tag, and so the handheld has its path.
+  // Unless there's more, every ghost and leader has its tag, and so the handheld has its path.
   claim if succeeds {
-    result.more
-      == any shown in result.levels { shown.ghost is some(ghost) and ghost.track.value.tag is none }
+    result.more == any shown in result.levels {
+      (shown.ghost is some(ghost) and ghost.track.value.tag is none)
+        or (shown.leader is some(some(leader)) and leader.track.value.tag is none)
+    }
   }
 
   // A reply that has more to come has sent a path, so syncing again gets further.

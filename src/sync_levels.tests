@@ -1,7 +1,7 @@
 import server/scenarios { anonymous, kill, move_clock, Reply, start, TestClient }
 import ./scenes {
-  draft, level_ids, log_in, post_sync, run_in, share_short, sign_up, statuses, sync,
-  wait_for_retries, with_server,
+  busy_level, draft, level_ids, log_in, post_sync, run_in, share, share_short, short, stroll,
+  sign_up, statuses, sync, wait_for_retries, with_server,
 }
 
 with scenarios
@@ -151,10 +151,10 @@ test "a sync has at most 100 levels, all different, or it saves nothing" {
   })
 }
 
-// The size of each entry's path, or 0 if it's null.
-fn path_sizes(reply: Reply) -> List<Int> {
+// The size of the path of each entry's ghost or leader, or 0 if it's null.
+fn path_sizes(reply: Reply, of: Str = "ghost") -> List<Int> {
   List.filled_by(reply.int_at("levels.size"), i => {
-    path = "levels.{i}.ghost.path"
+    path = "levels.{i}.{of}.path"
     if reply.json_at(path) == "null" { 0 } else { reply.int_at("{path}.size") }
   })
 }
@@ -199,5 +199,141 @@ test "a reply may have exactly 50,000 points, counting those of its picks" {
     tag = post_sync(bo, []).text_at("levels.0.ghost.tag")
     known = post_sync(bo, [], by_id(full) + [Held { id: small, tag }])
     expect known.text_at("levels.3.ghost.tag") == tag and known.json_at("more") == "false"
+  })
+}
+
+fn watching(id: Str, leader_tag: Text? = none) -> Held { Held { id, leader: true, leader_tag } }
+
+fn watch(player: TestClient, id: Str, leader_tag: Text? = none) -> Reply {
+  post_sync(player, [], [watching(id, leader_tag)])
+}
+
+const ann_leads = `{"rank":1,"player":"ann","frames":19}`
+
+test "a leader's path isn't sent again while the handheld has it, even across a restart" {
+  with_server(() => {
+    (level, _, bo) = busy_level()
+    first = watch(bo, level)
+    expect first.text_at("levels.0.ghost.rival.player") == "cy" and path_sizes(first) == [22]
+    expect first.json_at("levels.0.leader.place") == ann_leads
+    expect path_sizes(first, "leader") == [20]
+
+    tag = first.text_at("levels.0.leader.tag")
+    fresh = bo.get("/levels/{level}/leader").json_at("leader").trim_suffix("}")
+    expect first.json_at("levels.0.leader") == "{fresh},\"tag\":\"{tag}\"}"
+
+    same = watch(bo, level, tag)
+    expect same.json_at("levels.0.leader")
+      == "\{\"place\":{ann_leads},\"path\":null,\"tag\":\"{tag}\"}"
+    expect same.json_at("levels.0.ghost") == first.json_at("levels.0.ghost")
+    expect same.json_at("more") == "false"
+
+    kill()
+    start([])
+    expect watch(bo, level, tag).body == same.body
+
+    // Each tag only stands for its own path.
+    swapped = Held { ..watching(level, first.text_at("levels.0.ghost.tag")), tag }
+    expect post_sync(bo, [], [swapped]).body == first.body
+  })
+}
+
+test "only an entry that asked for the leader has that field" {
+  with_server(() => {
+    (level, ann, bo) = busy_level()
+    tag = watch(bo, level).text_at("levels.0.leader.tag")
+    plain = bo.post("/sync", "\{\"levels\":[\{\"id\":\"{level}\"}]}")
+    expect path_sizes(plain) == [22] and not plain.body.contains("leader")
+    for fields in [`"leader":false,`, ""] {
+      body = "\{\"levels\":[\{{fields}\"leader_tag\":\"{tag}\",\"id\":\"{level}\"}]}"
+      expect bo.post("/sync", body).body == plain.body
+    }
+
+    picks = [level, share_short(ann)]
+    _ = log_in("curator").put("/weeks/2027-03-01", json.object().put("levels", picks).finish())
+    picked = post_sync(bo, [], [watching("nope"), watching(level)])
+    expect level_ids(picked) == picks and ids_at(picked, "missing") == ["nope"]
+    expect picked.json_at("levels.0.leader.place") == ann_leads
+    expect not picked.json_at("levels.1").contains("leader")
+  })
+}
+
+test "a sync's leader is null until someone finishes" {
+  with_server(() => {
+    (level, bo) = (share(sign_up("ann"), short), sign_up("bo"))
+    _ = sync(bo, level, "L9")
+    reply = watch(bo, level)
+    expect reply.json_at("levels.0.leader") == "null" and reply.json_at("more") == "false"
+  })
+}
+
+test "a new leader is sent in full, even if they're the ghost too" {
+  with_server(() => {
+    (level, ann, bo) = busy_level()
+    tag = watch(bo, level).text_at("levels.0.leader.tag")
+    _ = ann.delete("/levels/{level}/runs/{ann.get("/levels/{level}/runs").text_at("runs.0.id")}")
+    reply = watch(bo, level, tag)
+    expect reply.json_at("levels.0.leader.place") == `{"rank":1,"player":"cy","frames":21}`
+    expect reply.text_at("levels.0.leader.tag") != tag and path_sizes(reply, "leader") == [22]
+    expect reply.text_at("levels.0.ghost.rival.player") == "cy" and path_sizes(reply) == [22]
+  })
+}
+
+test "after an edit, a sync has the leader's new path" {
+  with_server(() => {
+    (level, ann, bo) = busy_level()
+    tag = watch(bo, level).text_at("levels.0.leader.tag")
+    _ = ann.put("/levels/{level}", draft(stroll))
+    wait_for_retries(level)
+    reply = watch(bo, level, tag)
+    expect reply.int_at("levels.0.revision") == 2
+    expect reply.json_at("levels.0.leader.place") == `{"rank":1,"player":"ann","frames":25}`
+    expect path_sizes(reply, "leader") == [26]
+    expect reply.json_at("levels.0.leader.path.25") == "[852,32]"
+  })
+}
+
+test "a sync's own run can take the lead, unless the sync has the wrong shape" {
+  with_server(() => {
+    (level, bo) = (share_short(sign_up("ann"), "-5 R60"), sign_up("bo"))
+    runs = [run_in(level, "R60")]
+    body = json.object().put("runs", runs).put("levels", [watching(level)]).finish()
+    for wrong in [`"leader":"yes"`, `"leader":null`, `"leader":false,"leader_tag":5`] {
+      expect bo.post("/sync", body.replace(`"leader":true`, wrong)).status() == 400
+    }
+
+    expect bo.get("/levels/{level}/runs").int_at("runs.size") == 0
+    reply = bo.post("/sync", body)
+    expect statuses(reply) == [201] and reply.json_at("levels.0.ghost") == "null"
+    expect reply.json_at("levels.0.leader.place") == `{"rank":1,"player":"bo","frames":19}`
+    expect path_sizes(reply, "leader") == [20]
+  })
+}
+
+test "leaders count toward the 50,000 points, each after its level's ghost" {
+  with_server(() => {
+    (ann, bo) = (sign_up("ann"), sign_up("bo"))
+    levels = ["-17981 R19", "-13978 R19", "R60"].map(presses => share_short(ann, presses))
+    asked = levels.map(id => watching(id))
+    exact = post_sync(bo, [], [asked[0], Held { id: levels[1] }])
+    expect path_sizes(exact) == [18_001, 13_998] and exact.json_at("more") == "false"
+    expect exact.int_at("levels.0.leader.path.size") == 18_001
+
+    full = post_sync(bo, [], asked)
+    expect path_sizes(full) == [18_001, 13_998, 0] and path_sizes(full, "leader") == [18_001, 0, 0]
+
+    // Only a leader is held back here, and a later one that fits is still sent.
+    first = post_sync(bo, [], [asked[1], asked[0], asked[2]])
+    expect path_sizes(first) == [13_998, 18_001, 20]
+    expect path_sizes(first, "leader") == [13_998, 0, 20] and first.json_at("more") == "true"
+    expect first.json_at("levels.1.leader")
+      == `{"place":{"rank":1,"player":"ann","frames":18000},"path":null,"tag":null}`
+
+    // A leader that the handheld has needs no room.
+    known = watching(levels[1], first.text_at("levels.0.leader.tag"))
+    second = post_sync(bo, [], [asked[0], known])
+    expect path_sizes(second) == [18_001, 13_998] and path_sizes(second, "leader") == [18_001, 0]
+    expect second.text_at("levels.1.leader.tag") == known.leader_tag
+    expect second.json_at("more") == "false"
   })
 }

@@ -30,7 +30,7 @@ fn sync(caller: SignedIn<Text>, request: Request, sent: Sync) -> Synced {
       })
     }
 
-    // Ghosts are replayed in a read, so that no writer waits for them.
+    // Paths are replayed in a read, so that no writer waits for them.
     monday = time.date(Clock.now()).monday()
     changed = read_with_players(request, (state, players) => {
       changes(state, players, caller.id, sent.levels, monday)
