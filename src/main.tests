@@ -17,7 +17,8 @@ fn set_up_player(name: Str) -> Customer {
   expect spare.post("/levels/{level}/runs", `{"recording":"R3"}`).status() == 201
   expect player.post("/levels/{level}/runs", `{"recording":"R30","claimed_frames":25}`).status()
     == 201
-  held = [Held { id: level, revision: 1, tag: "a tag" }, Held { id: "nope" }]
+  watched = Held { id: level, revision: 1, tag: "a tag", leader: true, leader_tag: "another" }
+  held = [watched, Held { id: "nope" }]
   expect post_sync(player, [run_in(level, "R31", 25, 1)], held).int_at("runs.0.status") == 201
   expect spare.put("/levels/{level}", ferry_level.replace("60", "30")).status() == 200
   curator = log_in("curator")
@@ -79,6 +80,8 @@ test "nobody can tell which buttons made a rival's path" with scenarios {
     expect cy.get("/levels/{level}/standing").text_at("ghost.rival.player") == "bo"
     expect post_sync(cy, [], [Held { id: level }]).text_at("levels.0.ghost.rival.player") == "bo"
     expect ann.get("/levels/{level}/leader").text_at("leader.place.player") == "bo"
+    watched = post_sync(ann, [], [Held { id: level, leader: true }])
+    expect watched.text_at("levels.0.leader.place.player") == "bo"
     expect sync(ann, level, plain_presses).status() == 201
     worlds.also_get(["/levels/{level}/runs/{run}", "/levels/{level}/ranking?limit=1"])
   })

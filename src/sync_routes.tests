@@ -11,66 +11,84 @@ import ./sync_levels { Held }
 
 with scenarios
 
-// What the handheld has of one level. Apart from the revision and the tag, it's kept as JSON.
+// What the handheld has of a ghost or a leader. Apart from the tag, it's kept as JSON.
+type KeptRunner { tag: Text? = none, place: Text = "", path: Text = "" }
+
+fn KeptRunner.update(edit self, sent: json.Node, place_field: Str) {
+  if sent.json() == "null" {
+    @place = ""
+    return
+  }
+
+  @place = "\"{place_field}\":{sent.at(place_field).json()}"
+  if sent.at("path").json() != "null" {
+    @path = sent.at("path").json()
+    @tag = sent.at("tag").text()
+  }
+}
+
+fn KeptRunner.as_json(self) -> Text {
+  if @place == "" { "null" } else { "\{{@place},\"path\":{@path}}" }
+}
+
+// What the handheld has of one level.
 type Kept {
   revision: Int? = none,
-  tag: Text? = none,
   layout: Text = "",
   best: Text = "",
-  rival: Text = "",
-  path: Text = "",
+  ghost: KeptRunner = KeptRunner {},
+  wants_leader: Bool = false,
+  leader: KeptRunner = KeptRunner {},
+}
+
+fn Kept.held(self, id: Str) -> Held {
+  Held { id, revision: @revision, tag: @ghost.tag, leader: @wants_leader, leader_tag: @leader.tag }
 }
 
 fn Kept.update(edit self, entry: json.Node) {
   @revision = entry.at("revision").int()
   @best = entry.at("best").json()
   if entry.at("layout").json() != "null" { @layout = entry.at("layout").json() }
-
-  ghost = entry.at("ghost")
-  if ghost.json() == "null" {
-    @rival = ""
-    return
-  }
-
-  @rival = ghost.at("rival").json()
-  if ghost.at("path").json() != "null" {
-    @path = ghost.at("path").json()
-    @tag = ghost.at("tag").text()
-  }
+  @ghost.update(entry.at("ghost"), "rival")
 }
 
-fn expect_fresh(player: TestClient, id: Str, kept: Kept) {
+fn expect_fresh(player: TestClient, id: Str, kept: Kept, has_leader: Bool) {
   expect kept.layout == player.get("/levels/{id}").json_at("layout")
   fresh = player.get("/levels/{id}/standing")
-  expect kept.best == fresh.json_at("best")
-  ghost = if kept.rival == "" { "null" } else { "\{\"rival\":{kept.rival},\"path\":{kept.path}}" }
-  expect ghost == fresh.json_at("ghost")
+  expect kept.best == fresh.json_at("best") and kept.ghost.as_json() == fresh.json_at("ghost")
+  if has_leader {
+    expect kept.leader.as_json() == player.get("/levels/{id}/leader").json_at("leader")
+  }
 }
 
 // Syncs until there's no more, and returns how many requests that took.
 fn catch_up(player: TestClient, edit handheld: Map<Text, Kept>, take wanted: List<Text>) -> Int {
-  for requests in 1..=2 {
-    held = wanted.map(id => {
-      Held { id, revision: handheld.get(id)?.revision, tag: handheld.get(id)?.tag }
-    })
-
+  // Any two paths fit in a reply, and there are only three levels, with a ghost and perhaps a
+  // leader.
+  paths = 3 + handheld.count((_, kept) => kept.wants_leader)
+  for requests in 1..=paths.ceil_div(2) {
+    held = wanted.map(id => (handheld.get(id) else Kept {}).held(id))
+    watched = held.filter(level => level.leader).map(level => level.id)
     reply = post_sync(player, [], held)
     body = json.parse(reply.body)
     for entry in body.at("levels").items() {
-      handheld.get_or_insert(entry.at("id").text(), Kept {}).update(entry)
+      id = entry.at("id").text()
+      edit kept = handheld.get_or_insert(id, Kept {})
+      kept.update(entry)
+      if watched.has(id) { kept.leader.update(entry.at("leader"), "place") }
     }
 
     wanted = level_ids(reply)
     if not body.at("more").bool() {
       for id in wanted {
-        expect_fresh(player, id, handheld.get(id) else panic("it was sent"))
+        expect_fresh(player, id, handheld.get(id) else panic("it was sent"), watched.has(id))
       }
 
       return requests
     }
   }
 
-  panic("any two paths fit in a reply, and there are only three levels")
+  panic("there's still more")
 }
 
 // Ann is the author and Bo has the handheld. There are few of everything, so that steps meet.
@@ -101,6 +119,7 @@ type Step =
   | delete(LevelName, Player, Presses)
   | revise(LevelName, Shape)
   | pick(LevelName)
+  | want_leader(LevelName, Bool)
   | restart
   | sync_without(LevelName)
 
@@ -133,6 +152,9 @@ test "whenever there's no more, a handheld has just what fresh reads would show"
         :pick(level) => {
           _ = curator.put("/weeks/2027-03-01", "\{\"levels\":[\"{levels[Int(level)]}\"]}")
         }
+        :want_leader(level, is_wanted) => {
+          handheld.get_or_insert(levels[Int(level)], Kept {}).wants_leader = is_wanted
+        }
         :restart => {
           kill()
           start([])
@@ -143,6 +165,8 @@ test "whenever there's no more, a handheld has just what fresh reads would show"
       }
     }
 
+    _ = catch_up(bo, edit handheld, levels)
+    for id in levels { handheld.get_or_insert(id, Kept {}).wants_leader = true }
     _ = catch_up(bo, edit handheld, levels)
   })
 }
@@ -155,7 +179,7 @@ test "a sync that overlaps an edit and a newcomer shows one moment" (_seed: sim.
       tasks.all(
         () => tasks.map_index(
           2,
-          _ => post_sync(bo, [run_in(level, "-5 R60")], [Held { id: level }]),
+          _ => post_sync(bo, [run_in(level, "-5 R60")], [Held { id: level, leader: true }]),
         ),
         () => ann.put("/levels/{level}", draft(stroll)),
         () => post_sync(sign_up("cy"), [run_in(level, "R60")]),
@@ -168,6 +192,8 @@ test "a sync that overlaps an edit and a newcomer shows one moment" (_seed: sim.
       expect reply.json_at("levels.0.layout.rows") == json.encode(rows)
       expect reply.int_at("levels.0.ghost.rival.frames") == fastest
       expect reply.int_at("levels.0.ghost.path.size") == fastest + 1
+      expect reply.int_at("levels.0.leader.place.frames") == fastest
+      expect reply.int_at("levels.0.leader.path.size") == fastest + 1
 
       // Bo's run is saved by then, so he has no place only if it's waiting to be tried again.
       if reply.json_at("levels.0.best") == "null" {
