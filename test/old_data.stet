@@ -24,6 +24,7 @@ data Summary is Json { id: Text, title: Text }
 data Listing is Json { levels: List<Summary> }
 data Ghost is Json { path: List<(Int, Int)> }
 data Standing is Json { ghost: Ghost }
+data Lead is Json { leader: Ghost }
 data Held is Json { id: Text }
 data Synced is Json { levels: List<Standing> }
 
@@ -60,6 +61,10 @@ fn main() {
   if settled_places(bo, level) != tied(1)[..1] { panic("the ranking has changed") }
   if bo.get_json<Standing>("/levels/{level}/standing").ghost.path != [(32, 32), (1_056, 32)] {
     panic("the ghost has changed")
+  }
+
+  if bo.get_json<Lead>("/levels/{level}/leader").leader.path != [(32, 32), (1_056, 32)] {
+    panic("the leader is wrong")
   }
 
   synced = bo.post_json<Synced>("/sync", json.object().put("levels", [Held { id: level }]).finish())

@@ -10,6 +10,8 @@ import ./costliest { crumble_floor, largest_level }
 
 data Level is Json { id: Text }
 data Ghost is Json { rival: Place, path: List<(Int, Int)> }
+data Leader is Json { place: Place, path: List<(Int, Int)> }
+data Lead is Json { leader: Leader }
 data Report is Json { best: Place, ghost: Ghost? }
 
 fn sync(api: web.Client, level: Str, recording: Str) -> Report {
@@ -32,6 +34,11 @@ fn main() {
   }
 
   if report.ghost?.path.size != 17_985 { panic("the ghost is wrong") }
+
+  leader = bo.get_json<Lead>("/levels/{level}/leader").leader
+  if leader.place.player != "ann" or leader.path != report.ghost?.path {
+    panic("the leader is wrong")
+  }
 
   // With the goals a row higher, only Ann's jump is long enough. The server is killed while it's
   // finding that out.

@@ -1,5 +1,5 @@
 // Runs the built server on the largest syncs: 180,000 frames of runs, with 100 of the costliest
-// levels and 50 more as picks, each with a five-minute ghost.
+// levels and 50 more as picks, each with a five-minute ghost. The last asks for every leader too.
 import exec
 import json { Json }
 import settings
@@ -10,12 +10,12 @@ import ./costliest { crumble_floor, largest_level }
 
 data Level is Json { id: Text }
 data Run is Json { level: Text, recording: Text }
-data Held is Json { id: Text, tag: Text? = none }
+data Held is Json { id: Text, tag: Text? = none, leader: Bool = false }
 data Sync is Json { runs: List<Run>, levels: List<Held> = [] }
 
 data RunResult is Json { status: Int }
-data Ghost is Json { path: List<(Int, Int)>?, tag: Text? }
-data Entry is Json { id: Text, ghost: Ghost? }
+data TaggedPath is Json { path: List<(Int, Int)>?, tag: Text? }
+data Entry is Json { id: Text, ghost: TaggedPath?, leader: TaggedPath? }
 data Synced is Json { runs: List<RunResult>, levels: List<Entry>, more: Bool }
 
 fn sync(player: web.Client, sent: Sync) -> Synced {
@@ -65,6 +65,18 @@ fn main() {
   second = sync(bo, Sync { runs, levels: held })
   if statuses(second) != List.filled(10, 200) { panic("a run was lost") }
   if with_paths(second) != [2, 3] { panic("the wrong paths were sent after a restart") }
+
+  // The handheld has the first two ghosts, so there's room for just those levels' leaders.
+  watched = sync(bo, Sync { runs, levels: held.map(level => Held { ..level, leader: true }) })
+  leaders = watched.levels.filter_map(entry => entry.leader)
+  if leaders.size != 100 or not watched.more { panic("a leader is missing") }
+  if leaders[..2] != first.levels[..2].filter_map(entry => entry.ghost) {
+    panic("the wrong leaders were sent")
+  }
+
+  if leaders[2..].any(leader => leader.path is not none) or not with_paths(watched).is_empty() {
+    panic("a reply with leaders has too many points")
+  }
 
   // The largest bodies are judged by what's in them, and not refused for their size. No frame
   // needs more than these five bytes.
