@@ -1,9 +1,9 @@
-// Proves that a standing gives away nothing of anyone's buttons but the path that they make.
+// Proves that a standing or a leader gives away nothing of anyone's buttons but their path.
 // Nothing calls this code. A run's id is a hash of its buttons, which this leaves as it is, so it's
 // main.tests that checks that no id is shown, and that tries the other routes.
 import error
 import server/members { Members }
-import ./ranking_routes { Standing, standing }
+import ./ranking_routes { lead, Standing, standing }
 import ./recording { Recording }
 import ./replay { replay }
 import ./state { RunKey, State }
@@ -42,7 +42,26 @@ pub fn a_standing_hides_buttons(
   proof_only(identical(before, after))
 }
 
-// The same goes for an entry in a sync, with its tag, whatever tag is sent as a guess.
+// The same goes for a level's leader.
+pub fn a_leader_hides_buttons(
+  edit state: State,
+  players: Members,
+  id: Str,
+  secret: RunKey,
+  other_buttons: Recording,
+) -> ProofOnly<Bool> fails nothing {
+  claim result
+
+  if not state.levels.has(id) { return proof_only(true) }
+  before = lead(state, players, id) catch _ { return proof_only(false) }
+
+  // This gives the run the other buttons if they make the same path, whoever the viewer is.
+  _ = a_standing_hides_buttons(edit state, players, id, "", secret, other_buttons)
+  after = lead(state, players, id) catch _ { return proof_only(false) }
+  proof_only(identical(before, after))
+}
+
+// And for an entry in a sync, with its tags, whatever tags are sent as guesses.
 pub fn a_sync_hides_buttons(
   edit state: State,
   players: Members,

@@ -69,6 +69,22 @@ pub fn rank_of(state: State, board: Board, frames: Int) -> Int {
 
 // Returns the player whom the ranking lists first, even in a tie, and their record.
 pub fn leader_of(state: State, id: Str) -> (Text, Record)? {
+  claim succeeds == state.levels.has(id)
+
+  // The leader has a record in the level as it is now.
+  claim if succeeds and result is some((leader, record)) {
+    state.record(id, leader) == some(record)
+  }
+
+  // If anyone has a record then there's a leader, and nobody is faster.
+  claim if succeeds {
+    every other: Text {
+      if state.record(id, other) is some(theirs) {
+        result is some((_, record)) and record.frames <= theirs.frames
+      }
+    }
+  }
+
   ((_, leader), record) = try records_on(state, board_of(state, id)).limit(1).to_list().first()
   (leader, record)
 }

@@ -129,6 +129,23 @@ pub data Lead { revision: Int, runs_to_retry: Int, leader: Leader? }
 pub Lead is Json { writes_null = true }
 
 pub fn lead(state: State, players: Members, id: Str) -> Lead {
+  claim succeeds == state.levels.has(id)
+  claim if succeeds {
+    result.revision == state.revision(id) and result.runs_to_retry == state.runs_to_retry(id)
+  }
+
+  // It has the leader's place, and the path of the run that earned it.
+  claim if succeeds and leader_of(state, id) returns found {
+    match found {
+      some((player, record)) => result.leader is some(leader)
+        and is_place_of(state, players, id, player, leader.place)
+        and state.levels.row(id) is some(level)
+        and state.runs.row((id, player, record.run)) is some(run)
+        and leader.path == replay(level.layout, run.recording).pairs()
+      none => result.leader is none
+    }
+  }
+
   level = state.level(id)
   leader = leader_of(state, id).map(((player, record)) => {
     path = path_of(state, level.layout, (id, player, record.run))
@@ -139,5 +156,7 @@ pub fn lead(state: State, players: Members, id: Str) -> Lead {
 }
 
 fn show_leader(_: SignedIn<Text>, request: Request, id: Str) -> Lead {
+  claim if succeeds { lead(id: id) returned result }
+
   read_with_players(request, (state, players) => lead(state, players, id))
 }

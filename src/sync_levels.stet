@@ -78,7 +78,13 @@ pub Entry is Json { writes_null = true }
 fn Entry.ghost_path(self) -> read TaggedPath? { @ghost?.track.value }
 fn Entry.leader_path(self) -> read TaggedPath? { (try @leader)?.track.value }
 
-fn Entry.points(self) -> Int { points_in(@ghost_path()) + points_in(@leader_path()) }
+fn Entry.points(self) -> Int {
+  claim result
+    == (if @ghost is some(ghost) { points_in(ghost.track.value) } else { 0 })
+      + if @leader is some(some(leader)) { points_in(leader.track.value) } else { 0 }
+
+  points_in(@ghost_path()) + points_in(@leader_path())
+}
 
 fn Entry.is_held_back(self) -> Bool { is_held_back(@ghost_path()) or is_held_back(@leader_path()) }
 
@@ -98,6 +104,18 @@ spec fn is_fresh(state: State, players: Members, player: Str, held: Held, shown:
       (none, none) => true
       else => false
     }
+    and has_fresh_leader(state, players, held, shown)
+}
+
+// Whether an entry has the leader if it was asked for, and otherwise lacks the field.
+spec fn has_fresh_leader(state: State, players: Members, held: Held, shown: Entry) -> Bool {
+  given = shown.leader else return not held.leader
+  held.leader and lead(state, players, held.id) returns fresh and match (given, fresh.leader) {
+    (some(sent), some(leader)) =>
+      sent.place == leader.place and is_same_path(sent.track.value, leader.path, held.leader_tag)
+    (none, none) => true
+    else => false
+  }
 }
 
 spec fn is_same_path(sent: TaggedPath, path: List<(Int, Int)>, held_tag: Text?) -> Bool {
@@ -156,7 +174,7 @@ pub data Changes is Json { picks: List<Text>, missing: List<Text>, levels: List<
 const max_points = 50_000
 
 // The levels that get an entry. The handheld is taken to have nothing of a pick that it didn't
-// send.
+// send, and not to want its leader.
 fn wanted_levels(state: State, sent: [Held], picks: [Text]) -> List<Held> {
   claim every held in sent {
     if state.levels.has(held.id) { result.has(held) }
@@ -164,7 +182,8 @@ fn wanted_levels(state: State, sent: [Held], picks: [Text]) -> List<Held> {
 
   claim every id in picks { sent.any(held => held.id == id) or result.has(Held { id }) }
   claim every held in result {
-    sent.has(held) or (held.revision is none and held.tag is none and picks.has(held.id))
+    sent.has(held)
+      or (held.revision is none and held.tag is none and not held.leader and picks.has(held.id))
   }
 
   sent.filter(held => state.levels.has(held.id))
