@@ -42,11 +42,14 @@ another shell:
 
     curl -s $api/levels/$level/ranking
 
+    # However far behind he is, he can watch the run that heads the ranking.
+    curl -s $api/levels/$level/leader -H "Authorization: Bearer $bo"
+
     # After an evening offline, Bo sends his runs and asks what has changed, in one request.
     curl -s $api/sync -H "Authorization: Bearer $bo" --json '{
       "runs": [{"level": "'$level'", "recording": "-2 R43 RJ27 R5 RJ15 R4 RJ90", "revision": 1},
                {"level": "'$level'", "recording": "JR5"}],
-      "levels": [{"id": "'$level'", "revision": 1}]}'
+      "levels": [{"id": "'$level'", "revision": 1, "leader": true}]}'
 
 ## Routes
 | Route | Who | What |
@@ -60,6 +63,7 @@ another shell:
 | `GET /me/levels` | Players | Your levels, listed or not |
 | `POST /levels/:id/runs` | Players | Takes a `recording` and, if you like, `claimed_frames`. Gives the `run`, whether the `claim_matches`, and your standing |
 | `GET /levels/:id/standing` | Players | Your `best` place, and the `ghost` to chase, whose `path` is its start and then its `[x, y]` after each frame |
+| `GET /levels/:id/leader` | Players | The `leader`, who is the first that the ranking lists, with their `place` and a `path` like a ghost's. It's null if the ranking is empty. Has `revision` and `runs_to_retry` too |
 | `GET /levels/:id/runs` | Players | Your runs. One that's waiting to be tried again has a null `ending` and `frames` |
 | `GET`, `DELETE /levels/:id/runs/:run` | Its player | One run, with its recording and path |
 | `POST /sync` | Players | Takes an evening's `runs` and the `levels` to keep fresh. See below |
@@ -74,7 +78,7 @@ shape, gets 400 and saves nothing.
 - `runs` has up to 200, each with a `level` and a `recording` and, if you like, `claimed_frames` and
   the `revision` that it was played in. The well-formed recordings may have 180,000 frames in all.
 - `levels` has up to 100 different ones, each with an `id` and, if you have them, its `revision` and
-  its ghost's `tag`.
+  its ghost's `tag`. To get its leader too, add `"leader": true`, and the `leader_tag` if you have it.
 
 The reply to Bo's sync above is this, with the long parts cut:
 
@@ -84,7 +88,8 @@ The reply to Bo's sync above is this, with the long parts cut:
      "picks": [], "missing": [],
      "levels": [{"id": "…", "title": "Bridge, ferry, spring", "author": "ann", "revision": 1, "listed": true,
                  "layout": null, "runs_to_retry": 0, "best": {"rank": 2, "player": "bo", "frames": 142},
-                 "ghost": {"rival": {"rank": 1, "player": "ann", "frames": 140}, "path": […], "tag": "…"}}],
+                 "ghost": {"rival": {"rank": 1, "player": "ann", "frames": 140}, "path": […], "tag": "…"},
+                 "leader": {"place": {"rank": 1, "player": "ann", "frames": 140}, "path": […], "tag": "…"}}],
      "more": false}
 
 - Each run has the `status` that it would have had alone: 201, 200 for a repeat, 400, 404 or 409. A
@@ -92,9 +97,15 @@ The reply to Bo's sync above is this, with the long parts cut:
   present layout, and its `claim_matches` is null.
 - The rest shows one moment, after the runs are saved. `picks` has this week's ids, and `missing`
   those that no level has. `levels` has the others that you sent, and then the picks that you didn't.
-- `layout` is null if you sent the present revision, and `path` if you sent the present tag.
-- A reply has at most 50,000 points of path. A ghost that doesn't fit has a null `path` and `tag`,
-  and `more` is true. Sync again with the tags that you have, and name the picks in `levels` too.
+- An entry has `leader` only if you asked for it, so name a pick in `levels` to get its leader. It's
+  null if the ranking is empty, and is given even if it's you or your ghost.
+- `layout` is null if you sent the present revision. A ghost's `path` is null if you sent its present
+  tag as `tag`, and a leader's if you sent theirs as `leader_tag`.
+- A reply has at most 50,000 points of path. They go to the entries in order, and to an entry's ghost
+  before its leader. A ghost or a leader that doesn't fit has a null `path` and `tag`, and `more` is
+  true. Sync again with the tags that you have, and name the picks in `levels` too.
+- The picks that you name count toward the 100 levels. If you have more than 100 in all, spread them
+  over several syncs. Name the picks in each, since one that isn't named has its path sent every time.
 
 ## What to expect
 - **Writes wait for each other's replays.** The costliest upload or edit that we found takes about
@@ -108,7 +119,8 @@ The reply to Bo's sync above is this, with the long parts cut:
 - **A sync replays the ghost of each of its levels,** even one whose path isn't sent, since a tag is a
   hash of the path. No write waits for that. It takes 20 ms for 100 ghosts of 25 seconds in small
   levels, and 1.7 s for 150 of five minutes in the costliest, or 11 s if they're all from before the
-  speed limit.
+  speed limit. Each leader that's asked for is one more replay, so 100 of them make the costliest
+  take about 70% longer.
 - **A time proves that the buttons finish the level, but not who pressed them.** Ghosts are exact,
   and buttons can be worked out from one. Ties are allowed, so that's enough to tie a record, or to
   list a copy of a level.
@@ -159,19 +171,23 @@ The reply to Bo's sync above is this, with the long parts cut:
 - `runs_to_retry` isn't 0 while a run is waiting.
 - The ghost is the slowest record that's really faster than yours, or the slowest of all if you have
   none. It's missing only if there's no such record, and its path is the replay of that record's run.
+- The leader has a record in the present layout that nobody's beats, and is missing only if there's
+  no record. Their path is the replay of that record's run, in that layout. That in a tie they're the
+  one whom the ranking lists first is only tested.
 - A rank is one more than the store's count of some records, and those are just the faster ones in
   the present layout. That the store counts them rightly is only tested.
 - The ending and frames in the report on an upload, or on a sync's run, are those of the saved run's
   replay in the present layout, whatever the device claims.
 - A sync has an entry for each level that's sent and exists, and for each pick that its week shows.
   An entry has the level's present revision and layout, and the place and ghost of the player's
-  standing. It leaves out the layout just when that revision was sent. It leaves out the path only
-  when that path's tag was sent, or when `more` is true. That different paths get different tags is
-  only tested.
-- A sync's reply has at most 50,000 points of path, and has at least one path if `more` is true.
-- A standing, by itself, in an upload's report or as a sync's entry with its tag, would be the same
-  if a run had other buttons that make the same path. This leaves out a run's id, which is a hash of
-  its buttons, and how long a reply takes.
+  standing. It has the level's leader just when that was asked for. It leaves out the layout just
+  when that revision was sent. It leaves out a path only when that path's tag was sent, or when
+  `more` is true. That different paths get different tags is only tested.
+- A sync's reply has at most 50,000 points of path, counting ghosts and leaders, and has at least one
+  path if `more` is true.
+- A standing or a leader would be the same if a run had other buttons that make the same path. So
+  would the standing in an upload's report, and a sync's entry with its tags. This leaves out a run's
+  id, which is a hash of its buttons, and how long a reply takes.
 
 **Where the proofs stop.** All but those about the game take the store's library on trust, and say
 nothing of a request that panics. Those about a ranking's places and `runs_to_retry` also suppose
@@ -187,7 +203,8 @@ checked too, for the rows that it touches.
 
 ### Only tested
 - That the physics are those in PHYSICS.md, by examples and against a second, plain version.
-- Ranks, against a plain count and a plain model. The model checks records, ghosts and listings too.
+- Ranks, against a plain count and a plain model. The model checks records, ghosts, leaders and
+  listings too.
 - That accepted runs and edits survive crashes, a bad disk and requests that arrive together, and
   that a sync that's sent again after any of those saves just what's left.
 - That a handheld that keeps what each sync gives it ends up with what fresh reads show, through
