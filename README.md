@@ -132,7 +132,7 @@ The reply to Bo's sync above is this, with the long parts cut:
 - No speed takes a runner into a solid tile, even on a platform that's over the speed limit. A path
   begins in the start tile, and every point of every frame's move is clear of walls and springs, and
   of the level's top and sides. It only enters a crumbling floor that the runner stood on at least
-  21 frames before. A slide through tiles is cut short only by a solid one.
+  21 frames before. No tile but a solid one ever stops a move.
 - If no platform goes over a tile a frame, no frame takes the runner from one side of a tile to the
   other. They can still cut a goal's corner without finishing.
 - A frame that leaves the runner standing sets off every crumbling floor under their feet. When they
@@ -145,27 +145,28 @@ The reply to Bo's sync above is this, with the long parts cut:
 - Each record in a level's present revision is the frame count of a replay in its present layout,
   and is the fastest of that player's runs that have been tried in it. Once no run is waiting, that's
   all of them.
-- Every run that's waiting to be tried again has a batch scheduled. A batch tries at least one of its
-  level's waiting runs, and makes no other wait, so they come to an end unless there's another edit.
-  That the server does run each batch is only tested.
+- While a level has runs that wait to be tried again, a retry is scheduled. Each retry leaves fewer
+  waiting, so they come to an end unless there's another edit. That the server carries out the
+  retries is only tested.
 - Only a level's author edits it, and only a run's player adds, changes or deletes it. Only a
   curator picks, and only listed levels.
 - A level that's added, or given another title or layout, has no platform that goes over a tile a
   frame, and its title isn't all white space and has no control character. Which characters those
   are is only tested, on all of Unicode.
-- A player never has the same recording twice in a level. Adding a run, editing a layout and trying
-  runs again lose no run, and deleting one removes just that one. Only `DELETE` calls that. That
-  the routes remove runs in no other way, and that different presses are never taken for the same
-  recording, is only tested.
-- A sync's run is refused just when its recording is malformed, its level is unknown or it's a new
-  one that's over the quota, and then it changes nothing. A batch saves the runs that it accepts,
-  adds just those that get 201, and loses none. It takes at least one run, and at most 18,000
-  frames. Where the quota lies, and that a sync's batches take each of its runs in order, is only
-  tested.
+- A player never has the same recording twice in a level. That different presses are never taken for
+  the same recording is only tested.
+- Adding a run, editing a layout and trying runs again lose no run, and `DELETE` removes just one.
+  That a route loses a run in no other way is only tested.
+- A sync saves its runs in batches of at least one run and at most 18,000 frames. A batch saves each
+  run that it accepts, adds just those that get 201, and loses none.
+- The check on a sync's run refuses it just when its recording is malformed, its level is unknown or
+  it's a new one that's over the quota, and then changes nothing. That a sync puts each run through
+  that check in order, and reports what it says, is only tested. So is the size of the quota.
 
 **What's shown**
 - `GET /levels` has only listed levels. That its pages have them all, newest first, is only tested.
-- A week has just those of its picks that are listed, in the curator's order.
+- A week shows just those of its saved picks that are listed, in their order. That they're saved as
+  the curator sent them, and which week is this week, is only tested, for a sync too.
 - Each place in a ranking or a standing is a player's record in the present layout. That a ranking's
   pages have every record, fastest first, is only tested.
 - `runs_to_retry` isn't 0 while a run is waiting.
@@ -174,27 +175,30 @@ The reply to Bo's sync above is this, with the long parts cut:
 - The leader has a record in the present layout that nobody's beats, and is missing only if there's
   no record. Their path is the replay of that record's run, in that layout. That in a tie they're the
   one whom the ranking lists first is only tested.
-- A rank is one more than the store's count of some records, and those are just the faster ones in
-  the present layout. That the store counts them rightly is only tested.
+- A rank is one more than the number of faster records in the present layout. It's proved that just
+  those records are counted, but the counting itself is only tested.
 - The ending and frames in the report on an upload, or on a sync's run, are those of the saved run's
   replay in the present layout, whatever the device claims.
-- A sync has an entry for each level that's sent and exists, and for each pick that its week shows.
+- A sync has an entry for each level that's sent and exists, and for each pick that the week shows.
   An entry has the level's present revision and layout, and the place and ghost of the player's
-  standing. It has the level's leader just when that was asked for. It leaves out the layout just
-  when that revision was sent. It leaves out a path only when that path's tag was sent, or when
-  `more` is true. That different paths get different tags is only tested.
+  standing. It has the level's leader just when that was asked for.
+- An entry leaves out the layout just when the present revision was sent. It leaves out a path only
+  when that path's tag was sent, or when `more` is true. That different paths get different tags is
+  only tested.
 - A sync's reply has at most 50,000 points of path, counting ghosts and leaders, and has at least one
   path if `more` is true.
-- A standing or a leader would be the same if a run had other buttons that make the same path. So
-  would the standing in an upload's report, and a sync's entry with its tags. This leaves out a run's
-  id, which is a hash of its buttons, and how long a reply takes.
+- A standing, a leader and a sync's entry with its tags use a run's buttons only to make its path.
+  A run's id is a hash of its buttons, and that they don't show it is only tested. Nothing checks
+  what the time that a reply takes could give away.
 
-**Where the proofs stop.** All but those about the game take the store's library on trust, and say
-nothing of a request that panics. Those about a ranking's places and `runs_to_retry` also suppose
-that the store can list a level's rows. What's stored is proved from an empty server on, so it
-doesn't cover data that was changed by other means. Signing in, reading a request and writing a reply
-as JSON are only tested, and so is that an upload, a sync and a new pick send the reply that was made
-for them.
+**Where the proofs stop**
+- Signing in, reading a request and writing a reply as JSON are only tested. So is that an upload, a
+  sync and a new pick hand the proved code the right player and input, and send back its answer.
+- What's stored is proved from an empty server on, so data that was changed by other means isn't
+  covered.
+- All but the proofs about the game take the store's library on trust, and say nothing of a request
+  that panics. Those about a ranking's places and `runs_to_retry` also suppose that the store can
+  list a level's rows.
 
 ### Checked at every change
 A change is refused if it takes a player over their quota. The rules on who may change what, on
