@@ -1,8 +1,8 @@
 import tasks
-import server/scenarios { anonymous }
+import server/scenarios { anonymous, TestClient }
 import ./scenes {
-  busy_level, draft, pages, places, share, short, sign_up, stroll, sync, wait_for_retries,
-  with_server,
+  busy_level, draft, pages, own_path, places, run_address, share, share_short, short, sign_up,
+  stroll, sync, wait_for_retries, with_server,
 }
 
 with scenarios
@@ -153,5 +153,49 @@ test "in a tie, the leader is whoever the ranking lists first, with their own pa
       expect reply.json_at("leader.path")
         == if ranking.text_at("places.0.player") == "ann" { paths[0] } else { paths[1] }
     }
+  })
+}
+
+// Ann, Bo and Cy tie in that order, though they joined in the other. Returns the level, Ann and Bo.
+fn tied_level() -> (Text, TestClient, TestClient) {
+  (cy, bo, ann) = (sign_up("cy"), sign_up("bo"), sign_up("ann"))
+  level = share_short(ann)
+  for (player, presses) in [(bo, "RJ1 R59"), (cy, "R62"), (ann, "R63"), (ann, "R60")] {
+    scenarios.wait(1s)
+    _ = sync(player, level, presses)
+  }
+
+  (level, ann, bo)
+}
+
+test "players who tie are listed by when they first set that time" {
+  with_server(() => {
+    (level, _, _) = tied_level()
+    expect places(level) == "1 ann 19, 1 bo 19, 1 cy 19"
+    paged = pages(anonymous(), "/levels/{level}/ranking?limit=1")
+    expect paged.map(page => json.decode<List<Place>>(page.json_at("places")))
+      == ["ann", "bo", "cy"].map(player => List.filled(1, Place { rank: 1, player, frames: 19 }))
+
+    dee = sign_up("dee")
+    expect dee.get("/levels/{level}/leader").text_at("leader.place.player") == "ann"
+    expect dee.get("/levels/{level}/standing").text_at("ghost.rival.player") == "cy"
+  })
+}
+
+test "an edit keeps the order of a tie, and deleting a run gives up its place" {
+  with_server(() => {
+    (level, ann, bo) = tied_level()
+    _ = ann.put("/levels/{level}", draft(stroll))
+    wait_for_retries(level)
+    expect places(level) == "1 ann 25, 1 bo 25, 1 cy 25"
+
+    expect ann.delete(run_address(level, "R60")).status() == 204
+    expect places(level) == "1 bo 25, 1 cy 25, 1 ann 25"
+    reply = ann.get("/levels/{level}/leader")
+    expect reply.text_at("leader.place.player") == "bo"
+    expect reply.json_at("leader.path") == own_path(bo, level, "RJ1 R59")
+
+    expect sync(ann, level, "R60").status() == 201
+    expect places(level) == "1 bo 25, 1 cy 25, 1 ann 25"
   })
 }

@@ -3,6 +3,7 @@ import json
 import server/scenarios { Reply, TestClient, anonymous, as_user, becomes_true }
 import ./layout { Platform }
 import ./main
+import ./recording { parse }
 import ./sync_levels { Held }
 import ./sync_runs { SentRun }
 
@@ -41,6 +42,15 @@ pub fn share(author: TestClient, rows: [Str]) -> Text {
 
 pub fn sync(player: TestClient, level: Str, recording: Str) -> Reply {
   player.post("/levels/{level}/runs", json.object().put("recording", recording).finish())
+}
+
+// The path of one of a player's own runs, as JSON.
+pub fn own_path(player: TestClient, level: Str, presses: Str) -> Text {
+  player.get(run_address(level, presses)).json_at("path")
+}
+
+pub fn run_address(level: Str, presses: Str) -> Text {
+  "/levels/{level}/runs/{parse(presses)?.id() else panic("not a recording")}"
 }
 
 // A short level, which `R60` finishes in 19 frames.
