@@ -1,5 +1,6 @@
 // A level's ranking, which has each player's record in the level as it is now.
 import server/store
+import ./honesty { is_honest }
 import ./state { Record, State }
 
 // A level's id and its revision.
@@ -67,6 +68,25 @@ pub fn rank_of(state: State, board: Board, frames: Int) -> Int {
   1 + faster_than(state, board, frames).count()
 }
 
+// Whether none of this player's runs took the same time as that record's, and was uploaded sooner.
+spec fn came_first(state: State, key: RecordKey, record: Record, player: Str) -> Bool {
+  state.runs.row((key.0, key.1, record.run)) is some(ranked) and every run_id: Text {
+    if state.runs.row((key.0, player, run_id)) is some(run)
+        and run.revision == record.revision
+        and run.outcome.time() == record.frames {
+      ranked.uploaded_at <= run.uploaded_at
+    }
+  }
+}
+
+// Nobody is listed ahead of a player by equalling their time with a later run.
+pub proof fn a_later_tie_never_gets_ahead(state: State, board: Board, ahead: Size, behind: Size) {
+  require is_honest(state), state.revision(board.0) == board.1
+  claim if records_on(state, board).to_list() returns listed and ahead <= behind < listed.size {
+    came_first(state, listed[ahead].0, listed[ahead].1, listed[behind].0.1)
+  }
+}
+
 // Returns the player whom the ranking lists first, even in a tie, and their record.
 pub fn leader_of(state: State, id: Str) -> (Text, Record)? {
   claim succeeds == state.levels.has(id)
@@ -83,6 +103,11 @@ pub fn leader_of(state: State, id: Str) -> (Text, Record)? {
         result is some((_, record)) and record.frames <= theirs.frames
       }
     }
+  }
+
+  // Equalling a record doesn't take the lead.
+  claim if succeeds and is_honest(state) and result is some((leader, record)) {
+    every other: Text { came_first(state, (id, leader), record, other) }
   }
 
   ((_, leader), record) = try records_on(state, board_of(state, id)).limit(1).to_list().first()

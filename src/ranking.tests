@@ -1,5 +1,5 @@
 // Compares rankings, ghosts, leaders and listings with a plain model, which keeps only the
-// recordings, and plays them all on the handheld whenever it's asked.
+// recordings and when they came, and plays them all on the handheld whenever it's asked.
 import ./handheld
 import ./layout { Layout }
 import ./recording { Recording }
@@ -12,6 +12,7 @@ type LevelName = first | second
 
 table Presses | text: Str {
   dash        | "R99"
+  hop         | "RJ1 R98"
   short_dash  | "R20"
   late_dash   | "-3 R99"
   later_dash  | "-6 R99"
@@ -32,19 +33,36 @@ fn Shape.layout(self) -> Layout {
 
 fn Presses.recording(self) -> Recording { recording.parse(@text) else panic("not a recording") }
 
+// When a run is uploaded. Some share a moment, and some are out of order.
+type Second = Int where 1 <= it <= 4
+
 type Step =
-  | upload(LevelName, Player, Presses)
+  | upload(LevelName, Player, Presses, Second)
   | delete(LevelName, Player, Presses)
   | revise(LevelName, Shape)
   | finish_retries(LevelName)
 
-type Model { shapes: List<Shape> = [:near, :near], kept: List<(LevelName, Player, Presses)> = [] }
+type Model {
+  shapes: List<Shape> = [:near, :near],
+  kept: Map<(LevelName, Player, Presses), Moment> = Map(),
+}
+
+// The frames that each of a player's finished runs takes, and when it was uploaded.
+fn Model.finishes(self, level: LevelName, player: Player) -> List<(Int, Moment)> {
+  Presses.all.filter_map(presses => {
+    uploaded_at = try @kept.get((level, player, presses))
+    (ending, path) = handheld.play(@shapes[Int(level)].layout(), presses.recording())
+    if ending == "finished" { (path.size - 1, uploaded_at) } else { none }
+  })
+}
 
 fn Model.times(self, level: LevelName, player: Player) -> List<Int> {
-  Presses.all.filter(presses => @kept.has((level, player, presses))).filter_map(presses => {
-    (ending, path) = handheld.play(@shapes[Int(level)].layout(), presses.recording())
-    if ending == "finished" { path.size - 1 } else { none }
-  })
+  @finishes(level, player).map(((frames, _)) => frames)
+}
+
+// Each player's best finish, and their name.
+fn Model.ranking(self, level: LevelName) -> List<((Int, Moment), Text)> {
+  Player.all.filter_map(player => (try @finishes(level, player).min(), copy player.name)).sorted()
 }
 
 fn Model.best(self, level: LevelName, player: Player) -> Int? { @times(level, player).min() }
@@ -52,15 +70,16 @@ fn Model.best(self, level: LevelName, player: Player) -> Int? { @times(level, pl
 fn take_step(edit state: State, edit model: Model, step: Step) {
   now = Moment.epoch()
   match step {
-    :upload(level, player, presses) => {
+    :upload(level, player, presses, second) => {
       key = (level.name, player.name, presses.recording().id())
-      is_new = runs.add_run(edit state, key, presses.recording(), now)
+      is_new = runs.add_run(edit state, key, presses.recording(), Moment.from_seconds(second))
       expect is_new != model.kept.has((level, player, presses))
-      if is_new { model.kept.push((level, player, presses)) }
+      if is_new {
+        model.kept[(level, player, presses)] = Moment.from_seconds(second)
+      }
     }
     :delete(level, player, presses) => {
-      at = model.kept.find((level, player, presses)) else return
-      _ = model.kept.remove(at)
+      if model.kept.swap_remove((level, player, presses)) is none { return }
       runs.remove_run(edit state, (level.name, player.name, presses.recording().id()))
     }
     :revise(level, shape) => {
@@ -81,12 +100,19 @@ fn expect_same(state: State, model: Model, level: LevelName) {
   expect leader_of(state, id).map(((_, record)) => record.frames) == times.min()
   expect state.is_listed(id) == (model.best(level, :ann) is not none)
 
+  ranked = model.ranking(level)
+  expect leader_of(state, id)?.0 == ranked.first()?.1
+  expect ranked == records_on(state, board_of(state, id)).to_list().map((((_, player), record)) => {
+    ((record.frames, state.run((id, player, record.run)).uploaded_at), player)
+  })
+
   for player in Player.all {
     best = model.best(level, player)
     expect state.record(id, player.name)?.frames == best
 
     faster = times.filter(time => time < (best else Int.max_value()))
     expect rival_of(state, id, player.name).map(((_, record)) => record.frames) == faster.max()
+    expect rival_of(state, id, player.name)?.0 == ranked[..faster.size].last()?.1
     if best is some(frames) {
       expect rank_of(state, board_of(state, id), frames) == faster.size + 1
     }
