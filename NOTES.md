@@ -1,7 +1,8 @@
 # Notes
 
 ## Open questions about the spec
-None.
+- Does the server's clock ever go back? Rule 16 goes by `uploaded_at`, which is that clock's. A run
+  that's uploaded after it's set back, by over a minute or across a restart, can count as the earlier.
 
 ## What must always hold
 1. A level is listed only when its author's own recording reaches the goal, in the level as it is
@@ -25,6 +26,7 @@ None.
 13. A sync's reply has at most 50,000 points of path, counting both ghosts and leaders.
 14. The leader's path is the replay, in the level as it is now, of the run that heads the ranking.
 15. A sync that asks for no leader has nothing of one: no field, and no path that takes up room.
+16. Nobody gets ahead of me in a ranking by equalling my time with a later run.
 
 ## Other rules
 - The physics are those in PHYSICS.md. Changing them would change stored times, and needs a release
@@ -49,7 +51,12 @@ None.
   a text nor null, even where it would be ignored.
 - Players who tie share a rank, and a tie isn't a rival. Nobody at rank 1 has a ghost, and a player
   who hasn't finished chases the slowest record.
-- While old runs wait to be tried again, the leader is the head of the ranking so far.
+- Players who tie are listed by when their runs were uploaded, earliest first, and oldest account first
+  if that's the same millisecond. Among tied rivals, the ghost is the last listed.
+- Of a player's equally fast runs, the earliest counts. Neither a repeat nor an edit changes when a run
+  was uploaded, but one that's deleted and sent again is new.
+- While old runs wait to be tried again, the leader is the head of the ranking so far. A run takes back
+  its place in a tie when its turn comes.
 - An edit that leaves the layout alone keeps the revision and the records.
 - An edit tries the author's record again at once, so the level stays listed if that still finishes.
   If only another of their runs does, it's listed again when that one's turn comes.

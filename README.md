@@ -57,7 +57,7 @@ another shell:
 | `POST /join`, `POST /login` | Anyone | Takes a `name` and a `password`, and gives a `token`, which `POST /logout` ends |
 | `GET /levels` | Anyone | The listed levels, newest first |
 | `GET /levels/:id` | Anyone | A level, with its `layout` and `revision` |
-| `GET /levels/:id/ranking` | Anyone | Each player's best time. After an edit it's incomplete until `runs_to_retry` is 0 |
+| `GET /levels/:id/ranking` | Anyone | Each player's best time. Ties share a rank, and the earliest upload is listed first. After an edit it's incomplete until `runs_to_retry` is 0 |
 | `POST /levels` | Players | Takes a `title`, a `layout` and, if you like, your `recording` |
 | `PUT /levels/:id` | Its author | The same, as an edit |
 | `GET /me/levels` | Players | Your levels, listed or not |
@@ -122,8 +122,10 @@ The reply to Bo's sync above is this, with the long parts cut:
   speed limit. Each leader that's asked for is one more replay, so 100 of them make the costliest
   take about 70% longer.
 - **A time proves that the buttons finish the level, but not who pressed them.** Ghosts are exact,
-  and buttons can be worked out from one. Ties are allowed, so that's enough to tie a record, or to
-  list a copy of a level.
+  and buttons can be worked out from one. Ties are allowed, so that's enough to tie a record, though
+  not to take the lead, or to list a copy of a level.
+- **The first start on data from before ties had an order rewrites its records,** and then serves. An
+  earlier build can't open the data after that, so take a backup first.
 - **Names that only look alike are allowed,** such as "curator" with a Cyrillic c.
 
 ## How sure it is
@@ -143,8 +145,8 @@ The reply to Bo's sync above is this, with the long parts cut:
 **What's stored,** after any route or job
 - A level is listed only if a run in its author's name reaches the goal in its present layout.
 - Each record in a level's present revision is the frame count of a replay in its present layout,
-  and is the fastest of that player's runs that have been tried in it. Once no run is waiting, that's
-  all of them.
+  and is the fastest of that player's runs that have been tried in it, and the earliest of those that
+  tie. Once no run is waiting, they've all been tried.
 - While a level has runs that wait to be tried again, a retry is scheduled. Each retry leaves fewer
   waiting, so they come to an end unless there's another edit. That the server carries out the
   retries is only tested.
@@ -169,9 +171,12 @@ The reply to Bo's sync above is this, with the long parts cut:
   the curator sent them, and which week is this week, is only tested, for a sync too.
 - Each place in a ranking or a standing is a player's record in the present layout. That a ranking's
   pages have every record, fastest first, is only tested.
+- In a ranking's order, nobody comes before a player whose tried run they equalled with a later one,
+  and nobody becomes the leader that way. That the pages keep that order is only tested.
 - `runs_to_retry` isn't 0 while a run is waiting.
 - The ghost is the slowest record that's really faster than yours, or the slowest of all if you have
   none. It's missing only if there's no such record, and its path is the replay of that record's run.
+  That among tied rivals it's the last listed is only tested.
 - The leader has a record in the present layout that nobody's beats, and is missing only if there's
   no record. Their path is the replay of that record's run, in that layout. That in a tie they're the
   one whom the ranking lists first is only tested.
@@ -195,10 +200,10 @@ The reply to Bo's sync above is this, with the long parts cut:
 - Signing in, reading a request and writing a reply as JSON are only tested. So is that an upload, a
   sync and a new pick hand the proved code the right player and input, and send back its answer.
 - What's stored is proved from an empty server on, so data that was changed by other means isn't
-  covered.
+  covered. That a start puts an earlier build's ties in order is only tested.
 - All but the proofs about the game take the store's library on trust, and say nothing of a request
-  that panics. Those about a ranking's places and `runs_to_retry` also suppose that the store can
-  list a level's rows.
+  that panics. Those about a ranking's places and order, and `runs_to_retry`, also suppose that the
+  store can list a level's rows.
 
 ### Checked at every change
 A change is refused if it takes a player over their quota. The rules on who may change what, on
@@ -207,8 +212,8 @@ checked too, for the rows that it touches.
 
 ### Only tested
 - That the physics are those in PHYSICS.md, by examples and against a second, plain version.
-- Ranks, against a plain count and a plain model. The model checks records, ghosts, leaders and
-  listings too.
+- Ranks, against a plain count and a plain model. The model checks records, ghosts, leaders,
+  listings and the order of ties too.
 - That accepted runs and edits survive crashes, a bad disk and requests that arrive together, and
   that a sync that's sent again after any of those saves just what's left.
 - That a handheld that keeps what each sync gives it ends up with what fresh reads show, through

@@ -37,12 +37,14 @@ pub spec fn has_earned_records(state: State) -> Bool {
             and run.revision == level.revision
             and run.outcome.ending is :finished
             and run.outcome.frames == record.frames
+            and run.uploaded_at == record.uploaded_at
         }
     }
   }
 }
 
-// No run that has finished the level as it is now is faster than its player's record.
+// No run that has finished the level as it is now is faster than its player's record, or as fast
+// and earlier.
 pub spec fn has_best_records(state: State) -> Bool {
   every id: Text, player: Text, run_id: Text {
     if state.runs.row((id, player, run_id)) is some(run)
@@ -51,6 +53,7 @@ pub spec fn has_best_records(state: State) -> Bool {
       state.records.row((id, player)) is some(record)
         and record.revision == run.revision
         and record.frames <= run.outcome.frames
+        and if record.frames == run.outcome.frames { record.uploaded_at <= run.uploaded_at }
     }
   }
 }

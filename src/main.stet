@@ -16,6 +16,7 @@ import ./run_routes
 import ./runs
 import ./state { curator_role, database }
 import ./sync_routes
+import ./upgrade
 import ./week_routes
 
 // No other route or job may delete a run, even one of the caller's own.
@@ -46,6 +47,7 @@ fn main() {
   // Check the settings first, since opening the data may upgrade it, and that can't be undone.
   http_config.validate(host)
   with saved_state.Store = database.open() {
+    upgrade.date_records()
     members.add_admin_from_env("CURATOR_NAME", "CURATOR_PASSWORD", database, curator_role)
     cores.each(config.core_count(port), _ => {
       http.serve(

@@ -9,9 +9,9 @@ pub type Board = (Text, Int)
 pub fn board_of(state: State, id: Str) -> Board { (id, state.level(id).revision) }
 
 type RecordKey = (Text, Text)
-type Position = (Text, Int, Int)  // a board, and a time on it
+type Position = (Text, Int, Int, Moment)  // a board, a time on it, and when that was uploaded
 
-// A walk through some records, fastest first.
+// A walk through some records, fastest first, and in a tie earliest first.
 pub type Records = store.Iter<RecordKey, Record, store.InMemory, store.ByIndex<Position>>
 
 pub fn records_on(state: State, board: Board) -> Records {
@@ -37,20 +37,20 @@ fn faster_than(state: State, board: Board, frames: Int) -> Records {
 }
 
 fn position(board: Board, frames: Int) -> store.Prefix<Position> {
-  claim every other: Int {
-    result.follows((board.0, board.1, other)) == (other < frames)
+  claim every at: Position {
+    if at.0 == board.0 and at.1 == board.1 { result.follows(at) == (at.2 < frames) }
   } by {
-    positions_are_in_order(board.0, board.1, frames, other)
+    positions_are_in_order(board.0, board.1, frames, at.2, at.3)
   }
 
   (board.0, board.1, frames)
 }
 
-spec fn as_prefix(at: Position) -> store.Prefix<Position> { at }
+spec fn as_prefix(time: (Text, Int, Int)) -> store.Prefix<Position> { time }
 
-// The prover only finds how the index orders three parts when it's asked about one pair of keys.
-proof fn positions_are_in_order(id: Text, revision: Int, frames: Int, other: Int) {
-  claim as_prefix((id, revision, frames)).follows((id, revision, other)) == (other < frames)
+// The prover only finds how the index orders its parts when it's asked about one pair of keys.
+proof fn positions_are_in_order(id: Text, revision: Int, frames: Int, other: Int, at: Moment) {
+  claim as_prefix((id, revision, frames)).follows((id, revision, other, at)) == (other < frames)
 }
 
 // Players who tie share a rank.
@@ -79,12 +79,42 @@ spec fn came_first(state: State, key: RecordKey, record: Record, player: Str) ->
   }
 }
 
+// A record that's listed no later than a player's came before any of their runs that equal it.
+proof fn order_follows_uploads(state: State, key: RecordKey, record: Record, player: Str) {
+  require is_honest(state), state.record(key.0, key.1) == some(record)
+  require if state.record(key.0, player) is some(theirs) { record.order() <= theirs.order() }
+  claim came_first(state, key, record, player)
+}
+
 // Nobody is listed ahead of a player by equalling their time with a later run.
 pub proof fn a_later_tie_never_gets_ahead(state: State, board: Board, ahead: Size, behind: Size) {
   require is_honest(state), state.revision(board.0) == board.1
   claim if records_on(state, board).to_list() returns listed and ahead <= behind < listed.size {
     came_first(state, listed[ahead].0, listed[ahead].1, listed[behind].0.1)
   }
+
+  if records_on(state, board).to_list() returns listed and ahead <= behind < listed.size {
+    is_on_board(state, board, ahead)
+    is_on_board(state, board, behind)
+    board_is_in_order(state, board, ahead, behind)
+    order_follows_uploads(state, listed[ahead].0, listed[ahead].1, listed[behind].0.1)
+  }
+}
+
+proof fn is_on_board(state: State, board: Board, at: Size) {
+  claim if records_on(state, board).to_list() returns listed and at < listed.size {
+    state.records.row(listed[at].0) == some(listed[at].1)
+      and is_ahead(listed[at].0, listed[at].1, board, none)
+  }
+}
+
+proof fn board_is_in_order(state: State, board: Board, ahead: Size, behind: Size) {
+  claim if records_on(state, board).to_list() returns listed and ahead <= behind < listed.size {
+    listed[ahead].1.order() <= listed[behind].1.order()
+  }
+
+  is_on_board(state, board, ahead)
+  is_on_board(state, board, behind)
 }
 
 // Returns the player whom the ranking lists first, even in a tie, and their record.
@@ -96,11 +126,11 @@ pub fn leader_of(state: State, id: Str) -> (Text, Record)? {
     state.record(id, leader) == some(record)
   }
 
-  // If anyone has a record then there's a leader, and nobody is faster.
+  // If anyone has a record then there's a leader, and nobody is faster, or as fast and earlier.
   claim if succeeds {
     every other: Text {
       if state.record(id, other) is some(theirs) {
-        result is some((_, record)) and record.frames <= theirs.frames
+        result is some((_, record)) and record.order() <= theirs.order()
       }
     }
   }
@@ -108,10 +138,30 @@ pub fn leader_of(state: State, id: Str) -> (Text, Record)? {
   // Equalling a record doesn't take the lead.
   claim if succeeds and is_honest(state) and result is some((leader, record)) {
     every other: Text { came_first(state, (id, leader), record, other) }
+  } by {
+    if result is some((leader, record)) {
+      prove every other: Text { came_first(state, (id, leader), record, other) } by {
+        order_follows_uploads(state, (id, leader), record, other)
+      }
+    }
   }
 
-  ((_, leader), record) = try records_on(state, board_of(state, id)).limit(1).to_list().first()
+  ((_, leader), record) = try head_of(state, board_of(state, id))
   (leader, record)
+}
+
+fn head_of(state: State, board: Board) -> (RecordKey, Record)? {
+  claim if result is some((key, record)) {
+    state.records.row(key) == some(record) and is_ahead(key, record, board, none)
+  }
+
+  claim every key: RecordKey {
+    if state.records.row(key) is some(other) and is_ahead(key, other, board, none) {
+      result is some((_, record)) and record.order() <= other.order()
+    }
+  }
+
+  records_on(state, board).limit(1).to_list().first()
 }
 
 // Whether a record is really faster than this player's own, if they have one.

@@ -116,11 +116,13 @@ fn is_unedited(earlier: Level, level: Level) -> Bool {
   level.title == earlier.title and level.layout == earlier.layout
 }
 
-// Whether this player's record, if they have one, is the time of the run that it names.
+// Whether this player's record, if they have one, has the time and date of the run that it names.
 fn has_earned(state: State, id: Str, player: Str) -> Bool {
   record = state.record(id, player) else return true
   run = state.runs.get((id, player, record.run)) else return false
-  run.revision == record.revision and run.outcome.time() == record.frames
+  run.revision == record.revision
+    and run.outcome.time() == record.frames
+    and run.uploaded_at == record.uploaded_at
 }
 
 fn is_listed_rightly(state: State, id: Str) -> Bool {

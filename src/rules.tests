@@ -105,6 +105,8 @@ test "a record is the time of its player's finished run" {
     (Record { run: "run", revision: 1, frames: 12 }, Record { run: "run", revision: 1, frames: 11 })
   expect broken_rule("bo", state => state.records.put(("stroll", "bo"), copied)) == rule
   expect broken_rule("cy", state => state.records.put(("stroll", "cy"), faked)) == rule
+  backdated = Record { ..copied, uploaded_at: Moment.epoch() - 1s }
+  expect broken_rule("cy", state => state.records.put(("stroll", "cy"), backdated)) == rule
   expect broken_rule("cy", state => state.runs.remove(("stroll", "cy", "run"))) == rule
 }
 

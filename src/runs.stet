@@ -51,12 +51,14 @@ pub fn remove_run(edit state: State, key: RunKey) {
   }
 
   (id, player, _) = key
-  revision = state.level(id).revision
   if not state.runs.has(key) { fail error.not_found() }
   state.runs.remove(key)
+  if state.records.get((id, player))?.run == key.2 { choose_record(edit state, id, player) }
+}
 
-  if state.records.get((id, player))?.run != key.2 { return }
-  match best_run(state, id, player, revision) {
+// Works out a player's record from all of their runs.
+pub fn choose_record(edit state: State, id: Str, player: Str) {
+  match best_run(state, id, player, state.level(id).revision) {
     some(record) => state.records.put((id, player), record)
     none => state.records.remove((id, player))
   }
@@ -64,29 +66,27 @@ pub fn remove_run(edit state: State, key: RunKey) {
   update_listing(edit state, id)
 }
 
-// The fastest of this player's runs that finished this revision.
+// The fastest of this player's runs that finished this revision, and of those the earliest.
 fn best_run(state: State, id: Str, player: Str, revision: Int) -> Record? {
   claim if result is some(best) {
-    best.revision == revision
-      and time_in(state.runs.row((id, player, best.run)), revision) == best.frames
+    record_for(state, (id, player, best.run), revision) == result
   }
 
   claim every run: Text {
-    if time_in(state.runs.row((id, player, run)), revision) is some(frames) {
-      result is some(best) and best.frames <= frames
+    if record_for(state, (id, player, run), revision) is some(other) {
+      result is some(best) and best.order() <= other.order()
     }
   }
 
-  finishes = state.runs.keys_in(:under((id, player))).filter_map(key => {
-    Record { run: key.2, revision, frames: try time_in(state.runs.get(key), revision) }
-  })
-
-  finishes.min_by(record => record.frames)
+  own = state.runs.keys_in(:under((id, player)))
+  own.filter_map(key => record_for(state, key, revision)).min_by(record => record.order())
 }
 
-fn time_in(run: Run?, revision: Int) -> Int? {
-  tried = try run
-  if tried.revision == revision { tried.outcome.time() } else { none }
+// The record that a run would set, if it finished this revision.
+fn record_for(state: State, key: RunKey, revision: Int) -> Record? {
+  run = try state.runs.get(key)
+  if run.revision != revision { return none }
+  Record { run: key.2, revision, frames: try run.outcome.time(), uploaded_at: run.uploaded_at }
 }
 
 // Gives a level a new layout. That voids all of its records at once, and its runs earn them back as
@@ -193,15 +193,18 @@ fn judge(edit state: State, key: RunKey, take recording: Recording, uploaded_at:
   level = state.level(key.0)
   outcome = replay(level.layout, recording).outcome()
   state.runs.put(key, Run { recording, uploaded_at, revision: level.revision, outcome })
-  if outcome.time() is some(frames) { offer_record(edit state, key, level.revision, frames) }
+  if outcome.time() is some(frames) {
+    record = Record { run: key.2, revision: level.revision, frames, uploaded_at }
+    offer_record(edit state, key.0, key.1, record)
+  }
+
   update_listing(edit state, key.0)
 }
 
-// Makes this run its player's record, unless they have one that's as fast.
-fn offer_record(edit state: State, key: RunKey, revision: Int, frames: Int) {
-  (id, player, run) = key
-  if state.record(id, player) is some(best) and best.frames <= frames { return }
-  state.records.put((id, player), Record { run, revision, frames })
+// Makes this the player's record, unless they have one that's faster, or as fast and no later.
+fn offer_record(edit state: State, id: Str, player: Str, take record: Record) {
+  if state.record(id, player) is some(best) and best.order() <= record.order() { return }
+  state.records.put((id, player), record)
 }
 
 fn update_listing(edit state: State, id: Str) {

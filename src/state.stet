@@ -52,15 +52,23 @@ pub RunIndexes is store.Indexes<RunKey, Run> {
   }
 }
 
-// A player's fastest finished run in one revision of a level. Its key is the level's id and the
-// player's. One from an earlier revision is void, so read them through `State.record`.
-pub data Record { run: Text, revision: Int, frames: Int }
+// A player's fastest finished run in one revision of a level, or the earliest if several tie. Its
+// key is the level's id and the player's. One from an earlier revision is void, so read them
+// through `State.record`.
+pub data Record { run: Text, revision: Int, frames: Int, uploaded_at: Moment = undated }
 
-pub data RecordIndexes { board: store.Index<(Text, Int, Int)> }
+// What an earlier build's records have, until upgrade.stet has dated them.
+pub const undated = Moment.epoch()
+
+// Of two records, the one with the lower order is the better.
+pub fn Record.order(self) -> (Int, Moment) { (@frames, @uploaded_at) }
+
+// This is the order of a ranking. Records with the same key go by player, oldest account first.
+pub data RecordIndexes { board: store.Index<(Text, Int, Int, Moment)> }
 
 pub RecordIndexes is store.Indexes<(Text, Text), Record> {
   fn add_keys(edit self, key: (Text, Text), record: Record) {
-    @board.add((key.0, record.revision, record.frames))
+    @board.add((key.0, record.revision, record.frames, record.uploaded_at))
   }
 }
 

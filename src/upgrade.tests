@@ -5,9 +5,8 @@
 //   `short` to `stroll`, which voided Dee's record, and made Bo's later run his record.
 // - "Twice" is `short`, and is there twice.
 // The curator `first` picked "Tied". Then the curator `second` was made, and Ed joined.
-import server/scenarios { start }
-import ./main
-import ./scenes { own_path, places, sign_up, sync }
+import server/scenarios { send_sigterm, start, write_file }
+import ./scenes { own_path, places, sign_up, sync, with_server }
 
 with scenarios
 
@@ -15,16 +14,11 @@ const old_files = embed "../test/undated_data/"
 const tied = "066485f4667fd0ab840ce7caf0fd4c1e"
 const edited = "066485f4672f98ecf21d2451dd746397"
 
-// The scene has to start the server. Its password hashes are fakes, so only a newcomer can log in.
-fn with_old_data(scene: fn()) {
-  scenarios.run(main.main, autostart: false, () => {
-    for (name, bytes) in old_files { scenarios.write_file("data/{name}", bytes) }
-    scene()
-  })
-}
-
+// A scene's password hashes are fakes, so only a newcomer can log in.
 test "stored ties are listed by upload, whatever fails in the first start" {
-  with_old_data(() => {
+  with_server(() => {
+    send_sigterm()
+    for (name, bytes) in old_files { write_file("data/{name}", bytes) }
     simulate(() => start([]))
     fay = sign_up("fay")
     expect places(tied) == "1 ann 19, 1 bo 19, 1 cy 19"
