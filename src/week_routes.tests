@@ -1,5 +1,5 @@
-import server/scenarios { anonymous, move_clock, Reply, TestClient }
-import ./scenes { draft, level_ids, log_in, share, sign_up, stroll, with_server }
+import server/scenarios { anonymous, move_clock, Reply, start, TestClient }
+import ./scenes { draft, level_ids, log_in, share, sign_up, stroll, sync, with_server }
 
 with scenarios
 
@@ -75,5 +75,29 @@ test "the first and last dates have weeks too" {
     for date in ["0000-01-01", "0001-01-01", "9999-12-31"] {
       expect anonymous().get("/weeks/{date}").status() == 200
     }
+  })
+}
+
+// An empty name leaves CURATOR_NAME unset.
+fn restart_with(name: Str) {
+  start(["CURATOR_NAME={name}", "CURATOR_PASSWORD={name} password"])
+}
+
+test "a new curator replaces the old one, who stays a player and whose picks stay" {
+  with_server(() => {
+    restart_with("first")
+    (ann, first) = (sign_up("ann"), log_in("first").with_header("idempotency-key", "k"))
+    level = share_listed(ann)
+    expect choose(first, "2027-03-01", [level]).status() == 200
+
+    for name in ["second", "first", "ann", ""] {
+      restart_with(name)
+      expect this_week() == [level]
+      pickers = [first, log_in("first"), ann, log_in("second")]
+      expect pickers.map(picker => choose(picker, "2027-03-01", [level]).status())
+        == [403, 403, 403, 200]
+    }
+
+    expect sync(first, level, "R60").status() == 201
   })
 }

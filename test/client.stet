@@ -10,15 +10,17 @@ data Session is Json { token: Text }
 pub data Place is Json { rank: Int, player: Text, frames: Int }
 data Ranking is Json { runs_to_retry: Int, places: List<Place> }
 
+const usual_password = "a long password"
+
 // Starts the server, and waits until it says that it's ready.
-pub fn start() -> exec.Child {
+pub fn start(curator: Setting = "curator") -> exec.Child {
   program = settings.program("PROGRAM") else panic("PROGRAM isn't set")
   options = exec.Start {
     output: :pipe,
     error: :inherit,
     settings: [
-      exec.EnvVar { name: "CURATOR_NAME", value: "curator" },
-      exec.EnvVar { name: "CURATOR_PASSWORD", value: "a long password" },
+      exec.EnvVar { name: "CURATOR_NAME", value: curator },
+      exec.EnvVar { name: "CURATOR_PASSWORD", value: usual_password },
     ],
     overrides: exec.any_environment(),
   }
@@ -28,13 +30,15 @@ pub fn start() -> exec.Child {
   server
 }
 
-pub fn join(url: Url, name: Str) -> web.Client { sign_in(url, "/join", name) }
-pub fn log_in(url: Url, name: Str) -> web.Client { sign_in(url, "/login", name) }
+pub fn join(url: Url, name: Str) -> web.Client { sign_in(url, "/join", name, usual_password) }
 
-fn sign_in(url: Url, path: Url, name: Str) -> web.Client {
+pub fn log_in(url: Url, name: Str, password: Str = usual_password) -> web.Client {
+  sign_in(url, "/login", name, password)
+}
+
+fn sign_in(url: Url, path: Url, name: Str, password: Str) -> web.Client {
   var api = web.Client { site: web.site(url) }
-  token =
-    api.post_json<Session>(path, json.encode(Login { name, password: "a long password" })).token
+  token = api.post_json<Session>(path, json.encode(Login { name, password })).token
   api.auth = web.bearer_from_secret(copy token, url)
   api
 }
