@@ -101,3 +101,42 @@ test "a new curator replaces the old one, who stays a player and whose picks sta
     expect sync(first, level, "R60").status() == 201
   })
 }
+
+// Any name may be a player's or a curator's, whichever takes it first.
+type Name = ann | bo | cy | di
+type Staffing = join(Name) | start_with(Name) | start_unnamed | set_clock_back
+type Staffings = List<Staffing> where it.size <= 10
+
+test "whoever joins and however it's restarted, only the newest curator picks" (steps: Staffings) {
+  with_server(() => {
+    var curator = "curator", accounts = Map<Text, TestClient>()
+    accounts[curator] = log_in(curator)
+    for step in steps {
+      match step {
+        :join(who) => if not accounts.has(who.name) { accounts[who.name] = sign_up(who.name) }
+        :start_with(who) => {
+          restart_with(who.name)
+          if not accounts.has(who.name) {
+            curator = who.name
+            accounts[curator] = log_in(curator)
+          }
+        }
+        :start_unnamed => restart_with("")
+        :set_clock_back => move_clock(-1h)
+      }
+
+      for name, client in accounts {
+        expect choose(client, "2027-03-01", []).status() == if name == curator { 200 } else { 403 }
+      }
+    }
+  })
+}
+
+test "whatever fails while a curator is replaced, only the new one picks" {
+  with_server(() => {
+    earlier = log_in("curator")
+    simulate(() => restart_with("second"))
+    expect choose(earlier, "2027-03-01", []).status() == 403
+    expect choose(log_in("second"), "2027-03-01", []).status() == 200
+  })
+}
