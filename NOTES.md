@@ -11,7 +11,8 @@
 3. No speed lets a runner pass through a solid tile, even on a stored platform that's over the limit.
 4. After an edit, no time from the old level is ranked, and every old run is tried again.
 5. I'm ranked by my best run, and the ghost that I chase is the closest one that's really faster.
-6. Only I can change my levels and runs, and only a curator picks the weekly levels.
+6. Only I can change my levels and runs, and only the present curator picks the weekly levels.
+   That's the account most recently made from `CURATOR_NAME`.
 7. A run that the service has accepted is never lost, or counted twice, however often I send a sync
    and even across a crash. A run that it refuses isn't saved.
 8. Nobody is shown my buttons. My run as a ghost or a leader, and its tag, give away the path that

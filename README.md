@@ -12,8 +12,10 @@ play the same game, and the formats of tiles and recordings.
     CURATOR_NAME=curator CURATOR_PASSWORD='pick a long one' tmp/main
 
 It listens on `HOST` and `PORT` (127.0.0.1:8080), and keeps its data in `DATA` (data/). The curator's
-account is made the first time that its name is given, unless a player already has that name. In
-another shell:
+account is made the first time that its name is given, unless a player already has that name. To
+replace the curator, restart with a new name and password. The earlier one stays a player, and their
+picks stay. A start with no name, or one that's taken, leaves the curator as it is. So does one that can't
+make the account, as when the password is too short, and the log warns of that. In another shell:
 
     api=127.0.0.1:8080
     field() { python3 -c "import json, sys; print(json.load(sys.stdin)['$1'])"; }
@@ -68,7 +70,7 @@ another shell:
 | `GET`, `DELETE /levels/:id/runs/:run` | Its player | One run, with its recording and path |
 | `POST /sync` | Players | Takes an evening's `runs` and the `levels` to keep fresh. See below |
 | `GET /weeks/current`, `GET /weeks/2027-03-01` | Anyone | The picks for this week, or for that date's |
-| `PUT /weeks/2027-03-01` | A curator | Takes `levels`, a list of ids |
+| `PUT /weeks/2027-03-01` | The curator | Takes `levels`, a list of ids |
 
 A list takes `?limit=` (1 to 200, and 50 by default), and `?from=` with the `next` of the page before.
 
@@ -150,8 +152,9 @@ The reply to Bo's sync above is this, with the long parts cut:
 - While a level has runs that wait to be tried again, a retry is scheduled. Each retry leaves fewer
   waiting, so they come to an end unless there's another edit. That the server carries out the
   retries is only tested.
-- Only a level's author edits it, and only a run's player adds, changes or deletes it. Only a
-  curator picks, and only listed levels.
+- Only a level's author edits it, and only a run's player adds, changes or deletes it. Only an
+  account with the curator's role picks. That just the newest curator has it is only tested.
+- Only listed levels are picked.
 - A level that's added, or given another title or layout, has no platform that goes over a tile a
   frame, and its title isn't all white space and has no control character. Which characters those
   are is only tested, on all of Unicode.

@@ -1,10 +1,11 @@
-// Signing up, logging in and out, and finding players' names.
+// Signing up, logging in and out, appointing the curator, and finding players' names.
 import error
 import server/http { Anyone, NoLimit, Request, Response, SignedIn }
 import server/members { Members }
+import server/rules
 import server/saved_state
 import server/verbs { Verbs }
-import ./state { database, State }
+import ./state { curator_role, database, State }
 
 pub fn add_routes(edit router: http.Router<Text>) {
   router.write("POST /logout", log_out)
@@ -27,6 +28,38 @@ fn log_in(_: Anyone<NoLimit>, request: Request) -> Response {
 
 fn log_out(caller: SignedIn<Text>, request: Request) -> Response {
   members.log_out(request, caller, database)
+}
+
+// Makes CURATOR_NAME's account if that name is free, and leaves only the newest curator their role.
+pub fn appoint_curator() {
+  members.add_admin_from_env_with(
+    "CURATOR_NAME",
+    "CURATOR_PASSWORD",
+    database,
+    curator_role,
+    (draft, newest) => dismiss_all_but(edit draft.tx, newest.id),
+  )
+
+  // An earlier build may have left several. Their order goes by the clock, which may have been set
+  // back, so it's only relied on here.
+  stored = curators(database.members())
+  if stored.size > 1 and stored.last() is some(newest) {
+    database.change(rules.no_caller(), (_, tx) => dismiss_all_but(edit tx, newest))
+  }
+}
+
+// Their ids, in the order that they joined.
+fn curators(players: Members) -> List<Text> {
+  players.list().items.filter(member => member.role >= curator_role).map(member => member.id)
+}
+
+fn dismiss_all_but(edit tx: saved_state.Tx, kept: Str) {
+  tx.allow_when_full()
+  for id in curators(tx.members) {
+    if id != kept {
+      members.set_role(edit tx, id, 0, members.allowed_by_app(), database)
+    }
+  }
 }
 
 // Reads the State, along with the account of every player in it.

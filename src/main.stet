@@ -48,7 +48,7 @@ fn main() {
   http_config.validate(host)
   with saved_state.Store = database.open() {
     upgrade.date_records()
-    members.add_admin_from_env("CURATOR_NAME", "CURATOR_PASSWORD", database, curator_role)
+    accounts.appoint_curator()
     cores.each(config.core_count(port), _ => {
       http.serve(
         host,

@@ -132,10 +132,19 @@ test "whoever joins and however it's restarted, only the newest curator picks" (
   })
 }
 
-test "whatever fails while a curator is replaced, only the new one picks" {
+test "whatever fails while a curator is replaced, just one of the two picks" {
   with_server(() => {
     earlier = log_in("curator")
     simulate(() => restart_with("second"))
+
+    // If the disk refuses the new account, the server warns of it and keeps the curator that it
+    // has.
+    if anonymous().post("/login", "name=second&password=second+password", :form).status() == 401 {
+      expect scenarios.server_log(0).any(line => line.contains("the admin can't be added"))
+      expect choose(earlier, "2027-03-01", []).status() == 200
+      restart_with("second")
+    }
+
     expect choose(earlier, "2027-03-01", []).status() == 403
     expect choose(log_in("second"), "2027-03-01", []).status() == 200
   })
