@@ -12,6 +12,24 @@ pub fn with_server(scene: fn()) {
   scenarios.run(main.main, settings: settings, scene)
 }
 
+// Copies the store's files, while the server is stopped.
+pub fn back_up() -> List<(Text, List<u8>)> {
+  scenarios.send_sigterm()
+  files = ["0", "1", "end"].map(suffix => {
+    path = "data/state.{suffix}"
+    (path, scenarios.read_file_bytes(path) else panic("the store has no such file"))
+  })
+
+  scenarios.start([])
+  files
+}
+
+pub fn restore(backup: [(Text, List<u8>)]) {
+  scenarios.send_sigterm()
+  for (path, bytes) in backup { scenarios.write_file(path, bytes) }
+  scenarios.start([])
+}
+
 pub fn sign_up(name: Str) -> TestClient {
   as_user(name).with_login(anonymous().post("/join", "name={name}&password={name}+password", :form))
 }

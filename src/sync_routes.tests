@@ -4,8 +4,8 @@ import tasks
 import server/scenarios { kill, Reply, start, TestClient }
 import ./recording
 import ./scenes {
-  draft, level_ids, log_in, post_sync, run_in, share_short, short, sign_up, stroll,
-  wait_for_retries, with_server,
+  back_up, draft, level_ids, log_in, post_sync, restore, run_in, share_short, short, sign_up,
+  stroll, wait_for_retries, with_server,
 }
 import ./sync_levels { Held }
 
@@ -202,5 +202,71 @@ test "a sync that overlaps an edit and a newcomer shows one moment" (_seed: sim.
         expect reply.int_at("levels.0.best.frames") == fastest + 5
       }
     }
+  })
+}
+
+// Syncs the run `R60` and its level, and says the same of both. `tag` is JSON.
+fn sync_held(player: TestClient, level: Str, claimed: Int, revision: Int, tag: Str) -> Reply {
+  held = "\"revision\":{revision},\"layout_tag\":{tag}"
+  run = "\"level\":\"{level}\",\"recording\":\"R60\",\"claimed_frames\":{claimed}"
+  player.post("/sync", "\{\"runs\":[\{{run},{held}}],\"levels\":[\{\"id\":\"{level}\",{held}}]}")
+}
+
+fn present_tag(player: TestClient, level: Str) -> Text {
+  post_sync(player, [], [Held { id: level }]).json_at("levels.0.layout_tag")
+}
+
+fn has_no_layout(reply: Reply) -> Bool {
+  reply.json_at("levels.0.layout") == "null" and reply.json_at("levels.0.layout_tag") == "null"
+}
+
+test "after a restore, a tag tells apart two layouts with the same revision" {
+  with_server(() => {
+    (ann, bo) = (sign_up("ann"), sign_up("bo"))
+    level = share_short(ann)
+    backup = back_up()
+    expect ann.put("/levels/{level}", draft(stroll)).int_at("revision") == 2
+    tag = present_tag(bo, level)
+
+    restore(backup)
+    _ = ann.put("/levels/{level}", draft(Shape.backward.rows()))
+    reply = sync_held(bo, level, 25, 2, tag)
+    expect reply.int_at("runs.0.status") == 201 and reply.json_at("runs.0.outdated") == "true"
+    expect reply.json_at("runs.0.claim_matches") == "null"
+    expect reply.int_at("levels.0.revision") == 2
+    expect reply.text_at("levels.0.layout.rows.0") == "G..S"
+    expect not [tag, "null"].has(reply.json_at("levels.0.layout_tag"))
+
+    expect has_no_layout(post_sync(bo, [], [Held { id: level, revision: 2 }]))
+    untagged = sync_held(bo, level, 25, 2, "null")
+    expect has_no_layout(untagged) and untagged.json_at("runs.0.outdated") == "false"
+  })
+}
+
+test "a tag still holds after an edit is undone, and has to be a text or null" {
+  with_server(() => {
+    (ann, bo) = (sign_up("ann"), sign_up("bo"))
+    level = share_short(ann)
+    tag = present_tag(bo, level)
+    for rows in [stroll, short] { _ = ann.put("/levels/{level}", draft(rows)) }
+    kill()
+    start([])
+
+    for odd in [
+      `{"runs":[{"level":"ID","recording":"R60","layout_tag":5}]}`,
+      `{"runs":[{"level":"ID","recording":"R60"}],"levels":[{"id":"ID","layout_tag":5}]}`,
+    ] {
+      expect bo.post("/sync", odd.replace("ID", level)).status() == 400
+    }
+
+    reply = sync_held(bo, level, 19, 1, tag)
+    expect reply.int_at("runs.0.status") == 201 and reply.json_at("runs.0.outdated") == "false"
+    expect reply.json_at("runs.0.claim_matches") == "true"
+    expect reply.int_at("levels.0.revision") == 3 and has_no_layout(reply)
+
+    // Even an empty text decides in place of the revision.
+    empty = sync_held(bo, level, 19, 3, `""`)
+    expect empty.json_at("runs.0.outdated") == "true"
+      and empty.json_at("levels.0.layout_tag") == tag
   })
 }
