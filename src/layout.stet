@@ -1,5 +1,7 @@
 // What a level is made of: a grid of tiles, drawn as rows of text, and some moving platforms.
+import codec
 import json { Json }
+import sha256
 
 pub const max_columns = 256
 pub const max_rows = 64
@@ -70,6 +72,10 @@ pub type Platforms = List<Platform> where it.size <= 32, "must be at most 32"
 pub data Layout is Json { rows: Rows, platforms: Platforms = [] }
   where platforms.all(platform => platform.stays_inside(rows)),
     "has a platform that leaves the level"
+
+// Names a layout by its rows and platforms alone. A revision can't, since a restore from a backup
+// lets its number be used again.
+pub fn Layout.tag(self) -> Text { codec.hex(sha256.sha256(json.encode(self))[..16]) }
 
 pub fn Layout.keeps_speed_limit(self) -> Bool {
   not @platforms.any(platform => platform.is_too_fast())

@@ -8,13 +8,14 @@ import server/members { Members }
 import ./layout { Layout }
 import ./level_routes { is_up_to_date, Summary, summary }
 import ./ranking_routes { Ghost, lead, Leader, Place, standing }
-import ./state { State }
+import ./state { Level, State }
 import ./week_routes { week }
 
 // A level that a handheld wants kept fresh, with the revision and the tags that it has.
 pub data Held is Json {
   id: Text,
   revision: Int? = none,
+  layout_tag: Text? = none,
   tag: Text? = none,     // the ghost's
   leader: Bool = false,  // whether it wants the leader too
   leader_tag: Text? = none,
@@ -94,7 +95,7 @@ spec fn is_fresh(state: State, players: Members, player: Str, held: Held, shown:
   state.levels.row(held.id) is some(level)
     and shown.level.value.id == held.id
     and is_up_to_date(state, shown.level.value)
-    and shown.layout == (if held.revision == level.revision { none } else { some(level.layout) })
+    and has_fresh_layout(level, held, shown)
     and standing(state, players, held.id, player) returns fresh
     and shown.runs_to_retry == fresh.runs_to_retry
     and shown.best == fresh.best
@@ -105,6 +106,16 @@ spec fn is_fresh(state: State, players: Members, player: Str, held: Held, shown:
       else => false
     }
     and has_fresh_leader(state, players, held, shown)
+}
+
+// Whether an entry has the layout, unless the handheld does. A tag decides that if one was sent.
+spec fn has_fresh_layout(level: Level, held: Held, shown: Entry) -> Bool {
+  is_held = match held.layout_tag {
+    some(sent) => level.layout.tag() returns _ and sent == level.layout.tag()
+    none => held.revision == level.revision
+  }
+
+  shown.layout == if is_held { none } else { some(level.layout) }
 }
 
 // Whether an entry has the leader if it was asked for, and otherwise lacks the field.
@@ -183,7 +194,11 @@ fn wanted_levels(state: State, sent: [Held], picks: [Text]) -> List<Held> {
   claim every id in picks { sent.any(held => held.id == id) or result.has(Held { id }) }
   claim every held in result {
     sent.has(held)
-      or (held.revision is none and held.tag is none and not held.leader and picks.has(held.id))
+      or (held.revision is none
+        and held.layout_tag is none
+        and held.tag is none
+        and not held.leader
+        and picks.has(held.id))
   }
 
   sent.filter(held => state.levels.has(held.id))

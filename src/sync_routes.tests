@@ -35,6 +35,7 @@ fn KeptRunner.as_json(self) -> Text {
 type Kept {
   revision: Int? = none,
   layout: Text = "",
+  layout_tag: Text? = none,
   best: Text = "",
   ghost: KeptRunner = KeptRunner {},
   wants_leader: Bool = false,
@@ -42,13 +43,24 @@ type Kept {
 }
 
 fn Kept.held(self, id: Str) -> Held {
-  Held { id, revision: @revision, tag: @ghost.tag, leader: @wants_leader, leader_tag: @leader.tag }
+  Held {
+    id,
+    revision: @revision,
+    layout_tag: @layout_tag,
+    tag: @ghost.tag,
+    leader: @wants_leader,
+    leader_tag: @leader.tag,
+  }
 }
 
 fn Kept.update(edit self, entry: json.Node) {
   @revision = entry.at("revision").int()
   @best = entry.at("best").json()
-  if entry.at("layout").json() != "null" { @layout = entry.at("layout").json() }
+  if entry.at("layout").json() != "null" {
+    @layout = entry.at("layout").json()
+    @layout_tag = entry.at("layout_tag").opt_text()
+  }
+
   @ghost.update(entry.at("ghost"), "rival")
 }
 
@@ -121,6 +133,8 @@ type Step =
   | pick(LevelName)
   | want_leader(LevelName, Bool)
   | restart
+  | back_up
+  | restore(Shape)  // and give the first level that shape, which it may have already
   | sync_without(LevelName)
 
 type Steps = List<Step> where it.size <= 30
@@ -133,7 +147,10 @@ test "whenever there's no more, a handheld has just what fresh reads would show"
 
     // These ghosts don't all fit in one reply.
     levels = List.filled_by(3, i => share_short(ann, "-1700{i} R60"))
-    var handheld = Map<Text, Kept>()
+    var handheld = Map<Text, Kept>(), backup = back_up()
+
+    // The handheld begins with a revision that the backup lacks.
+    _ = ann.put("/levels/{levels[0]}", draft(stroll))
     expect catch_up(bo, edit handheld, levels) == 2
 
     for step in steps {
@@ -158,6 +175,12 @@ test "whenever there's no more, a handheld has just what fresh reads would show"
         :restart => {
           kill()
           start([])
+        }
+        :back_up => backup = back_up()
+        :restore(shape) => {
+          restore(backup)
+          _ = ann.put("/levels/{levels[0]}", draft(shape.rows()))
+          wait_for_retries(levels[0])
         }
         :sync_without(level) => {
           _ = catch_up(bo, edit handheld, levels.filter(id => id != levels[Int(level)]))
