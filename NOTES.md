@@ -23,7 +23,7 @@
 11. A refused upload or edit of a level changes nothing.
 12. If my handheld keeps what each sync gives it, then whenever `more` is false, its layouts, places
     and ghosts for that reply's levels, and the leaders that it asked for, are just what fresh reads
-    would have shown.
+    would have shown. If it sends its layouts' tags, that holds even after a restore from a backup.
 13. A sync's reply has at most 50,000 points of path, counting both ghosts and leaders.
 14. The leader's path is the replay, in the level as it is now, of the run that heads the ranking.
 15. A sync that asks for no leader has nothing of one: no field, and no path that takes up room.
@@ -46,6 +46,8 @@
   fills, it gets 500. That, or one that gets no reply, is safe to send again.
 - A ghost's or a leader's tag depends only on its path. So a new player, run or revision with the
   same path keeps the tag, and the handheld isn't sent that path again.
+- A `layout_tag` that's neither a text nor null gets 400. Any text, even an empty one, decides in place
+  of `revision`.
 - A ghost is only compared with `tag`, and a leader with `leader_tag`. A path that's both is sent
   twice, and counts twice toward the 50,000 points.
 - A sync's `leader` has to be true or false, so null gets 400. So does a `leader_tag` that's neither

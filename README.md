@@ -78,9 +78,15 @@ A list takes `?limit=` (1 to 200, and 50 by default), and `?from=` with the `nex
 A sync has two lists, each empty if it's left out. One that breaks a limit here, or has the wrong
 shape, gets 400 and saves nothing.
 - `runs` has up to 200, each with a `level` and a `recording` and, if you like, `claimed_frames` and
-  the `revision` that it was played in. The well-formed recordings may have 180,000 frames in all.
-- `levels` has up to 100 different ones, each with an `id` and, if you have them, its `revision` and
-  its ghost's `tag`. To get its leader too, add `"leader": true`, and the `leader_tag` if you have it.
+  the `layout_tag` or `revision` that it was played in. The well-formed recordings may have 180,000
+  frames in all.
+- `levels` has up to 100 different ones, each with an `id` and, if you have them, its `layout_tag` or
+  `revision`, and its ghost's `tag`. To get its leader too, add `"leader": true`, and the `leader_tag`
+  if you have it.
+
+A `layout_tag` comes with each layout that a sync sends, and depends only on its rows and platforms. If
+you send one, it decides in place of `revision`. **Only the tag is safe across a restore from a backup,**
+after which a revision's number can be used again for another layout.
 
 The reply to Bo's sync above is this, with the long parts cut:
 
@@ -89,20 +95,22 @@ The reply to Bo's sync above is this, with the long parts cut:
               {"status": 400, "error": "bad_request", "message": "recording: must be holds such as …"}],
      "picks": [], "missing": [],
      "levels": [{"id": "…", "title": "Bridge, ferry, spring", "author": "ann", "revision": 1, "listed": true,
-                 "layout": null, "runs_to_retry": 0, "best": {"rank": 2, "player": "bo", "frames": 142},
+                 "layout": null, "layout_tag": null, "runs_to_retry": 0,
+                 "best": {"rank": 2, "player": "bo", "frames": 142},
                  "ghost": {"rival": {"rank": 1, "player": "ann", "frames": 140}, "path": […], "tag": "…"},
                  "leader": {"place": {"rank": 1, "player": "ann", "frames": 140}, "path": […], "tag": "…"}}],
      "more": false}
 
 - Each run has the `status` that it would have had alone: 201, 200 for a repeat, 400, 404 or 409. A
-  refused one doesn't stop the others. One from another revision is `outdated`. It's replayed in the
-  present layout, and its `claim_matches` is null.
+  refused one doesn't stop the others. One with another `layout_tag`, or with no tag and another
+  `revision`, is `outdated`. It's replayed in the present layout, and its `claim_matches` is null.
 - The rest shows one moment, after the runs are saved. `picks` has this week's ids, and `missing`
   those that no level has. `levels` has the others that you sent, and then the picks that you didn't.
 - An entry has `leader` only if you asked for it, so name a pick in `levels` to get its leader. It's
   null if the ranking is empty, and is given even if it's you or your ghost.
-- `layout` is null if you sent the present revision. A ghost's `path` is null if you sent its present
-  tag as `tag`, and a leader's if you sent theirs as `leader_tag`.
+- `layout` and `layout_tag` are null if you sent the present tag, or no tag and the present revision.
+  A ghost's `path` is null if you sent its present tag as `tag`, and a leader's if you sent theirs as
+  `leader_tag`.
 - A reply has at most 50,000 points of path. They go to the entries in order, and to an entry's ghost
   before its leader. A ghost or a leader that doesn't fit has a null `path` and `tag`, and `more` is
   true. Sync again with the tags that you have, and name the picks in `levels` too.
@@ -190,9 +198,9 @@ The reply to Bo's sync above is this, with the long parts cut:
 - A sync has an entry for each level that's sent and exists, and for each pick that the week shows.
   An entry has the level's present revision and layout, and the place and ghost of the player's
   standing. It has the level's leader just when that was asked for.
-- An entry leaves out the layout just when the present revision was sent. It leaves out a path only
-  when that path's tag was sent, or when `more` is true. That different paths get different tags is
-  only tested.
+- An entry leaves out the layout and its tag just when that tag was sent, or no tag and the present
+  revision. It leaves out a path only when that path's tag was sent, or when `more` is true. That
+  different layouts or paths get different tags is only tested.
 - A sync's reply has at most 50,000 points of path, counting ghosts and leaders, and has at least one
   path if `more` is true.
 - A standing, a leader and a sync's entry with its tags use a run's buttons only to make its path.
@@ -220,7 +228,7 @@ checked too, for the rows that it touches.
 - That accepted runs and edits survive crashes, a bad disk and requests that arrive together, and
   that a sync that's sent again after any of those saves just what's left.
 - That a handheld that keeps what each sync gives it ends up with what fresh reads show, through
-  uploads, deletions, edits and restarts, and that a sync shows one moment.
+  uploads, deletions, edits, restarts and restores, and that a sync shows one moment.
 - A sync's limits on what's sent, the order of its entries, which paths it holds back, and its
   `missing`, `outdated` and `claim_matches`.
 - That no route shows another player anything of your buttons but their path. Every route is tried

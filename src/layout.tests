@@ -42,3 +42,26 @@ test "a platform takes 1 to 3,600 frames each way" {
   body = `{"rows":["SG"],"platforms":[` + platform.replace("7", "{frames}") + "]}"
   expect (json.try_decode<Layout>(body) is not none) == fits
 }
+
+test "a change to any part of a layout changes its tag" {
+  rows: Rows = ["S..G", "####"]
+  base = Platform { column: 0, row: 0, to_column: 0, to_row: 0, width: 1, frames: 1 }
+  wide = Platform { ..base, width: 2 }
+  fleets: List<Platforms> = [
+    [],
+    [base],
+    [Platform { ..base, column: 1 }],
+    [Platform { ..base, row: 1 }],
+    [Platform { ..base, to_column: 1 }],
+    [Platform { ..base, to_row: 1 }],
+    [Platform { ..base, frames: 2 }],
+    [wide],
+    [base, wide],
+    [wide, base],
+  ]
+
+  grids: List<Rows> = [["S..G", "###~"], ["S..G####"], ["####", "S..G"]]
+  layouts =
+    fleets.map(platforms => Layout { rows, platforms }) + grids.map(grid => Layout { rows: grid })
+  expect Set.of(layouts.map(one => one.tag())).size == layouts.size
+}

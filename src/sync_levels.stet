@@ -63,11 +63,12 @@ fn tagged_leader(take leader: Leader, held_tag: Text?, room: Int) -> TaggedLeade
   TaggedLeader { place, track: format.Flat { value: tagged(path, held_tag, room) } }
 }
 
-// A level and the player's standing in it. `layout` is none if the handheld has it. `leader` is
-// left out unless it was asked for, and is null if the level has none.
+// A level and the player's standing in it. `layout` and its tag are none if the handheld has it.
+// `leader` is left out unless it was asked for, and is null if the level has none.
 pub data Entry {
   level: format.Flat<Summary>,
   layout: Layout?,
+  layout_tag: Text?,
   runs_to_retry: Int,
   best: Place?,
   ghost: TaggedGhost?,
@@ -108,14 +109,17 @@ spec fn is_fresh(state: State, players: Members, player: Str, held: Held, shown:
     and has_fresh_leader(state, players, held, shown)
 }
 
-// Whether an entry has the layout, unless the handheld does. A tag decides that if one was sent.
+// Whether an entry has the layout and its tag, unless the handheld has that layout.
 spec fn has_fresh_layout(level: Level, held: Held, shown: Entry) -> Bool {
   is_held = match held.layout_tag {
     some(sent) => level.layout.tag() returns _ and sent == level.layout.tag()
     none => held.revision == level.revision
   }
 
-  shown.layout == if is_held { none } else { some(level.layout) }
+  if is_held { return shown.layout is none and shown.layout_tag is none }
+  shown.layout == some(level.layout)
+    and level.layout.tag() returns _
+    and shown.layout_tag == level.layout.tag()
 }
 
 // Whether an entry has the leader if it was asked for, and otherwise lacks the field.
@@ -169,9 +173,15 @@ pub fn entry(state: State, players: Members, player: Str, held: Held, room: Int)
     none
   }
 
+  is_held = match held.layout_tag {
+    some(sent) => sent == level.layout.tag()
+    none => held.revision == level.revision
+  }
+
   Entry {
     level: format.Flat { value: summary(players, held.id, level) },
-    layout: if held.revision == level.revision { none } else { level.layout },
+    layout: if is_held { none } else { level.layout },
+    layout_tag: if is_held { none } else { level.layout.tag() },
     runs_to_retry: fresh.runs_to_retry,
     best: fresh.best,
     ghost,

@@ -25,7 +25,10 @@ test "an entry has the fields of a level and a standing, after the sync's runs" 
     expect 1 <= tag.size <= 64
     details = bo.get("/levels/{level}").body.trim_suffix("}")
     fresh = bo.get("/levels/{level}/standing").body.trim_prefix(`{"revision":1`).trim_suffix("}}")
-    expect reply.json_at("levels.0") == "{details}{fresh},\"tag\":\"{tag}\"}}"
+
+    // Handhelds keep this, so a release that changed it would make their runs outdated.
+    layout_tag = `"layout_tag":"e32c56b3f04753536d9f918f37c5eab2"`
+    expect reply.json_at("levels.0") == "{details},{layout_tag}{fresh},\"tag\":\"{tag}\"}}"
   })
 }
 

@@ -15,12 +15,19 @@ pub data SentRun is Json {
   recording: Text,
   claimed_frames: Int? = none,
   revision: Int? = none,
+  layout_tag: Text? = none,
 }
 
 pub type SentRuns = List<SentRun> where it.size <= 200, "must be at most 200"
 
 // A run whose recording has been read. It's none if it was malformed.
-pub data Played { level: Text, recording: Recording?, claimed_frames: Int?, revision: Int? }
+pub data Played {
+  level: Text,
+  recording: Recording?,
+  claimed_frames: Int?,
+  revision: Int?,
+  layout_tag: Text?,
+}
 
 fn Played.frames(self) -> Int { @recording?.frames() else 0 }
 
@@ -40,8 +47,15 @@ pub fn read_recordings(sent: SentRuns) -> List<Played> {
   }
 
   var all = List<Played>(), frames = 0
-  for SentRun { level, recording: text, claimed_frames, revision } in sent {
-    played = Played { level, recording: recording.parse(text), claimed_frames, revision }
+  for SentRun { level, recording: text, claimed_frames, revision, layout_tag } in sent {
+    played = Played {
+      level,
+      recording: recording.parse(text),
+      claimed_frames,
+      revision,
+      layout_tag,
+    }
+
     frames += played.frames()
     if frames > 180_000 {
       fail error.with_logged_field(
@@ -170,8 +184,12 @@ fn take_run(edit state: State, player: Str, played: Played, now: Moment) -> RunR
   is_new = runs.add_run(edit state, key, presses, now)
   run = state.runs.get(key) else panic("the run has been added")
 
+  outdated = match played.layout_tag {
+    some(sent) => state.levels.read(played.level, level => level.layout.tag()) != sent
+    none => played.revision is some(played_in) and played_in != revision
+  }
+
   // A claim about another layout says nothing of the handheld's physics.
-  outdated = played.revision is some(played_in) and played_in != revision
   claimed = if outdated { none } else { played.claimed_frames }
   RunResult {
     status: if is_new { 201 } else { 200 },

@@ -184,6 +184,7 @@ test "a run past 1,000,000 holds is refused, and a smaller one after it still fi
       recording: presses_with(holds),
       claimed_frames: none,
       revision: none,
+      layout_tag: none,
     }
 
     expect take_run(edit state, player, played, Moment.epoch()).status == status
