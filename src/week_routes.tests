@@ -1,5 +1,8 @@
 import server/scenarios { anonymous, move_clock, Reply, start, TestClient }
-import ./scenes { draft, level_ids, log_in, share, sign_up, stroll, sync, with_server }
+import ./scenes {
+  draft, level_ids, log_in, post_sync, share, short, sign_up, stroll, sync, wait_for_retries,
+  with_server,
+}
 
 with scenarios
 
@@ -147,5 +150,39 @@ test "whatever fails while a curator is replaced, just one of the two picks" {
 
     expect choose(earlier, "2027-03-01", []).status() == 403
     expect choose(log_in("second"), "2027-03-01", []).status() == 200
+  })
+}
+
+fn is_refused_at(reply: Reply, field: Str) -> Bool {
+  reply.status() == 409
+    and reply.text_at("error") == "not_listed"
+    and reply.text_at("field") == field
+}
+
+test "a hidden pick may stay in its week, in any position, but can't join another" {
+  with_server(() => {
+    (ann, curator) = (sign_up("ann"), log_in("curator"))
+    [a, b, c] = ["A", "B", "C"].map(title => {
+      ann.post("/levels", draft(short, "R60", title: title)).text_at("id")
+    }) else panic("there are three")
+
+    _ = choose(curator, "2027-03-01", [a, b])
+    _ = ann.put("/levels/{a}", draft(["S#.G", "####"], title: "A"))
+    hidden = anonymous().get("/weeks/current")
+    changed = choose(curator, "2027-03-03", [c, a, b])
+    expect changed.status() == 200
+    expect hidden.json_at("picked") == json.encode([a, b]) and level_ids(hidden) == [b]
+    expect changed.json_at("picked") == json.encode([c, a, b]) and level_ids(changed) == [c, b]
+    expect post_sync(ann, []).json_at("picks") == json.encode([c, b])
+
+    expect is_refused_at(choose(curator, "2027-03-01", [a, b, "nope"]), "levels[2]")
+    expect is_refused_at(choose(curator, "2027-03-08", [b, a]), "levels[1]")
+    expect is_refused_at(choose(curator, "2027-03-08", ["nope", a]), "levels[0]")
+    expect anonymous().get("/weeks/2027-03-01").body == changed.body
+    expect anonymous().get("/weeks/2027-03-08").json_at("picked") == "[]"
+
+    _ = ann.put("/levels/{a}", draft(short, title: "A"))
+    wait_for_retries(a)
+    expect this_week() == [c, a, b]
   })
 }
