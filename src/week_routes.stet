@@ -45,15 +45,27 @@ fn show(_: Anyone, request: Request, date: Date) -> Week {
   read_with_players(request, (state, players) => week(state, players, date.monday()))
 }
 
+fn save_picks(edit state: State, monday: Date, picks: Picks) {
+  // A level joins a week only while it's listed, but one that's there can always stay.
+  claim succeeds == every id in picks {
+    (old state).is_listed(id)
+      or ((old state).weeks.row(monday) is some(earlier) and earlier.has(id))
+  }
+
+  claim if succeeds { state.weeks.row(monday) == some(picks) } else { identical(state, old state) }
+
+  if not picks.all(id => state.is_listed(id)) {
+    fail error.conflict("only a listed level can be picked", code: "not_listed")
+  }
+
+  state.weeks.put(monday, picks)
+}
+
 data Choice is Json { levels: Picks }
 
 fn pick(curator: Staff<Text>, request: Request, date: Date, choice: Choice) -> Response {
   database.write(request, curator, (state, tx) => {
-    if not choice.levels.all(id => state.is_listed(id)) {
-      fail error.conflict("only a listed level can be picked", code: "not_listed")
-    }
-
-    state.weeks.put(date.monday(), choice.levels)
+    save_picks(edit state, date.monday(), choice.levels)
     http.json_of(200, week(state, tx.members, date.monday()))
   })
 }
