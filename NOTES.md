@@ -28,6 +28,7 @@
 14. The leader's path is the replay, in the level as it is now, of the run that heads the ranking.
 15. A sync that asks for no leader has nothing of one: no field, and no path that takes up room.
 16. Nobody gets ahead of me in a ranking by equalling my time with a later run.
+17. A level can join a week only while it's listed.
 
 ## Other rules
 - The physics are those in PHYSICS.md. Changing them would change stored times, and needs a release
@@ -66,8 +67,10 @@
 - Deleting a record brings back the player's next best run. An author who deletes their last
   finished run unlists the level.
 - Levels and accounts can't be deleted, since other players' records and ghosts depend on them.
-- A week begins on Monday at 00:00 UTC, and has at most 50 picks. Only a listed level can be picked,
-  and a pick is hidden while it's unlisted. Any week can be read or changed, past or future.
+- A week begins on Monday at 00:00 UTC, and has at most 50 picks. Any week can be read or changed,
+  past or future.
+- A pick is hidden while it's unlisted, but anyone can see its id in `picked`. It may stay in that week,
+  in any position. Once it's dropped, it can't come back until it's listed.
 - A level has at most 256 columns, 64 rows and 32 platforms, and a title of 80 characters. A platform
   stays inside the level, and takes 1 to 3,600 frames each way.
 - A platform that's too fast gets 400, with a `field` such as `layout.platforms[1]`. That's the first

@@ -69,8 +69,8 @@ make the account, as when the password is too short, and the log warns of that. 
 | `GET /levels/:id/runs` | Players | Your runs. One that's waiting to be tried again has a null `ending` and `frames` |
 | `GET`, `DELETE /levels/:id/runs/:run` | Its player | One run, with its recording and path |
 | `POST /sync` | Players | Takes an evening's `runs` and the `levels` to keep fresh. See below |
-| `GET /weeks/current`, `GET /weeks/2027-03-01` | Anyone | The picks for this week, or for that date's |
-| `PUT /weeks/2027-03-01` | The curator | Takes `levels`, a list of ids |
+| `GET /weeks/current`, `GET /weeks/2027-03-01` | Anyone | The picks for this week, or for that date's. `levels` has those that are listed, and `picked` the ids of them all, in order |
+| `PUT /weeks/2027-03-01` | The curator | Takes `levels`, a list of ids. Each has to be listed, or among that week's picks already. Otherwise it's 409 `not_listed`, with a `field` such as `levels[2]` for the first, counting from 0 |
 
 A list takes `?limit=` (1 to 200, and 50 by default), and `?from=` with the `next` of the page before.
 
@@ -104,8 +104,9 @@ The reply to Bo's sync above is this, with the long parts cut:
 - Each run has the `status` that it would have had alone: 201, 200 for a repeat, 400, 404 or 409. A
   refused one doesn't stop the others. One with another `layout_tag`, or with no tag and another
   `revision`, is `outdated`. It's replayed in the present layout, and its `claim_matches` is null.
-- The rest shows one moment, after the runs are saved. `picks` has this week's ids, and `missing`
-  those that no level has. `levels` has the others that you sent, and then the picks that you didn't.
+- The rest shows one moment, after the runs are saved. `picks` has the ids of this week's listed
+  picks, and `missing` those that no level has. `levels` has the others that you sent, and then the
+  picks that you didn't.
 - An entry has `leader` only if you asked for it, so name a pick in `levels` to get its leader. It's
   null if the ranking is empty, and is given even if it's you or your ghost.
 - `layout` and `layout_tag` are null if you sent the present tag, or no tag and the present revision.
@@ -162,7 +163,8 @@ The reply to Bo's sync above is this, with the long parts cut:
   retries is only tested.
 - Only a level's author edits it, and only a run's player adds, changes or deletes it. Only an
   account with the curator's role picks. That just the newest curator has it is only tested.
-- Only listed levels are picked.
+- A level joins a week only while it's listed. A week's new picks are refused just when one is neither
+  listed nor in that week already, and are otherwise saved as they're given.
 - A level that's added, or given another title or layout, has no platform that goes over a tile a
   frame, and its title isn't all white space and has no control character. Which characters those
   are is only tested, on all of Unicode.
@@ -178,8 +180,8 @@ The reply to Bo's sync above is this, with the long parts cut:
 
 **What's shown**
 - `GET /levels` has only listed levels. That its pages have them all, newest first, is only tested.
-- A week shows just those of its saved picks that are listed, in their order. That they're saved as
-  the curator sent them, and which week is this week, is only tested, for a sync too.
+- A week's `picked` has all of its saved picks, and its `levels` just those that are listed, in their
+  order. Which week is this week is only tested, for a sync too.
 - Each place in a ranking or a standing is a player's record in the present layout. That a ranking's
   pages have every record, fastest first, is only tested.
 - In a ranking's order, nobody comes before a player whose tried run they equalled with a later one,
@@ -195,7 +197,7 @@ The reply to Bo's sync above is this, with the long parts cut:
   those records are counted, but the counting itself is only tested.
 - The ending and frames in the report on an upload, or on a sync's run, are those of the saved run's
   replay in the present layout, whatever the device claims.
-- A sync has an entry for each level that's sent and exists, and for each pick that the week shows.
+- A sync has an entry for each level that's sent and exists, and for each of the week's listed picks.
   An entry has the level's present revision and layout, and the place and ghost of the player's
   standing. It has the level's leader just when that was asked for.
 - An entry leaves out the layout and its tag just when that tag was sent, or no tag and the present

@@ -78,12 +78,12 @@ pub fn guard(before: State, after: State, edit tx: Tx) {
   kept_by_curator = tx.keeps_rule("only a curator picks the weekly levels", by_curator)
   proved require kept_by_curator
 
-  picks_listed = weeks.all_changes(before.weeks, (_, _, now) => {
+  picks_listed = weeks.all_changes(before.weeks, (_, was, now) => {
     picks = now else return true
-    picks.all(id => after.is_listed(id))
+    picks.all(id => after.is_listed(id) or (was is some(earlier) and earlier.has(id)))
   })
 
-  kept_picks_listed = tx.keeps_rule("only a listed level is picked", picks_listed)
+  kept_picks_listed = tx.keeps_rule("only a listed level joins a week", picks_listed)
   proved require kept_picks_listed
 
   guard_quotas(after, edit tx)

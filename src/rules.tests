@@ -142,10 +142,20 @@ test "only a curator picks the weekly levels" {
     == "only a curator picks the weekly levels"
 }
 
-test "only a listed level is picked" {
+test "only a listed level joins a week" {
   pick = each("stroll", "missing")
   expect broken_rule("di", state => state.weeks.put(monday, [pick]), curator_role)
-    == "only a listed level is picked"
+    == "only a listed level joins a week"
+}
+
+test "an unlisted pick may stay in its own week alone" {
+  (week, is_kept) = each((monday, true), (time.Date { ..monday, day: 8 }, false))
+  var before = State {}
+  before.weeks.put(monday, ["hidden", "dropped"])
+  var after = copy before, tx = saved_state.fake_tx("di", Moment.epoch(), curator_role)
+  after.weeks.put(week, ["hidden"])
+  saved_state.run_rules(before, after, edit tx)
+  expect (tx.broken_rule is none) == is_kept
 }
 
 test "a player has at most 1,000 levels" {

@@ -16,9 +16,9 @@ pub fn add_routes(edit router: http.Router<Text>) {
   router.write("PUT /weeks/:date", pick)
 }
 
-pub data Week is Json { monday: Date, levels: List<Summary> }
+pub data Week is Json { monday: Date, levels: List<Summary>, picked: List<Text> }
 
-// A pick is left out for as long as an edit has unlisted it.
+// A pick is left out of `levels` for as long as an edit has unlisted it.
 pub fn week(state: State, players: Members, monday: Date) -> Week {
   claim if succeeds {
     every shown in result.levels { is_up_to_date(state, shown) and shown.listed }
@@ -29,8 +29,11 @@ pub fn week(state: State, players: Members, monday: Date) -> Week {
       == (state.weeks.row(monday) else []).filter(id => state.is_listed(id))
   }
 
-  picks = state.weeks.get(monday) else return Week { monday, levels: [] }
-  Week { monday, levels: summaries(state, players, picks.filter(id => state.is_listed(id))) }
+  claim if succeeds { result.picked == (state.weeks.row(monday) else []) }
+
+  picked = state.weeks.get(monday) else return Week { monday, levels: [], picked: [] }
+  levels = summaries(state, players, picked.filter(id => state.is_listed(id)))
+  Week { monday, levels, picked }
 }
 
 fn show_current(caller: Anyone, request: Request) -> Week {
@@ -54,8 +57,10 @@ fn save_picks(edit state: State, monday: Date, picks: Picks) {
 
   claim if succeeds { state.weeks.row(monday) == some(picks) } else { identical(state, old state) }
 
-  if not picks.all(id => state.is_listed(id)) {
-    fail error.conflict("only a listed level can be picked", code: "not_listed")
+  already = state.weeks.get(monday) else []
+  if picks.find_where(id => not state.is_listed(id) and not already.has(id)) is some(index) {
+    refusal = error.conflict("only a listed level can be picked", code: "not_listed")
+    fail error.with_logged_field(refusal, "levels[{index}]")
   }
 
   state.weeks.put(monday, picks)
