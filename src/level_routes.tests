@@ -41,7 +41,9 @@ test "a level is listed only once its author's own recording reaches the goal" w
 test "a level can come with its author's recording, and the newest is listed first" with scenarios {
   with_server(() => {
     ann = sign_up("ann")
-    replies = ["R30", "L30", "R40"].map(presses => ann.post("/levels", draft(stroll, presses)))
+    replies = ["R30", "L30", "R40"].map(
+      presses => ann.post("/levels", draft(stroll, presses, title: presses))
+    )
     expect replies.map(reply => reply.json_at("listed")) == ["true", "false", "true"]
     expect listed() == [replies[2].text_at("id"), replies[0].text_at("id")]
     expect places(replies[0].text_at("id")) == "1 ann 25"
@@ -103,11 +105,9 @@ test "any other title is kept exactly as it's sent" with scenarios {
 
     // A zero-width space isn't white space to Unicode, and a line separator isn't a control.
     for title in [" Up ", "Café 跳 🐸", "e\u{301}", "\u{200b}", "a\u{2028}b"] {
-      body = draft(stroll, title: title)
+      (added, body) = (share(ann, stroll, title: title), draft(stroll, title: title))
       expect ann.put("/levels/{edited}", body).text_at("title") == title
-      for level in [ann.post("/levels", body).text_at("id"), edited] {
-        expect ann.get("/levels/{level}").text_at("title") == title
-      }
+      for level in [added, edited] { expect ann.get("/levels/{level}").text_at("title") == title }
     }
   })
 }
@@ -116,8 +116,9 @@ test "`next` leads through each level once, newest first" with scenarios {
   with_server(() => {
     (ann, bo) = (sign_up("ann"), sign_up("bo"))
     uploads = [(ann, "R99"), (ann, "L99"), (bo, "R99"), (ann, "R99"), (bo, "L99"), (ann, "R99")]
-    [a, unlisted, b, c, _, d] = uploads.map(((author, presses)) => {
-      author.post("/levels", draft(stroll, presses)).text_at("id")
+    [a, unlisted, b, c, _, d] = List.filled_by(uploads.size, i => {
+      (author, presses) = uploads[i]
+      share(author, stroll, presses, "Level {i}")
     }) else panic("there are six")
 
     expect pages(anonymous(), "/levels?limit=3").map(level_ids) == [[d, c, b], [a]]

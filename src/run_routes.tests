@@ -126,7 +126,7 @@ fn run_ids(page: scenarios.Reply) -> List<Text> {
 test "`next` leads through each of a player's runs in a level once, and to nobody else's" {
   with_server(() => {
     (ann, bo) = (sign_up("ann"), sign_up("bo"))
-    (level, other_level) = (share(ann, stroll), share(ann, stroll))
+    (level, other_level) = (share(ann, stroll), share(ann, stroll, title: "Another"))
     anns = List.filled_by(5, i => sync(ann, level, "R1{i}").text_at("run.id"))
     bos = List.filled_by(2, i => sync(bo, level, "L1{i}").text_at("run.id"))
     _ = sync(ann, other_level, "J1")

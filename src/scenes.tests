@@ -54,8 +54,15 @@ pub fn draft(
 }
 
 // Returns the new level's id.
-pub fn share(author: TestClient, rows: [Str]) -> Text {
-  author.post("/levels", draft(rows)).text_at("id")
+pub fn share(
+  author: TestClient,
+  rows: [Str],
+  recording: Str? = none,
+  title: Str = "A level",
+) -> Text {
+  reply = author.post("/levels", draft(rows, recording, title: title))
+  expect reply.status() == 201
+  reply.text_at("id")
 }
 
 pub fn sync(player: TestClient, level: Str, recording: Str) -> Reply {
@@ -75,7 +82,12 @@ pub fn run_address(level: Str, presses: Str) -> Text {
 pub const short: [Str] = ["S..G", "####"]
 
 pub fn share_short(author: TestClient, recording: Str = "R60") -> Text {
-  author.post("/levels", draft(short, recording)).text_at("id")
+  share(author, short, recording)
+}
+
+// Shares a short level for each recording, under titles of their own.
+pub fn share_several(author: TestClient, recordings: [Str]) -> List<Text> {
+  List.filled_by(recordings.size, i => share(author, short, recordings[i], "Level {i}"))
 }
 
 // A short level where Ann takes 19 frames, Cy 21 and Bo 24. Returns its id, Ann and Bo.

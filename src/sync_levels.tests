@@ -1,7 +1,7 @@
 import server/scenarios { anonymous, kill, move_clock, Reply, start, TestClient }
 import ./scenes {
-  busy_level, draft, level_ids, log_in, post_sync, run_in, share, share_short, short, stroll,
-  sign_up, statuses, sync, wait_for_retries, with_server,
+  busy_level, draft, level_ids, log_in, post_sync, run_in, share, share_several, share_short, short,
+  stroll, sign_up, statuses, sync, wait_for_retries, with_server,
 }
 
 with scenarios
@@ -112,7 +112,7 @@ test "after an edit, a sync has the new layout and ghost" {
 test "this week's listed picks come after the levels that were sent" {
   with_server(() => {
     (ann, bo) = (sign_up("ann"), sign_up("bo"))
-    (a, b, c) = (share_short(ann), share_short(ann), share_short(ann))
+    [a, b, c] = share_several(ann, ["R60", "R60", "R60"]) else panic("there are three")
     _ = log_in("curator").put("/weeks/2027-03-01", json.object().put("levels", [a, b, c]).finish())
     _ = ann.delete("/levels/{b}/runs/{ann.get("/levels/{b}/runs").text_at("runs.0.id")}")
 
@@ -167,8 +167,7 @@ fn by_id(ids: [Text]) -> List<Held> { ids.map(id => Held { id }) }
 test "a path that doesn't fit is held back for the next sync, and later ones are still sent" {
   with_server(() => {
     (ann, bo) = (sign_up("ann"), sign_up("bo"))
-    levels =
-      ["-17981 R19", "-17981 R19", "-17981 R19", "R60"].map(presses => share_short(ann, presses))
+    levels = share_several(ann, ["-17981 R19", "-17981 R19", "-17981 R19", "R60"])
     first = post_sync(bo, [], by_id(levels))
     expect path_sizes(first) == [18_001, 18_001, 0, 20] and first.json_at("more") == "true"
     expect first.json_at("levels.2.layout") != "null"
@@ -187,7 +186,7 @@ test "a path that doesn't fit is held back for the next sync, and later ones are
 test "a reply may have exactly 50,000 points, counting those of its picks" {
   with_server(() => {
     (ann, bo) = (sign_up("ann"), sign_up("bo"))
-    full = ["-17981 R19", "-17981 R19", "-13978 R19"].map(presses => share_short(ann, presses))
+    full = share_several(ann, ["-17981 R19", "-17981 R19", "-13978 R19"])
     small = share_short(ann)
     exact = post_sync(bo, [], by_id(full))
     expect path_sizes(exact) == [18_001, 18_001, 13_998] and exact.json_at("more") == "false"
@@ -252,7 +251,7 @@ test "only an entry that asked for the leader has that field" {
       expect bo.post("/sync", body).body == plain.body
     }
 
-    picks = [level, share_short(ann)]
+    picks = [level, share(ann, short, "R60", "Another")]
     _ = log_in("curator").put("/weeks/2027-03-01", json.object().put("levels", picks).finish())
     picked = post_sync(bo, [], [watching("nope"), watching(level)])
     expect level_ids(picked) == picks and ids_at(picked, "missing") == ["nope"]
@@ -316,7 +315,7 @@ test "a sync's own run can take the lead, unless the sync has the wrong shape" {
 test "leaders count toward the 50,000 points, each after its level's ghost" {
   with_server(() => {
     (ann, bo) = (sign_up("ann"), sign_up("bo"))
-    levels = ["-17981 R19", "-13978 R19", "R60"].map(presses => share_short(ann, presses))
+    levels = share_several(ann, ["-17981 R19", "-13978 R19", "R60"])
     asked = levels.map(id => watching(id))
     exact = post_sync(bo, [], [asked[0], Held { id: levels[1] }])
     expect path_sizes(exact) == [18_001, 13_998] and exact.json_at("more") == "false"

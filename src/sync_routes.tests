@@ -4,8 +4,8 @@ import tasks
 import server/scenarios { kill, Reply, start, TestClient }
 import ./recording
 import ./scenes {
-  back_up, draft, level_ids, log_in, post_sync, restore, run_in, share_short, short, sign_up,
-  stroll, wait_for_retries, with_server,
+  back_up, draft, level_ids, log_in, post_sync, restore, run_in, share_several, share_short, short,
+  sign_up, stroll, wait_for_retries, with_server,
 }
 import ./sync_levels { Held }
 
@@ -146,7 +146,7 @@ test "whenever there's no more, a handheld has just what fresh reads would show"
     (ann, bo) = (players[0], players[1])
 
     // These ghosts don't all fit in one reply.
-    levels = List.filled_by(3, i => share_short(ann, "-1700{i} R60"))
+    levels = share_several(ann, ["-17000 R60", "-17001 R60", "-17002 R60"])
     var handheld = Map<Text, Kept>(), backup = back_up()
 
     // The handheld begins with a revision that the backup lacks.

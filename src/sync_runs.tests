@@ -4,7 +4,8 @@ import ./layout { Layout }
 import ./state { Level }
 import ./sync_levels { Held }
 import ./scenes {
-  draft, pages, places, post_sync, run_in, share_short, sign_up, statuses, sync, with_server,
+  draft, pages, places, post_sync, run_in, share_several, share_short, sign_up, statuses, sync,
+  with_server,
 }
 
 with scenarios
@@ -136,7 +137,7 @@ test "a run past 10,000 is refused, and a repeat still isn't" {
   set_time_limit(120s)
   with_server(() => {
     (ann, bo) = (sign_up("ann"), sign_up("bo"))
-    (level, other) = (share_short(ann), share_short(ann))
+    [level, other] = share_several(ann, ["R60", "R60"]) else panic("there are two")
     earlier = List.filled_by(9_999, i => run_in(other, "L{1 + i % 100} -{1 + i / 100}"))
     for runs in earlier.chunks(200) { expect statuses(post_sync(bo, runs)).all(it => it == 201) }
 

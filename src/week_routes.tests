@@ -10,8 +10,8 @@ fn choose(client: TestClient, date: Str, levels: [Text]) -> Reply {
   client.put("/weeks/{date}", json.object().put("levels", levels).finish())
 }
 
-fn share_listed(author: TestClient) -> Text {
-  author.post("/levels", draft(stroll, "R99")).text_at("id")
+fn share_listed(author: TestClient, title: Str = "A level") -> Text {
+  share(author, stroll, "R99", title)
 }
 
 fn this_week() -> List<Text> { level_ids(anonymous().get("/weeks/current")) }
@@ -20,7 +20,7 @@ fn this_week() -> List<Text> { level_ids(anonymous().get("/weeks/current")) }
 test "the curator's picks last from Monday to Sunday" {
   with_server(() => {
     (ann, curator) = (sign_up("ann"), log_in("curator"))
-    (first, second) = (share_listed(ann), share_listed(ann))
+    (first, second) = (share_listed(ann), share_listed(ann, "Another"))
     expect this_week().is_empty()
     expect choose(curator, "2027-03-07", [second, first]).text_at("monday") == "2027-03-01"
     expect choose(curator, "2027-03-08", [first]).status() == 200
@@ -53,7 +53,7 @@ test "only a curator picks, and only listed levels, each once" {
 test "a week has at most 50 picks" {
   with_server(() => {
     (ann, curator) = (sign_up("ann"), log_in("curator"))
-    levels = List.filled_by(51, _ => share_listed(ann))
+    levels = List.filled_by(51, i => share_listed(ann, "Level {i}"))
     expect choose(curator, "2027-03-01", levels[..50]).status() == 200
     refused = choose(curator, "2027-03-01", levels)
     expect refused.status() == 400 and refused.contains("at most 50")
@@ -162,9 +162,8 @@ fn is_refused_at(reply: Reply, field: Str) -> Bool {
 test "a hidden pick may stay in its week, in any position, but can't join another" {
   with_server(() => {
     (ann, curator) = (sign_up("ann"), log_in("curator"))
-    [a, b, c] = ["A", "B", "C"].map(title => {
-      ann.post("/levels", draft(short, "R60", title: title)).text_at("id")
-    }) else panic("there are three")
+    [a, b, c] =
+      ["A", "B", "C"].map(title => share(ann, short, "R60", title)) else panic("there are three")
 
     _ = choose(curator, "2027-03-01", [a, b])
     _ = ann.put("/levels/{a}", draft(["S#.G", "####"], title: "A"))

@@ -12,8 +12,8 @@ data Platform is Json {
 }
 
 // The runner starts on two rows of crumbling floor above the platforms, and finishes by jumping up
-// into a row of goals.
-pub fn largest_level(goal_row: Int) -> Text {
+// into a row of goals. Its title is `number`.
+pub fn largest_level(goal_row: Int, number: Int = 0) -> Text {
   rows = List.filled_by(64, row => {
     if row == 60 {
       "S" + ".".repeat(255)
@@ -29,7 +29,7 @@ pub fn largest_level(goal_row: Int) -> Text {
   })
 
   layout = json.object().put("rows", rows).put("platforms", List.filled(32, Platform {}))
-  json.object().put("title", "a".repeat(80)).object("layout", layout).finish()
+  json.object().put("title", number.zero_pad(80)).object("layout", layout).finish()
 }
 
 pub const crumble_floor = "R60 -60 L20 -100 "

@@ -34,7 +34,7 @@ fn main() {
   url = settings.url("URL") else panic("URL isn't set")
   var server = start()
   (ann, bo) = (join(url, "ann"), join(url, "bo"))
-  levels = List.filled_by(150, _ => ann.post_json<Level>("/levels", largest_level(59)).id)
+  levels = List.filled_by(150, i => ann.post_json<Level>("/levels", largest_level(59, i)).id)
   for some_levels in levels.chunks(10) {
     runs = some_levels.map(level => Run { level, recording: crumble_floor + "-17740 J20" })
     _ = sync(ann, Sync { runs })
