@@ -1,7 +1,8 @@
+import tasks
 import server/scenarios { anonymous, kill, start }
 import ./layout { Platform }
 import ./scenes {
-  draft, level_ids, listed, pages, places, share, sign_up, stroll, sync, with_server,
+  draft, level_ids, listed, pages, places, share, short, sign_up, stroll, sync, with_server,
 }
 
 test "a level is saved once for each idempotency key, and survives a crash" with scenarios {
@@ -212,5 +213,65 @@ test "an edit with a platform that's too fast changes nothing" with scenarios {
     expect ann.get("/levels/{level}/runs").int_at("runs.size") == 1
     expect places(level) == "1 ann 19" and listed() == [level]
     expect scenarios.stored_rows() == before
+  })
+}
+
+test "a level that's sent again is the same level, and takes its recording" with scenarios {
+  with_server(() => {
+    ann = sign_up("ann")
+    level = share(ann, short, title: "Hop")
+    expect listed().is_empty()
+    kill()
+    start([])
+
+    hop = draft(short, "R60", title: "Hop")
+    for _ in 0..2 {
+      again = ann.post("/levels", hop)
+      expect again.status() == 200 and again.text_at("id") == level
+      expect again.json_at("listed") == "true" and again.int_at("revision") == 1
+    }
+
+    expect level_ids(ann.get("/me/levels")) == [level]
+    expect ann.get("/levels/{level}/runs").int_at("runs.size") == 1
+    expect sign_up("bo").post("/levels", hop).status() == 201
+    expect ann.post("/levels", draft(short, "R60", title: "hop")).status() == 201
+
+    _ = ann.put("/levels/{level}", draft(stroll, title: "Hop"))
+    expect share(ann, short, "R60", "Hop") != level
+  })
+}
+
+test "an edit may make a double, and a repeat then gets the oldest" with scenarios {
+  with_server(() => {
+    ann = sign_up("ann")
+    oldest = share(ann, stroll)
+
+    // The clock has no say in which is older.
+    scenarios.move_clock(-1h)
+    start([])
+    newer = share(ann, short)
+    expect ann.put("/levels/{oldest}", draft(short)).status() == 200
+    expect ann.post("/levels", draft(short)).text_at("id") == oldest
+    expect level_ids(ann.get("/me/levels")) == [newer, oldest]
+  })
+}
+
+test "a level that's sent several times at once is saved once" with scenarios {
+  with_server(() => {
+    (ann, body) = (sign_up("ann"), draft(short, "R60"))
+    replies = simulate(only: [], () => tasks.map_index(3, _ => ann.post("/levels", body)))
+    expect replies.map(reply => reply.status()).sorted() == [200, 200, 201]
+    for reply in replies { expect listed() == [reply.text_at("id")] }
+  })
+}
+
+test "at the quota of levels, a repeat is accepted and a new one isn't" with scenarios {
+  set_time_limit(120s)
+  with_server(() => {
+    ann = sign_up("ann")
+    levels = List.filled_by(1_000, i => share(ann, short, title: "Level {i}"))
+    again = ann.post("/levels", draft(short, "R60", title: "Level 500"))
+    expect again.status() == 200 and again.text_at("id") == levels[500]
+    expect ann.post("/levels", draft(short, "R60", title: "One more")).status() == 409
   })
 }

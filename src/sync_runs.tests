@@ -4,8 +4,8 @@ import ./layout { Layout }
 import ./state { Level }
 import ./sync_levels { Held }
 import ./scenes {
-  draft, pages, places, post_sync, run_in, share_several, share_short, sign_up, statuses, sync,
-  with_server,
+  draft, pages, places, post_sync, run_in, share_several, share_short, short, sign_up, statuses,
+  sync, with_server,
 }
 
 with scenarios
@@ -138,7 +138,8 @@ test "a run past 10,000 is refused, and a repeat still isn't" {
   with_server(() => {
     (ann, bo) = (sign_up("ann"), sign_up("bo"))
     [level, other] = share_several(ann, ["R60", "R60"]) else panic("there are two")
-    earlier = List.filled_by(9_999, i => run_in(other, "L{1 + i % 100} -{1 + i / 100}"))
+    own = share_short(bo)
+    earlier = List.filled_by(9_998, i => run_in(other, "L{1 + i % 100} -{1 + i / 100}"))
     for runs in earlier.chunks(200) { expect statuses(post_sync(bo, runs)).all(it => it == 201) }
 
     last = ["-5 R60", "-2 R60", "-5 R60"].map(presses => run_in(level, presses))
@@ -147,8 +148,12 @@ test "a run past 10,000 is refused, and a repeat still isn't" {
     expect is_refused_like(reply, 1, sync(bo, level, "-2 R60"))
     expect statuses(post_sync(bo, [run_in("nope", "R1"), run_in(level, "")])) == [404, 400]
 
+    // The same goes for the recording of a level that's sent again.
+    expect bo.post("/levels", draft(short, "R61")).status() == 409
+    expect bo.post("/levels", draft(short, "R60")).status() == 200 and run_count(bo, own) == 1
+
     kept = pages(bo, "/levels/{other}/runs?limit=200").sum(page => page.int_at("runs.size"))
-    expect kept == 9_999 and run_count(bo, level) == 1
+    expect kept == 9_998 and run_count(bo, level) == 1
     expect places(level) == "1 ann 19, 2 bo 24"
   })
 }

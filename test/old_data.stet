@@ -80,6 +80,10 @@ fn main() {
     if revise(ann, level, draft) != 400 { panic("an edit that breaks a rule wasn't refused") }
   }
 
+  again = web.Request { method: "POST", body: :json(json.encode(stored)) }
+  :response(reply) = ann.send("/levels", again) else panic("the repeat got no reply")
+  if reply.status != 400 { panic("a repeat that breaks the rules wasn't refused") }
+
   if bo.get_json<Draft>("/levels/{level}") != stored { panic("the level has changed") }
   if places_by_name(bo, level) != tied(1) { panic("bo doesn't tie in the stored level") }
 
