@@ -35,6 +35,15 @@ pub fn guard(before: State, after: State, edit tx: Tx) {
   kept_is_readable = tx.keeps_rule("a new or edited level has a readable title", is_readable)
   proved require kept_is_readable
 
+  // An edit may still make a double, and an earlier build may have stored some.
+  is_original = levels.all_changes(before.levels, (_, was, now) => {
+    (none, some(level)) = (was, now) else return true
+    before.find_level(level.author, level.title, level.layout) is none
+  })
+
+  kept_is_original = tx.keeps_rule("a new level doesn't repeat one of its author's", is_original)
+  proved require kept_is_original
+
   by_player = runs.all_changes(before.runs, ((_, player, _), was, now) => {
     player == tx.user_id or was?.recording == now?.recording
   })

@@ -63,6 +63,14 @@ test "a new or edited level has a readable title" {
     == rule
 }
 
+test "a new level doesn't repeat one of its author's" {
+  expect broken_rule("ann", state => state.levels.insert("new", level_by("ann")))
+    == "a new level doesn't repeat one of its author's"
+
+  other = each(Level { ..level_by("ann"), title: "stroll" }, edited())
+  expect broken_rule("ann", state => state.levels.insert("new", other)) == ""
+}
+
 fn run_of(frames: Int) -> Run {
   presses = recording.parse("R99") else panic("not a recording")
   Run {

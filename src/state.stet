@@ -112,6 +112,26 @@ pub fn State.is_listed(self, id: Str) -> Bool {
   @levels.read(id, level => level.is_listed) == true
 }
 
+// The id of the oldest of an author's levels that has just this title and layout now.
+pub fn State.find_level(self, author: Str, title: Str, layout: Layout) -> Text? {
+  claim if result is some(id) { @level_matches(id, author, title, layout) }
+  claim every id: Text {
+    if @level_matches(id, author, title, layout) { result is not none }
+  }
+
+  own = @levels.all_with_key(it => it.author, author).keys()
+  own.first_where(id => {
+    @levels.read(id, level => level.title == title and level.layout == layout) == true
+  })
+}
+
+spec fn State.level_matches(self, id: Str, author: Str, title: Str, layout: Layout) -> Bool {
+  @levels.row(id) is some(level)
+    and level.author == author
+    and level.title == title
+    and level.layout == layout
+}
+
 // A player's record in the level as it is now.
 pub fn State.record(self, id: Str, player: Str) -> Record? {
   // The claims about rankings and ghosts all read records through this function.
