@@ -29,6 +29,7 @@
 15. A sync that asks for no leader has nothing of one: no field, and no path that takes up room.
 16. Nobody gets ahead of me in a ranking by equalling my time with a later run.
 17. A level can join a week only while it's listed.
+18. Sending a level that I already have, with just that title and layout, never adds another.
 
 ## Other rules
 - The physics are those in PHYSICS.md. Changing them would change stored times, and needs a release
@@ -66,6 +67,10 @@
   If only another of their runs does, it's listed again when that one's turn comes.
 - Deleting a record brings back the player's next best run. An author who deletes their last
   finished run unlists the level.
+- A level that's sent again gets 200, even at the quota of levels, unless its title or a platform gets
+  400, or its recording is a new run that's over the quota, which gets 409. A repeat of an
+  `idempotency-key` still gets the first reply, even a 201.
+- An edit may give two of an author's levels the same title and layout. A repeat gets the oldest.
 - Levels and accounts can't be deleted, since other players' records and ghosts depend on them.
 - A week begins on Monday at 00:00 UTC, and has at most 50 picks. Any week can be read or changed,
   past or future.

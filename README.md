@@ -60,8 +60,8 @@ make the account, as when the password is too short, and the log warns of that. 
 | `GET /levels` | Anyone | The listed levels, newest first |
 | `GET /levels/:id` | Anyone | A level, with its `layout` and `revision` |
 | `GET /levels/:id/ranking` | Anyone | Each player's best time. Ties share a rank, and the earliest upload is listed first. After an edit it's incomplete until `runs_to_retry` is 0 |
-| `POST /levels` | Players | Takes a `title`, a `layout` and, if you like, your `recording` |
-| `PUT /levels/:id` | Its author | The same, as an edit |
+| `POST /levels` | Players | Takes a `title`, a `layout` and, if you like, your `recording`. If one of your levels has just that title and layout, you get it with 200 in place of 201, and the recording is saved in it. So it's safe to send again |
+| `PUT /levels/:id` | Its author | Takes the same, as an edit |
 | `GET /me/levels` | Players | Your levels, listed or not |
 | `POST /levels/:id/runs` | Players | Takes a `recording` and, if you like, `claimed_frames`. Gives the `run`, whether the `claim_matches`, and your standing |
 | `GET /levels/:id/standing` | Players | Your `best` place, and the `ghost` to chase, whose `path` is its start and then its `[x, y]` after each frame |
@@ -168,6 +168,8 @@ The reply to Bo's sync above is this, with the long parts cut:
 - A level that's added, or given another title or layout, has no platform that goes over a tile a
   frame, and its title isn't all white space and has no control character. Which characters those
   are is only tested, on all of Unicode.
+- A level is never added if its author already had one with that title and layout. That they get the
+  oldest such level back, with their recording saved in it, is only tested.
 - A player never has the same recording twice in a level. That different presses are never taken for
   the same recording is only tested.
 - Adding a run, editing a layout and trying runs again lose no run, and `DELETE` removes just one.
@@ -220,8 +222,8 @@ The reply to Bo's sync above is this, with the long parts cut:
 
 ### Checked at every change
 A change is refused if it takes a player over their quota. The rules on who may change what, on
-platforms' speeds and titles, on outcomes, records and listings, and on scheduling a batch are
-checked too, for the rows that it touches.
+platforms' speeds and titles, on repeated levels, on outcomes, records, listings and picks, and on
+scheduling a batch are checked too, for the rows that it touches.
 
 ### Only tested
 - That the physics are those in PHYSICS.md, by examples and against a second, plain version.

@@ -78,6 +78,12 @@ fn check_speeds(layout: Layout) {
 fn create(caller: SignedIn<Text>, request: Request, draft: Draft) -> Response {
   check_speeds(draft.layout)
   database.write(request, caller, (state, tx) => {
+    // A handheld sends a level again if the reply was lost.
+    if state.find_level(tx.user_id, draft.title, draft.layout) is some(earlier) {
+      add_authors_run(edit state, tx, earlier, draft)
+      return http.json_of(200, summary(tx.members, earlier, state.level(earlier)))
+    }
+
     id = tx.new_id()
     state.levels.insert(id, Level { author: tx.user_id, title: draft.title, layout: draft.layout })
     add_authors_run(edit state, tx, id, draft)

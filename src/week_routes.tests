@@ -42,7 +42,7 @@ test "only a curator picks, and only listed levels, each once" {
     level = share_listed(ann)
     expect choose(anonymous(), "2027-03-01", [level]).status() == 401
     expect choose(ann, "2027-03-01", [level]).status() == 403
-    expect choose(curator, "2027-03-01", [level, share(ann, stroll)]).status() == 409
+    expect choose(curator, "2027-03-01", [level, share(ann, short)]).status() == 409
     expect choose(curator, "2027-03-01", ["missing"]).status() == 409
     expect choose(curator, "2027-03-01", [level, level]).status() == 400
     expect choose(curator, "2027-02-30", [level]).status() == 404
