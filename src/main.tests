@@ -14,10 +14,19 @@ const ferry_level = """
 fn set_up_player(name: Str) -> Customer {
   (player, spare) = (sign_up(name), log_in(name))
   level = spare.post("/levels", ferry_level).text_at("id")
+  expect player.post("/levels", ferry_level).status() == 200
   expect spare.post("/levels/{level}/runs", `{"recording":"R3"}`).status() == 201
   expect player.post("/levels/{level}/runs", `{"recording":"R30","claimed_frames":25}`).status()
     == 201
-  watched = Held { id: level, revision: 1, tag: "a tag", leader: true, leader_tag: "another" }
+  watched = Held {
+    id: level,
+    revision: 1,
+    layout_tag: "old",
+    tag: "a tag",
+    leader: true,
+    leader_tag: "another",
+  }
+
   held = [watched, Held { id: "nope" }]
   expect post_sync(player, [run_in(level, "R31", 25, 1)], held).int_at("runs.0.status") == 201
   expect spare.put("/levels/{level}", ferry_level.replace("60", "30")).status() == 200

@@ -9,13 +9,13 @@ import ./client { join, log_in, start }
 import ./costliest { crumble_floor, largest_level }
 
 data Level is Json { id: Text }
-data Run is Json { level: Text, recording: Text }
-data Held is Json { id: Text, tag: Text? = none, leader: Bool = false }
+data Run is Json { level: Text, recording: Text, layout_tag: Text? = none }
+data Held is Json { id: Text, layout_tag: Text? = none, tag: Text? = none, leader: Bool = false }
 data Sync is Json { runs: List<Run>, levels: List<Held> = [] }
 
-data RunResult is Json { status: Int }
+data RunResult is Json { status: Int, outdated: Bool? }
 data TaggedPath is Json { path: List<(Int, Int)>?, tag: Text? }
-data Entry is Json { id: Text, ghost: TaggedPath?, leader: TaggedPath? }
+data Entry is Json { id: Text, layout_tag: Text?, ghost: TaggedPath?, leader: TaggedPath? }
 data Synced is Json { runs: List<RunResult>, levels: List<Entry>, more: Bool }
 
 fn sync(player: web.Client, sent: Sync) -> Synced {
@@ -35,6 +35,10 @@ fn main() {
   var server = start()
   (ann, bo) = (join(url, "ann"), join(url, "bo"))
   levels = List.filled_by(150, i => ann.post_json<Level>("/levels", largest_level(59, i)).id)
+  if ann.post_json<Level>("/levels", largest_level(59, 149)).id != levels[149] {
+    panic("a level that was sent again is another level")
+  }
+
   for some_levels in levels.chunks(10) {
     runs = some_levels.map(level => Run { level, recording: crumble_floor + "-17740 J20" })
     _ = sync(ann, Sync { runs })
@@ -61,8 +65,20 @@ fn main() {
 
   _ = exec.stop(server, :kill, 0s)
   server = start()
-  held = first.levels[..100].map(entry => Held { id: entry.id, tag: entry.ghost?.tag })
-  second = sync(bo, Sync { runs, levels: held })
+  held = first.levels[..100].map(entry => Held {
+    id: entry.id,
+    layout_tag: entry.layout_tag,
+    tag: entry.ghost?.tag,
+  })
+
+  // The levels all have one layout, and so one tag.
+  layout_tag = held[0].layout_tag else panic("a layout came without its tag")
+  second = sync(bo, Sync { runs: runs.map(run => Run { ..run, layout_tag }), levels: held })
+  if second.runs.any(run => run.outdated != false) { panic("a run is outdated after a restart") }
+  if second.levels[..100].any(entry => entry.layout_tag is not none) {
+    panic("a layout was sent again")
+  }
+
   if statuses(second) != List.filled(10, 200) { panic("a run was lost") }
   if with_paths(second) != [2, 3] { panic("the wrong paths were sent after a restart") }
 
