@@ -79,13 +79,6 @@ spec fn came_first(state: State, key: RecordKey, record: Record, player: Str) ->
   }
 }
 
-// A record that's listed no later than a player's came before any of their runs that equal it.
-proof fn order_follows_uploads(state: State, key: RecordKey, record: Record, player: Str) {
-  require is_honest(state), state.record(key.0, key.1) == some(record)
-  require if state.record(key.0, player) is some(theirs) { record.order() <= theirs.order() }
-  claim came_first(state, key, record, player)
-}
-
 // Nobody is listed ahead of a player by equalling their time with a later run.
 pub proof fn a_later_tie_never_gets_ahead(state: State, board: Board, ahead: Size, behind: Size) {
   require is_honest(state), state.revision(board.0) == board.1
@@ -97,7 +90,6 @@ pub proof fn a_later_tie_never_gets_ahead(state: State, board: Board, ahead: Siz
     is_on_board(state, board, ahead)
     is_on_board(state, board, behind)
     board_is_in_order(state, board, ahead, behind)
-    order_follows_uploads(state, listed[ahead].0, listed[ahead].1, listed[behind].0.1)
   }
 }
 
@@ -138,12 +130,6 @@ pub fn leader_of(state: State, id: Str) -> (Text, Record)? {
   // Equalling a record doesn't take the lead.
   claim if succeeds and is_honest(state) and result is some((leader, record)) {
     every other: Text { came_first(state, (id, leader), record, other) }
-  } by {
-    if result is some((leader, record)) {
-      prove every other: Text { came_first(state, (id, leader), record, other) } by {
-        order_follows_uploads(state, (id, leader), record, other)
-      }
-    }
   }
 
   ((_, leader), record) = try head_of(state, board_of(state, id))
