@@ -136,7 +136,8 @@ The reply to Bo's sync above is this, with the long parts cut:
   and buttons can be worked out from one. Ties are allowed, so that's enough to tie a record, though
   not to take the lead, or to list a copy of a level.
 - **The first start on data from before ties had an order rewrites its records,** and then serves. An
-  earlier build can't open the data after that, so take a backup first.
+  earlier build can't open the data after that, so take a backup first. 100,000 records add about 1 s.
+  If it runs out of disk or memory it stops, and the next start goes on from there.
 - **Names that only look alike are allowed,** such as "curator" with a Cyrillic c.
 
 ## How sure it is
