@@ -3,6 +3,7 @@
 ## Open questions about the spec
 - Does the server's clock ever go back? Rule 16 goes by `uploaded_at`, which is that clock's. A run
   that's uploaded after it's set back, by over a minute or across a restart, can count as the earlier.
+  Which of an earlier build's several curators is the newest goes by that clock too.
 
 ## What must always hold
 1. A level is listed only when its author's own recording reaches the goal, in the level as it is

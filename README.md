@@ -164,8 +164,9 @@ The reply to Bo's sync above is this, with the long parts cut:
   retries is only tested.
 - Only a level's author edits it, and only a run's player adds, changes or deletes it. Only an
   account with the curator's role picks. That just the newest curator has it is only tested.
-- A level joins a week only while it's listed. A week's new picks are refused just when one is neither
-  listed nor in that week already, and are otherwise saved as they're given.
+- A level joins a week only while it's listed. The check on a week's picks refuses them just when one
+  is neither listed nor in that week already, and otherwise saves them as they're given. Which one a
+  refusal names is only tested.
 - A level that's added, or given another title or layout, has no platform that goes over a tile a
   frame, and its title isn't all white space and has no control character. Which characters those
   are is only tested, on all of Unicode.
@@ -245,5 +246,7 @@ scheduling a batch are checked too, for the rows that it touches.
   through a list.
 - That a level that's refused for its title or a platform gets a 400 that says which, and changes
   nothing, and that any other title is kept as it's sent.
+- That only the newest curator picks, through sign-ups, restarts and failures, and in an earlier
+  build's data.
 - That a level that was stored before those two rules still opens, is shown and takes runs.
 - That your own list of runs shows no time from an old layout.

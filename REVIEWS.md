@@ -76,3 +76,6 @@ Each was seen, and could hurt a user. The worst is first, and the five above are
 6. **Setting the clock back stops old runs from being tried again, for that long.** On a simulated
    clock that was set back an hour just after an edit, 190 runs waited for the hour, with their player
    off the ranking. `runs_to_retry` did show them. Does the real server's clock ever jump like that?
+
+## Since then
+The owner had these mended: the first review's 2, 3 and 4, and the second's 1 and 3. The rest are open.
