@@ -63,20 +63,25 @@ make the account, as when the password is too short, and the log warns of that. 
 | `POST /levels` | Players | Takes a `title`, a `layout` and, if you like, your `recording`. If one of your levels has just that title and layout, you get it with 200 in place of 201, and the recording is saved in it. So it's safe to send again |
 | `PUT /levels/:id` | Its author | Takes the same, as an edit |
 | `GET /me/levels` | Players | Your levels, listed or not |
-| `POST /levels/:id/runs` | Players | Takes a `recording` and, if you like, `claimed_frames`. Gives the `run`, whether the `claim_matches`, and your standing |
+| `POST /levels/:id/runs` | Players | Takes a `recording` and, if you like, `claimed_frames`. Gives the `run`, whether the `claim_matches`, and your standing, with 201, or 200 for a repeat |
 | `GET /levels/:id/standing` | Players | Your `best` place, and the `ghost` to chase, whose `path` is its start and then its `[x, y]` after each frame |
 | `GET /levels/:id/leader` | Players | The `leader`, who is the first that the ranking lists, with their `place` and a `path` like a ghost's. It's null if the ranking is empty. Has `revision` and `runs_to_retry` too |
 | `GET /levels/:id/runs` | Players | Your runs. One that's waiting to be tried again has a null `ending` and `frames` |
 | `GET`, `DELETE /levels/:id/runs/:run` | Its player | One run, with its recording and path |
 | `POST /sync` | Players | Takes an evening's `runs` and the `levels` to keep fresh. See below |
 | `GET /weeks/current`, `GET /weeks/2027-03-01` | Anyone | The picks for this week, or for that date's. `levels` has those that are listed, and `picked` the ids of them all, in order |
-| `PUT /weeks/2027-03-01` | The curator | Takes `levels`, a list of ids. Each has to be listed, or among that week's picks already. Otherwise it's 409 `not_listed`, with a `field` such as `levels[2]` for the first, counting from 0 |
+| `PUT /weeks/2027-03-01` | The curator | Takes `levels`, a list of up to 50 different ids. Each has to be listed, or among that week's picks already. Otherwise it's 409 `not_listed`, with a `field` such as `levels[2]` for the first, counting from 0 |
 
 A list takes `?limit=` (1 to 200, and 50 by default), and `?from=` with the `next` of the page before.
 
+A level has at most 256 columns, 64 rows and 32 platforms, and a title of 1 to 80 characters. A
+platform stays inside the level, and takes 1 to 3,600 frames each way. A player's quotas are 1,000
+levels, and 10,000 runs with 1,000,000 holds in all. Past those they get 409.
+
 ## Syncing
 A sync has two lists, each empty if it's left out. One that breaks a limit here, or has the wrong
-shape, gets 400 and saves nothing.
+shape, gets 400 and saves nothing, and a body of over 20 MB gets 413. One that fails, or gets no reply,
+is safe to send again.
 - `runs` has up to 200, each with a `level` and a `recording` and, if you like, `claimed_frames` and
   the `layout_tag` or `revision` that it was played in. The well-formed recordings may have 180,000
   frames in all.
@@ -118,11 +123,21 @@ The reply to Bo's sync above is this, with the long parts cut:
 - The picks that you name count toward the 100 levels. If you have more than 100 in all, spread them
   over several syncs. Name the picks in each, since one that isn't named has its path sent every time.
 
+## Limits
+- **Upload times go by the server's clock, and whoever runs it has to keep that right.** Setting the
+  clock back can misorder a tie, and delays an edit's retries.
+- One address can fill the server within the quotas, and others then get 507.
+- A token ends 30 days after its login, even if it's used daily, and a password can't be changed. A
+  handheld that gets 401 has to log in again.
+- An author can edit a picked level, and it stays picked, even in a past week.
+- `/healthz` says 200 even while nothing can be saved.
+- A made-up `?from=` gives the first page.
+
 ## What to expect
 - **Writes wait for each other's replays.** The costliest upload or edit that we found takes about
   30 ms on our machine, and so does a batch of old runs after an edit. An upload takes up to about
   0.2 s in a level that was stored before there was a limit on a platform's speed. A busy club has
-  to be able to sync, so there's no limit on sign-ups, uploads or edits but the quotas in NOTES.md
+  to be able to sync, so there's no limit on sign-ups, uploads or edits but the quotas
   and the library's 600 sign-ups an hour from an address.
 - **The costliest sync holds up other players' writes for about 0.3 s in all, and 30 ms at a time.**
   Its runs are saved in batches of at most 18,000 frames, and other writes go between them. In levels
@@ -131,7 +146,7 @@ The reply to Bo's sync above is this, with the long parts cut:
   hash of the path. No write waits for that. It takes 20 ms for 100 ghosts of 25 seconds in small
   levels, and 1.7 s for 150 of five minutes in the costliest, or 11 s if they're all from before the
   speed limit. Each leader that's asked for is one more replay, so 100 of them make the costliest
-  take about 70% longer.
+  take about 70% longer. If several of the very slowest arrive at once, some can get 503 after 30 s.
 - **A time proves that the buttons finish the level, but not who pressed them.** Ghosts are exact,
   and buttons can be worked out from one. Ties are allowed, so that's enough to tie a record, though
   not to take the lead, or to list a copy of a level.
