@@ -1,7 +1,7 @@
 import sim
 import tasks
 import server/scenarios
-import ./scenes { draft, listed, places, share, sign_up, stroll, sync, with_server }
+import ./scenes { draft, listed, places, share, sign_up, stroll, upload_run, with_server }
 
 // Few orders put a sign-up and an upload inside one read, so the seed is there to have more tried.
 test "a read that overlaps a newcomer's uploads has their name" (_seed: sim.Seed) with scenarios {
@@ -13,7 +13,10 @@ test "a read that overlaps a newcomer's uploads has their name" (_seed: sim.Seed
       _ = tasks.all(
         () => {
           bo = sign_up("bo")
-          tasks.all(() => sync(bo, level, "R99"), () => bo.post("/levels", draft(stroll, "R99")))
+          tasks.all(
+            () => upload_run(bo, level, "R99"),
+            () => bo.post("/levels", draft(stroll, "R99")),
+          )
         },
         () => tasks.map_index(9, i => { expect ann.get(paths[i % 3]).status() == 200 }),
       )

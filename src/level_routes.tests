@@ -2,7 +2,7 @@ import tasks
 import server/scenarios { anonymous, kill, start }
 import ./layout { Platform }
 import ./scenes {
-  draft, level_ids, listed, pages, places, share, short, sign_up, stroll, sync, with_server,
+  draft, level_ids, listed, pages, places, share, short, sign_up, stroll, upload_run, with_server,
 }
 
 test "a level is saved once for each idempotency key, and survives a crash" with scenarios {
@@ -28,13 +28,13 @@ test "a level is listed only once its author's own recording reaches the goal" w
   with_server(() => {
     (ann, bo) = (sign_up("ann"), sign_up("bo"))
     level = share(ann, stroll)
-    expect sync(bo, level, "R30").text_at("run.ending") == "finished"
-    expect sync(ann, level, "R24").text_at("run.ending") == "out_of_presses"
+    expect upload_run(bo, level, "R30").text_at("run.ending") == "finished"
+    expect upload_run(ann, level, "R24").text_at("run.ending") == "out_of_presses"
     expect listed().is_empty()
     expect level_ids(ann.get("/me/levels")) == [level]
       and level_ids(bo.get("/me/levels")).is_empty()
 
-    _ = sync(ann, level, "R25")
+    _ = upload_run(ann, level, "R25")
     expect listed() == [level]
   })
 }
@@ -176,9 +176,9 @@ test "a platform goes at most one row a frame, in either direction" with scenari
     expect accepted.status() == 201
 
     level = accepted.text_at("id")
-    synced = sync(ann, level, "-60")
-    expect synced.text_at("run.ending") == "finished" and synced.int_at("run.frames") == 4
-    expect ann.get("/levels/{level}/runs/{synced.text_at("run.id")}").json_at("path")
+    report = upload_run(ann, level, "-60")
+    expect report.text_at("run.ending") == "finished" and report.int_at("run.frames") == 4
+    expect ann.get("/levels/{level}/runs/{report.text_at("run.id")}").json_at("path")
       == "[[32,32],[32,288],[32,544],[32,800],[32,1056]]"
   })
 }

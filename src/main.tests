@@ -3,7 +3,9 @@ import server/access_test { Customer }
 import server/request_search
 import server/scenarios { anonymous }
 import server/two_worlds
-import ./scenes { draft, log_in, post_sync, run_in, share, sign_up, stroll, sync, with_server }
+import ./scenes {
+  draft, log_in, post_sync, run_in, share, sign_up, stroll, upload_run, with_server,
+}
 import ./sync_levels { Held }
 
 const ferry_level = """
@@ -78,20 +80,20 @@ test "nobody can tell which buttons made a rival's path" with scenarios {
       .secretly_either(
         owner: bo,
         outsiders: [ann, cy, log_in("curator"), anonymous()],
-        () => sync(bo, level, plain_presses),
-        () => sync(bo, level, odd_presses),
+        () => upload_run(bo, level, plain_presses),
+        () => upload_run(bo, level, odd_presses),
       )
       .text_at("run.id")
 
     // Bo is the ghost of a player who's slower, and a right guess isn't told from a wrong one.
-    expect sync(cy, level, "-5 R99").text_at("ghost.rival.player") == "bo"
+    expect upload_run(cy, level, "-5 R99").text_at("ghost.rival.player") == "bo"
     expect ann.get("/levels/{level}/standing").text_at("ghost.rival.player") == "cy"
     expect cy.get("/levels/{level}/standing").text_at("ghost.rival.player") == "bo"
     expect post_sync(cy, [], [Held { id: level }]).text_at("levels.0.ghost.rival.player") == "bo"
     expect ann.get("/levels/{level}/leader").text_at("leader.place.player") == "bo"
     watched = post_sync(ann, [], [Held { id: level, leader: true }])
     expect watched.text_at("levels.0.leader.place.player") == "bo"
-    expect sync(ann, level, plain_presses).status() == 201
+    expect upload_run(ann, level, plain_presses).status() == 201
     worlds.also_get(["/levels/{level}/runs/{run}", "/levels/{level}/ranking?limit=1"])
   })
 }
@@ -110,7 +112,7 @@ test "nobody can tell which buttons an author sent with their level" with scenar
       .text_at("id")
 
     // Bo hasn't finished, so he chases the slowest record.
-    expect sync(bo, level, "R3").text_at("ghost.rival.player") == "ann"
+    expect upload_run(bo, level, "R3").text_at("ghost.rival.player") == "ann"
     expect curator.put("/weeks/2027-03-01", "\{\"levels\":[\"{level}\"]}").status() == 200
     expect post_sync(bo, []).text_at("levels.0.ghost.rival.player") == "ann"
   })

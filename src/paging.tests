@@ -1,5 +1,5 @@
 import server/scenarios
-import ./scenes { pages, share, sign_up, stroll, sync, with_server }
+import ./scenes { pages, share, sign_up, stroll, upload_run, with_server }
 
 with scenarios
 
@@ -18,7 +18,7 @@ test "a page has 50 items, unless up to 200 are asked for" {
   with_server(() => {
     ann = sign_up("ann")
     level = share(ann, stroll)
-    for frames in 1..=201 { _ = sync(ann, level, "L{frames}") }
+    for frames in 1..=201 { _ = upload_run(ann, level, "L{frames}") }
 
     runs = "/levels/{level}/runs"
     expect ann.get(runs).int_at("runs.size") == 50

@@ -1,8 +1,8 @@
 import tasks
 import server/scenarios { anonymous, TestClient }
 import ./scenes {
-  busy_level, draft, pages, own_path, places, run_address, share, share_short, short, sign_up,
-  stroll, sync, wait_for_retries, with_server,
+  busy_level, draft, own_path, pages, places, run_address, share, share_short, short, sign_up,
+  stroll, upload_run, wait_for_retries, with_server,
 }
 
 with scenarios
@@ -14,13 +14,14 @@ test "each player is ranked by their best finished run, and ties share a rank" {
   with_server(() => {
     (ann, bo, cy, di) = (sign_up("ann"), sign_up("bo"), sign_up("cy"), sign_up("di"))
     level = share(ann, stroll)
-    for frames in [50, 30, 40] { _ = sync(ann, level, taking(frames)) }
-    _ = sync(bo, level, "R3")
-    _ = sync(cy, level, taking(45))
+    for frames in [50, 30, 40] { _ = upload_run(ann, level, taking(frames)) }
+    _ = upload_run(bo, level, "R3")
+    _ = upload_run(cy, level, taking(45))
     expect places(level) == "1 ann 30, 2 cy 45"
 
-    expect sync(di, level, taking(30)).int_at("best.rank") == 1
-    expect sync(cy, level, taking(60)).json_at("best") == `{"rank":3,"player":"cy","frames":45}`
+    expect upload_run(di, level, taking(30)).int_at("best.rank") == 1
+    expect upload_run(cy, level, taking(60)).json_at("best")
+      == `{"rank":3,"player":"cy","frames":45}`
 
     first = anonymous().get("/levels/{level}/ranking?limit=1")
     rest = anonymous().get("/levels/{level}/ranking?from={first.text_at("next")}")
@@ -40,7 +41,9 @@ test "`next` leads through every record once, fastest first, even where a page e
       (5, "cy", 45),
       (6, "al", 300),
     ]
-    for (_, name, frames) in reverse expected { _ = sync(sign_up(name), level, taking(frames)) }
+    for (_, name, frames) in reverse expected {
+      _ = upload_run(sign_up(name), level, taking(frames))
+    }
 
     for limit in 1..=6 {
       shown = pages(anonymous(), "/levels/{level}/ranking?limit={limit}")
@@ -56,21 +59,21 @@ test "the ghost is the closest faster rival's path, without their buttons" {
   with_server(() => {
     (ann, bo, cy) = (sign_up("ann"), sign_up("bo"), sign_up("cy"))
     level = share(ann, stroll)
-    expect sync(ann, level, taking(30)).json_at("ghost") == "null"
-    run = sync(bo, level, taking(40)).text_at("run.id")
+    expect upload_run(ann, level, taking(30)).json_at("ghost") == "null"
+    run = upload_run(bo, level, taking(40)).text_at("run.id")
 
     // Cy hasn't finished yet, so she chases the slowest.
-    expect sync(cy, level, "R3").text_at("ghost.rival.player") == "bo"
+    expect upload_run(cy, level, "R3").text_at("ghost.rival.player") == "bo"
 
-    behind = sync(cy, level, taking(41))
+    behind = upload_run(cy, level, taking(41))
     expect behind.json_at("ghost.rival") == `{"rank":2,"player":"bo","frames":40}`
     expect behind.json_at("ghost.path") == bo.get("/levels/{level}/runs/{run}").json_at("path")
     expect not behind.contains(taking(40)) and not behind.contains(run)
 
     // A tie isn't faster, and a slow run doesn't bring back a ghost that she has caught.
-    expect sync(cy, level, taking(40)).text_at("ghost.rival.player") == "ann"
-    expect sync(cy, level, taking(90)).text_at("ghost.rival.player") == "ann"
-    expect sync(cy, level, taking(29)).json_at("ghost") == "null"
+    expect upload_run(cy, level, taking(40)).text_at("ghost.rival.player") == "ann"
+    expect upload_run(cy, level, taking(90)).text_at("ghost.rival.player") == "ann"
+    expect upload_run(cy, level, taking(29)).json_at("ghost") == "null"
     expect ann.get("/levels/{level}/standing").text_at("ghost.rival.player") == "cy"
   })
 }
@@ -81,7 +84,7 @@ test "runs that arrive together are all ranked" {
     level = share(players[0], stroll)
     _ = simulate(
       only: [],
-      () => tasks.map_index(4, i => sync(players[i % 2], level, taking(40 - i))),
+      () => tasks.map_index(4, i => upload_run(players[i % 2], level, taking(40 - i))),
     )
     expect places(level) == "1 bo 37, 2 ann 38"
   })
@@ -111,10 +114,10 @@ test "a level has a leader once anyone finishes it, even if it isn't listed" {
     (level, bo) = (share(sign_up("ann"), short), sign_up("bo"))
     nobody = `{"revision":1,"runs_to_retry":0,"leader":null}`
     expect bo.get("/levels/{level}/leader").body == nobody
-    _ = sync(bo, level, "L9")
+    _ = upload_run(bo, level, "L9")
     expect bo.get("/levels/{level}/leader").body == nobody
 
-    _ = sync(bo, level, "-5 R60")
+    _ = upload_run(bo, level, "-5 R60")
     expect bo.get("/levels/{level}").json_at("listed") == "false"
     reply = bo.get("/levels/{level}/leader")
     expect reply.json_at("leader.place") == `{"rank":1,"player":"bo","frames":24}`
@@ -141,7 +144,7 @@ test "in a tie, the leader is whoever the ranking lists first, with their own pa
     (level, ann, bo) = busy_level()
     dee = early else sign_up("dee")
     paths = [(ann, "R60"), (dee, "RJ1 R59")].map(((player, presses)) => {
-      run = sync(player, level, presses).text_at("run.id")
+      run = upload_run(player, level, presses).text_at("run.id")
       player.get("/levels/{level}/runs/{run}").json_at("path")
     })
 
@@ -162,7 +165,7 @@ fn tied_level() -> (Text, TestClient, TestClient) {
   level = share_short(ann)
   for (player, presses) in [(bo, "RJ1 R59"), (cy, "R62"), (ann, "R63"), (ann, "R60")] {
     scenarios.wait(1s)
-    _ = sync(player, level, presses)
+    _ = upload_run(player, level, presses)
   }
 
   (level, ann, bo)
@@ -195,7 +198,7 @@ test "an edit keeps the order of a tie, and deleting a run gives up its place" {
     expect reply.text_at("leader.place.player") == "bo"
     expect reply.json_at("leader.path") == own_path(bo, level, "RJ1 R59")
 
-    expect sync(ann, level, "R60").status() == 201
+    expect upload_run(ann, level, "R60").status() == 201
     expect places(level) == "1 bo 25, 1 cy 25, 1 ann 25"
   })
 }

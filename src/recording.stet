@@ -26,7 +26,7 @@ pub fn Recording.each_frame(self) -> List<Buttons> {
   all
 }
 
-// The same presses always get the same id, which is how a run that's synced twice is recognized.
+// The same presses always get the same id, which is how a run that's sent twice is recognized.
 pub fn Recording.id(self) -> Text { codec.hex(sha256.sha256("{self}")[..16]) }
 
 pub Recording is Equal

@@ -1,6 +1,6 @@
 import tasks
 import server/scenarios { anonymous, power_loss, start, stored_rows }
-import ./scenes { draft, listed, pages, places, share, sign_up, stroll, sync, with_server }
+import ./scenes { draft, listed, pages, places, share, sign_up, stroll, upload_run, with_server }
 
 with scenarios
 
@@ -25,9 +25,9 @@ test "a run needs a player, a level and a recording that can be read" {
   with_server(() => {
     ann = sign_up("ann")
     level = share(ann, stroll)
-    expect sync(anonymous(), level, "R30").status() == 401
-    expect sync(ann, "missing", "R30").status() == 404
-    expect sync(ann, level, "R18001").status() == 400
+    expect upload_run(anonymous(), level, "R30").status() == 401
+    expect upload_run(ann, "missing", "R30").status() == 404
+    expect upload_run(ann, level, "R18001").status() == 400
     expect ann.get("/levels/{level}/runs").int_at("runs.size") == 0
   })
 }
@@ -36,7 +36,7 @@ test "a player can see their own buttons and path, and nobody else can" {
   with_server(() => {
     (ann, bo) = (sign_up("ann"), sign_up("bo"))
     level = share(ann, stroll)
-    run = "/levels/{level}/runs/{sync(bo, level, "R1 R2").text_at("run.id")}"
+    run = "/levels/{level}/runs/{upload_run(bo, level, "R1 R2").text_at("run.id")}"
     expect bo.get(run).text_at("recording") == "R3"
     expect bo.get(run).json_at("path") == "[[32,32],[36,32],[44,32],[56,32]]"
     expect ann.get(run).status() == 404
@@ -44,11 +44,12 @@ test "a player can see their own buttons and path, and nobody else can" {
   })
 }
 
-test "a run that's synced several times at once is saved once" {
+test "a run that's uploaded several times at once is saved once" {
   with_server(() => {
     ann = sign_up("ann")
     level = share(ann, stroll)
-    statuses = simulate(only: [], () => tasks.map_index(3, _ => sync(ann, level, "R30").status()))
+    statuses =
+      simulate(only: [], () => tasks.map_index(3, _ => upload_run(ann, level, "R30").status()))
     expect statuses.sorted() == [200, 200, 201]
     power_loss()
     start([])
@@ -56,13 +57,13 @@ test "a run that's synced several times at once is saved once" {
   })
 }
 
-test "whatever fails, an accepted run is kept, and syncing again doesn't save it twice" {
+test "whatever fails, an accepted run is kept, and uploading it again doesn't save it twice" {
   with_server(() => {
     ann = sign_up("ann")
     level = share(ann, stroll)
-    replies = simulate(() => tasks.map_index(2, i => sync(ann, level, "R3{i}")))
+    replies = simulate(() => tasks.map_index(2, i => upload_run(ann, level, "R3{i}")))
     for i, reply in replies {
-      again = sync(ann, level, "R3{i}").status()
+      again = upload_run(ann, level, "R3{i}").status()
       expect again == 200 or (again == 201 and reply.end is not :status(201))
     }
 
@@ -72,30 +73,30 @@ test "whatever fails, an accepted run is kept, and syncing again doesn't save it
 
 fn stored_bytes() -> Int { stored_rows().sum(row => row.key.size + row.value.size) }
 
-test "syncing a run again stores nothing more, even under new idempotency keys" {
+test "uploading a run again stores nothing more, even under new idempotency keys" {
   with_server(() => {
     (ann, bo) = (sign_up("ann"), sign_up("bo"))
     level = share(ann, stroll)
-    _ = sync(ann, level, "-999 R99")
-    expect sync(bo, level, "R1").int_at("ghost.path.size") == 1_025
+    _ = upload_run(ann, level, "-999 R99")
+    expect upload_run(bo, level, "R1").int_at("ghost.path.size") == 1_025
 
     before = stored_bytes()
     for key in ["a", "b", "c"] {
-      expect sync(bo.with_header("idempotency-key", key), level, "R1").status() == 200
+      expect upload_run(bo.with_header("idempotency-key", key), level, "R1").status() == 200
     }
 
     expect stored_bytes() == before
   })
 }
 
-test "a run that's synced again after an edit gets its new time, even under the same key" {
+test "a run that's uploaded again after an edit gets its new time, even under the same key" {
   with_server(() => {
     (ann, bo) = (sign_up("ann"), sign_up("bo").with_header("idempotency-key", "k"))
     level = share(ann, stroll)
-    expect sync(bo, level, "R99").int_at("best.frames") == 25
+    expect upload_run(bo, level, "R99").int_at("best.frames") == 25
     _ = ann.put("/levels/{level}", draft(["S....G", "######"]))
 
-    again = sync(bo, level, "R99")
+    again = upload_run(bo, level, "R99")
     expect again.int_at("run.frames") == 31 and again.int_at("best.frames") == 31
     expect again.status() == 200
   })
@@ -106,7 +107,7 @@ test "deleting a record brings back the next best run, and deleting the last unl
     (ann, bo) = (sign_up("ann"), sign_up("bo"))
     level = share(ann, stroll)
     [best, next, slowest, _] = ["R99", "-5 R99", "-9 R99", "R3"].map(presses => {
-      "/levels/{level}/runs/{sync(ann, level, presses).text_at("run.id")}"
+      "/levels/{level}/runs/{upload_run(ann, level, presses).text_at("run.id")}"
     }) else panic("there are four")
 
     expect bo.delete(best).status() == 404
@@ -127,9 +128,9 @@ test "`next` leads through each of a player's runs in a level once, and to nobod
   with_server(() => {
     (ann, bo) = (sign_up("ann"), sign_up("bo"))
     (level, other_level) = (share(ann, stroll), share(ann, stroll, title: "Another"))
-    anns = List.filled_by(5, i => sync(ann, level, "R1{i}").text_at("run.id"))
-    bos = List.filled_by(2, i => sync(bo, level, "L1{i}").text_at("run.id"))
-    _ = sync(ann, other_level, "J1")
+    anns = List.filled_by(5, i => upload_run(ann, level, "R1{i}").text_at("run.id"))
+    bos = List.filled_by(2, i => upload_run(bo, level, "L1{i}").text_at("run.id"))
+    _ = upload_run(ann, other_level, "J1")
 
     runs = "/levels/{level}/runs"
     shown = pages(ann, "{runs}?limit=2").map(run_ids)

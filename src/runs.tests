@@ -1,7 +1,7 @@
 import tasks
 import server/scenarios { anonymous, TestClient }
 import ./scenes {
-  draft, listed, places, share, sign_up, stroll, sync, wait_for_retries, with_server,
+  draft, listed, places, share, sign_up, stroll, upload_run, wait_for_retries, with_server,
 }
 import ./state { Level }
 
@@ -19,7 +19,7 @@ test "an edit tries every run again, even those that weren't records or didn't f
     (ann, bo, cy) = (sign_up("ann"), sign_up("bo"), sign_up("cy"))
     level = share(ann, stroll)
     for (player, presses) in [(ann, "R99"), (bo, "R25"), (bo, "-9 R99"), (cy, "L99")] {
-      _ = sync(player, level, presses)
+      _ = upload_run(player, level, presses)
     }
 
     expect places(level).contains("1 bo 25")
@@ -39,7 +39,7 @@ test "an edit unlists a level, unless one of its author's recordings still reach
   with_server(() => {
     ann = sign_up("ann")
     level = share(ann, stroll)
-    _ = sync(ann, level, "R99")
+    _ = upload_run(ann, level, "R99")
     expect revise(ann, level, long_stroll).json_at("listed") == "true"
     expect revise(ann, level, backward).json_at("listed") == "false"
     wait_for_retries(level)
@@ -69,7 +69,7 @@ test "a new title leaves the records alone, and only the author can edit" {
   with_server(() => {
     (ann, bo) = (sign_up("ann"), sign_up("bo"))
     level = share(ann, stroll)
-    _ = sync(bo, level, "R99")
+    _ = upload_run(bo, level, "R99")
     renamed = ann.put("/levels/{level}", draft(stroll).replace("A level", "Stroll"))
     expect renamed.text_at("title") == "Stroll" and renamed.int_at("revision") == 1
     expect revise(bo, level, backward).status() == 403
@@ -80,7 +80,7 @@ test "a new title leaves the records alone, and only the author can edit" {
 
 // Bo's runs are so long that they take more than one batch. In `long_stroll`, his best is 32.
 fn add_long_runs(bo: TestClient, level: Str) {
-  for wait in 1..=3 { _ = sync(bo, level, "-{wait} R17000") }
+  for wait in 1..=3 { _ = upload_run(bo, level, "-{wait} R17000") }
 }
 
 test "an old time is never shown after an edit, even while runs and edits arrive together" {
@@ -90,7 +90,7 @@ test "an old time is never shown after an edit, even while runs and edits arrive
     add_long_runs(bo, level)
     simulate(only: [], () => {
       _ = tasks.all(
-        () => sync(cy, level, "R99"),
+        () => upload_run(cy, level, "R99"),
         () => {
           _ = revise(ann, level, ["S.....G", "#######"])
           _ = revise(ann, level, long_stroll)

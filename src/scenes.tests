@@ -65,7 +65,8 @@ pub fn share(
   reply.text_at("id")
 }
 
-pub fn sync(player: TestClient, level: Str, recording: Str) -> Reply {
+// Sends one run by itself. `post_sync` sends an evening's.
+pub fn upload_run(player: TestClient, level: Str, recording: Str) -> Reply {
   player.post("/levels/{level}/runs", json.object().put("recording", recording).finish())
 }
 
@@ -94,8 +95,8 @@ pub fn share_several(author: TestClient, recordings: [Str]) -> List<Text> {
 pub fn busy_level() -> (Text, TestClient, TestClient) {
   (ann, bo) = (sign_up("ann"), sign_up("bo"))
   level = share_short(ann)
-  _ = sync(sign_up("cy"), level, "-2 R60")
-  _ = sync(bo, level, "-5 R60")
+  _ = upload_run(sign_up("cy"), level, "-2 R60")
+  _ = upload_run(bo, level, "-5 R60")
   (level, ann, bo)
 }
 

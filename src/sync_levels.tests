@@ -1,7 +1,7 @@
 import server/scenarios { anonymous, kill, move_clock, Reply, start, TestClient }
 import ./scenes {
   busy_level, draft, level_ids, log_in, post_sync, run_in, share, share_several, share_short, short,
-  stroll, sign_up, statuses, sync, wait_for_retries, with_server,
+  sign_up, statuses, stroll, upload_run, wait_for_retries, with_server,
 }
 
 with scenarios
@@ -51,10 +51,10 @@ test "a layout and a path aren't sent again until they change, even across a res
     kill()
     start([])
     expect post_sync(bo, [], [held]).body == same.body
-    _ = sync(cy, level, "L9")
+    _ = upload_run(cy, level, "L9")
     expect post_sync(bo, [], [held]).body == same.body
 
-    _ = sync(cy, level, "-2 R60")
+    _ = upload_run(cy, level, "-2 R60")
     passed = post_sync(bo, [], [held])
     expect passed.json_at("levels.0.layout") == "null" and passed.int_at("levels.0.best.rank") == 3
     expect passed.json_at("levels.0.ghost.rival") == `{"rank":2,"player":"cy","frames":21}`
@@ -263,7 +263,7 @@ test "only an entry that asked for the leader has that field" {
 test "a sync's leader is null until someone finishes" {
   with_server(() => {
     (level, bo) = (share(sign_up("ann"), short), sign_up("bo"))
-    _ = sync(bo, level, "L9")
+    _ = upload_run(bo, level, "L9")
     reply = watch(bo, level)
     expect reply.json_at("levels.0.leader") == "null" and reply.json_at("more") == "false"
   })

@@ -5,7 +5,7 @@ import ./state { Level }
 import ./sync_levels { Held }
 import ./scenes {
   draft, pages, places, post_sync, run_in, share_several, share_short, short, sign_up, statuses,
-  sync, with_server,
+  upload_run, with_server,
 }
 
 with scenarios
@@ -56,7 +56,7 @@ test "each run gets the status that it would have had alone, and sending it agai
     stored = stored_rows()
     expect statuses(post_sync(bo, evening)) == [200, 400, 404, 200, 200]
     expect stored_rows() == stored and run_count(bo, level) == 2
-    expect reply.json_at("runs.0.run") == sync(bo, level, "-5 R60").json_at("run")
+    expect reply.json_at("runs.0.run") == upload_run(bo, level, "-5 R60").json_at("run")
   })
 }
 
@@ -64,7 +64,7 @@ test "a run is refused in the words that an upload is, and for the same fault fi
   with_server(() => {
     (level, bo) = (share_short(sign_up("ann")), sign_up("bo"))
     for (id, presses) in [(level, "JR5"), (level, ""), ("nope", "R60"), ("nope", "R18001")] {
-      expect is_refused_like(post_sync(bo, [run_in(id, presses)]), 0, sync(bo, id, presses))
+      expect is_refused_like(post_sync(bo, [run_in(id, presses)]), 0, upload_run(bo, id, presses))
     }
 
     odd_ids = [run_in("", "R60"), run_in("x".repeat(40_000), "R60")]
@@ -145,7 +145,7 @@ test "a run past 10,000 is refused, and a repeat still isn't" {
     last = ["-5 R60", "-2 R60", "-5 R60"].map(presses => run_in(level, presses))
     reply = post_sync(bo, last, [Held { id: level }])
     expect statuses(reply) == [201, 409, 200] and reply.int_at("levels.0.best.frames") == 24
-    expect is_refused_like(reply, 1, sync(bo, level, "-2 R60"))
+    expect is_refused_like(reply, 1, upload_run(bo, level, "-2 R60"))
     expect statuses(post_sync(bo, [run_in("nope", "R1"), run_in(level, "")])) == [404, 400]
 
     // The same goes for the recording of a level that's sent again.

@@ -6,7 +6,7 @@
 // - "Twice" is `short`, and is there twice.
 // The curator `first` picked "Tied". Then the curator `second` was made, and Ed joined.
 import server/scenarios { send_sigterm, start, write_file }
-import ./scenes { own_path, places, sign_up, sync, with_server }
+import ./scenes { own_path, places, sign_up, upload_run, with_server }
 
 with scenarios
 
@@ -26,7 +26,7 @@ test "stored ties are listed by upload, whatever fails in the first start" {
     expect fay.get("/levels/{tied}/standing").text_at("ghost.rival.player") == "cy"
 
     // Fay presses what Bo did in his earlier run, so her path is the one that he should lead with.
-    _ = sync(fay, edited, "RJ1 R59")
+    _ = upload_run(fay, edited, "RJ1 R59")
     expect places(edited) == "1 bo 25, 1 cy 25, 1 fay 25"
     expect fay.get("/levels/{edited}/leader").json_at("leader.path")
       == own_path(fay, edited, "RJ1 R59")

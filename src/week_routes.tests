@@ -1,6 +1,6 @@
 import server/scenarios { anonymous, move_clock, Reply, start, TestClient }
 import ./scenes {
-  draft, level_ids, log_in, post_sync, share, short, sign_up, stroll, sync, wait_for_retries,
+  draft, level_ids, log_in, post_sync, share, short, sign_up, stroll, upload_run, wait_for_retries,
   with_server,
 }
 
@@ -101,7 +101,7 @@ test "a new curator replaces the old one, who stays a player and whose picks sta
         == [403, 403, 403, 200]
     }
 
-    expect sync(first, level, "R60").status() == 201
+    expect upload_run(first, level, "R60").status() == 201
   })
 }
 

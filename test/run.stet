@@ -14,7 +14,7 @@ data Leader is Json { place: Place, path: List<(Int, Int)> }
 data Lead is Json { leader: Leader }
 data Report is Json { best: Place, ghost: Ghost? }
 
-fn sync(api: web.Client, level: Str, recording: Str) -> Report {
+fn upload_run(api: web.Client, level: Str, recording: Str) -> Report {
   api.post_json<Report>("/levels/{level}/runs", json.object().put("recording", recording).finish())
 }
 
@@ -23,12 +23,12 @@ fn main() {
   var server = start()
   (ann, bo) = (join(url, "ann"), join(url, "bo"))
   level = ann.post_json<Level>("/levels", largest_level(59)).id
-  _ = sync(ann, level, crumble_floor + "LR1 -1 ".repeat(8_870) + "J20")
+  _ = upload_run(ann, level, crumble_floor + "LR1 -1 ".repeat(8_870) + "J20")
   for pairs in 8_874..8_878 {
-    _ = sync(bo, level, crumble_floor + "-1 LR1 ".repeat(pairs) + "J4")
+    _ = upload_run(bo, level, crumble_floor + "-1 LR1 ".repeat(pairs) + "J4")
   }
 
-  report = sync(bo, level, "LR1 -1 ".repeat(8_999) + "LR1 J1")
+  report = upload_run(bo, level, "LR1 -1 ".repeat(8_999) + "LR1 J1")
   if report.best != (Place { rank: 2, player: "bo", frames: 17_992 }) {
     panic("bo's place is wrong")
   }
