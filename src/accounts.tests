@@ -1,7 +1,8 @@
 import sim
 import tasks
 import server/scenarios
-import ./scenes { draft, listed, places, share, sign_up, stroll, upload_run, with_server }
+import ./samples { stroll }
+import ./scenes { draft, listed, places, share, sign_up, upload_run, with_server }
 
 // Few orders put a sign-up and an upload inside one read, so the seed is there to have more tried.
 test "a read that overlaps a newcomer's uploads has their name" (_seed: sim.Seed) with scenarios {

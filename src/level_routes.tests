@@ -1,9 +1,8 @@
 import tasks
 import server/scenarios { anonymous, kill, start }
 import ./layout { Platform }
-import ./scenes {
-  draft, level_ids, listed, pages, places, share, short, sign_up, stroll, upload_run, with_server,
-}
+import ./samples { short, stroll }
+import ./scenes { draft, level_ids, listed, pages, places, share, sign_up, upload_run, with_server }
 
 test "a level is saved once for each idempotency key, and survives a crash" with scenarios {
   with_server(() => {
@@ -89,7 +88,7 @@ test "a title can't be blank or have a control character" with scenarios {
     blanks = [`   `, `\u00a0\u3000`]
     controls = [`a\u0000b`, `a\nb`, `a\tb`, `a\u007f`, `a\u009b`, `\u001b[2Jhi`]
     for escaped in blanks[..] + controls {
-      body = draft(["S..G", "####"], "R60").replace("A level", escaped)
+      body = draft(short, "R60").replace("A level", escaped)
       for refused in [ann.post("/levels", body), ann.put(level, body)] {
         expect refused.status() == 400 and refused.text_at("field") == "title"
       }
@@ -201,11 +200,10 @@ test "the speed limit is for each axis and each platform by itself" with scenari
 test "an edit with a platform that's too fast changes nothing" with scenarios {
   with_server(() => {
     ann = sign_up("ann")
-    rows: [Str] = ["S..G", "####"]
-    level = ann.post("/levels", draft(rows, "R60")).text_at("id")
+    level = share(ann, short, "R60")
     before = scenarios.stored_rows()
 
-    body = draft(rows, "-1 R60", [Platform { ..ferry, to_column: 3, frames: 2 }], "A new title")
+    body = draft(short, "-1 R60", [Platform { ..ferry, to_column: 3, frames: 2 }], "A new title")
     expect is_refused_as_too_fast(ann.put("/levels/{level}", body), 0)
 
     fetched = ann.get("/levels/{level}")

@@ -3,9 +3,8 @@ import server/access_test { Customer }
 import server/request_search
 import server/scenarios { anonymous }
 import server/two_worlds
-import ./scenes {
-  draft, log_in, post_sync, run_in, share, sign_up, stroll, upload_run, with_server,
-}
+import ./samples { stroll }
+import ./scenes { draft, log_in, post_sync, run_in, share, sign_up, upload_run, with_server }
 import ./sync_levels { Held }
 
 const ferry_level = """

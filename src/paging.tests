@@ -1,5 +1,6 @@
 import server/scenarios
-import ./scenes { pages, share, sign_up, stroll, upload_run, with_server }
+import ./samples { stroll }
+import ./scenes { pages, share, sign_up, upload_run, with_server }
 
 with scenarios
 

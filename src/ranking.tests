@@ -4,6 +4,7 @@ import ./handheld
 import ./layout { Layout }
 import ./recording { Recording }
 import ./runs
+import ./samples { recording_of }
 import ./state { Level }
 
 // Ann is the author of both levels. There are few of everything, so that steps meet and times tie.
@@ -20,18 +21,18 @@ table Presses | text: Str {
   dash_back   | "L99"
 }
 
-type Shape = near | far | backward | gap
+type Shape = short | long_stroll | short_back | pit
 
 fn Shape.layout(self) -> Layout {
   match self {
-    :near => Layout { rows: ["S..G", "####"] }
-    :far => Layout { rows: ["S....G", "######"] }
-    :backward => Layout { rows: ["G..S", "####"] }
-    :gap => Layout { rows: ["......", "......", "S....G", "#...##"] }
+    :short => Layout { rows: ["S..G", "####"] }
+    :long_stroll => Layout { rows: ["S....G", "######"] }
+    :short_back => Layout { rows: ["G..S", "####"] }
+    :pit => Layout { rows: ["......", "......", "S....G", "#...##"] }
   }
 }
 
-fn Presses.recording(self) -> Recording { recording.parse(@text) else panic("not a recording") }
+fn Presses.recording(self) -> Recording { recording_of(@text) }
 
 // When a run is uploaded. Some share a moment, and some are out of order.
 type Second = Int where 1 <= it <= 4
@@ -43,7 +44,7 @@ type Step =
   | finish_retries(LevelName)
 
 type Model {
-  shapes: List<Shape> = [:near, :near],
+  shapes: List<Shape> = [:short, :short],
   kept: Map<(LevelName, Player, Presses), Moment> = Map(),
 }
 
@@ -136,7 +137,7 @@ test "once old runs have been tried again, everything matches a plain model" (st
     state.levels.insert(level.name, Level {
       author: "ann",
       title: "A level",
-      layout: Shape.near.layout(),
+      layout: Shape.short.layout(),
     })
   }
 

@@ -1,8 +1,9 @@
 import tasks
 import server/scenarios { anonymous, TestClient }
+import ./samples { short, stroll }
 import ./scenes {
-  busy_level, draft, own_path, pages, places, run_address, share, share_short, short, sign_up,
-  stroll, upload_run, wait_for_retries, with_server,
+  busy_level, draft, own_path, pages, places, run_address, share, share_short, sign_up, upload_run,
+  wait_for_retries, with_server,
 }
 
 with scenarios

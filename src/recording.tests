@@ -1,3 +1,5 @@
+import ./samples { recording_of }
+
 fn rewritten(text: Str) -> Text {
   if parse(text) is some(read) { "{read}" } else { "refused" }
 }
@@ -33,7 +35,7 @@ test "other buttons in any one frame make another id" (written: Recording, at: S
   changed = at % frames.size
   for letters in ["-", "L", "R", "J", "LR", "LJ", "RJ", "LRJ"] {
     frames[changed] = "{letters}1"
-    ids.add(parse(frames.join(" "))?.id() else panic("not a recording"))
+    ids.add(recording_of(frames.join(" ")).id())
   }
 
   expect ids.size == 8

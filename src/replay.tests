@@ -1,9 +1,9 @@
 import random
 import ./handheld
-import ./recording
+import ./samples { recording_of }
 
 fn play(rows: layout.Rows, presses: Str, platforms: layout.Platforms = []) -> Replay {
-  replay(Layout { rows, platforms }, recording.parse(presses) else panic("not a recording"))
+  replay(Layout { rows, platforms }, recording_of(presses))
 }
 
 // How far above their start the runner ever got.
@@ -156,7 +156,7 @@ fn random_layout(edit rng: random.Rng) -> Layout {
 fn random_recording(edit rng: random.Rng) -> Recording {
   buttons = ["-", "L", "R", "J", "LJ", "RJ", "LR", "LRJ"]
   holds = List.filled_by(20, _ => "{buttons[rng.below(8)]}{1 + rng.below(25)}")
-  recording.parse(holds.join(" ")) else panic("not a recording")
+  recording_of(holds.join(" "))
 }
 
 test "a handheld that follows PHYSICS.md gets the same path" (seed: u32) {

@@ -2,8 +2,8 @@
 // rule were weakened or removed.
 import time
 import ./layout { Layout, Platform }
-import ./recording
 import ./replay { Outcome }
+import ./samples { recording_of }
 import ./state { Record, Run, RunKey, Title }
 
 fn level_by(author: Str) -> Level {
@@ -72,9 +72,8 @@ test "a new level doesn't repeat one of its author's" {
 }
 
 fn run_of(frames: Int) -> Run {
-  presses = recording.parse("R99") else panic("not a recording")
   Run {
-    recording: presses,
+    recording: recording_of("R99"),
     uploaded_at: Moment.epoch(),
     revision: 1,
     outcome: Outcome { ending: :finished, frames },
@@ -97,7 +96,7 @@ test "only its player removes a run, or changes its buttons" {
     state.records.remove(("stroll", "cy"))
   }) == rule
 
-  other = Run { ..run_of(12), recording: recording.parse("R98") else panic("not a recording") }
+  other = Run { ..run_of(12), recording: recording_of("R98") }
   expect broken_rule(user_id, state => state.runs.put(("stroll", "cy", "run"), other)) == rule
 }
 
@@ -176,7 +175,7 @@ test "a player has at most 10,000 runs, with 1,000,000 holds in all" {
   (count, holds, fits) =
     each((10_000, 1, true), (10_001, 1, false), (100, 10_000, true), (101, 9_901, false))
   presses = "R99 " + List.filled_by(holds - 1, i => if i % 2 == 0 { "L1" } else { "R1" }).join(" ")
-  run = Run { ..run_of(12), recording: recording.parse(presses) else panic("not a recording") }
+  run = Run { ..run_of(12), recording: recording_of(presses) }
   broken =
     broken_rule("bo", state => for i in 0..count { state.runs.put(("stroll", "bo", "{i}"), run) })
   expect broken == if fits { "" } else { "You have no room for this run. Delete some old ones." }

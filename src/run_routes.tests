@@ -1,6 +1,7 @@
 import tasks
 import server/scenarios { anonymous, power_loss, start, stored_rows }
-import ./scenes { draft, listed, pages, places, share, sign_up, stroll, upload_run, with_server }
+import ./samples { long_stroll, recording_of, stroll }
+import ./scenes { draft, listed, pages, places, share, sign_up, upload_run, with_server }
 
 with scenarios
 
@@ -94,7 +95,7 @@ test "a run that's uploaded again after an edit gets its new time, even under th
     (ann, bo) = (sign_up("ann"), sign_up("bo").with_header("idempotency-key", "k"))
     level = share(ann, stroll)
     expect upload_run(bo, level, "R99").int_at("best.frames") == 25
-    _ = ann.put("/levels/{level}", draft(["S....G", "######"]))
+    _ = ann.put("/levels/{level}", draft(long_stroll))
 
     again = upload_run(bo, level, "R99")
     expect again.int_at("run.frames") == 31 and again.int_at("best.frames") == 31
@@ -148,7 +149,7 @@ test "`next` leads through each of a player's runs in a level once, and to nobod
 // A scene can't stop the retries at this point, so this calls `view` itself.
 test "a run that's waiting to be tried again doesn't show its old time" {
   run = Run {
-    recording: recording.parse("R99") else panic("not a recording"),
+    recording: recording_of("R99"),
     uploaded_at: Moment.epoch(),
     revision: 1,
     outcome: replay.Outcome { ending: :finished, frames: 25 },

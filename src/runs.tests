@@ -1,14 +1,10 @@
 import tasks
 import server/scenarios { anonymous, TestClient }
-import ./scenes {
-  draft, listed, places, share, sign_up, stroll, upload_run, wait_for_retries, with_server,
-}
+import ./samples { long_stroll, recording_of, stroll, stroll_back }
+import ./scenes { draft, listed, places, share, sign_up, upload_run, wait_for_retries, with_server }
 import ./state { Level }
 
 with scenarios
-
-const long_stroll: [Str] = ["S....G", "######"]
-const backward: [Str] = ["G...S", "#####"]
 
 fn revise(author: TestClient, level: Str, rows: [Str]) -> scenarios.Reply {
   author.put("/levels/{level}", draft(rows))
@@ -27,7 +23,7 @@ test "an edit tries every run again, even those that weren't records or didn't f
     wait_for_retries(level)
     expect places(level) == "1 ann 31, 2 bo 40"
 
-    _ = revise(ann, level, backward)
+    _ = revise(ann, level, stroll_back)
     wait_for_retries(level)
     expect places(level) == "1 cy 25"
     expect ann.get("/levels/{level}/runs").text_at("runs.0.ending") == "out_of_presses"
@@ -41,14 +37,14 @@ test "an edit unlists a level, unless one of its author's recordings still reach
     level = share(ann, stroll)
     _ = upload_run(ann, level, "R99")
     expect revise(ann, level, long_stroll).json_at("listed") == "true"
-    expect revise(ann, level, backward).json_at("listed") == "false"
+    expect revise(ann, level, stroll_back).json_at("listed") == "false"
     wait_for_retries(level)
     expect listed().is_empty()
 
     _ = revise(ann, level, stroll)
     wait_for_retries(level)
     expect listed() == [level]
-    expect ann.put("/levels/{level}", draft(backward, "L99")).json_at("listed") == "true"
+    expect ann.put("/levels/{level}", draft(stroll_back, "L99")).json_at("listed") == "true"
   })
 }
 
@@ -56,7 +52,7 @@ test "a recording that comes with an edit doesn't replace the author's other run
   with_server(() => {
     ann = sign_up("ann")
     level = ann.post("/levels", draft(stroll, "R99")).text_at("id")
-    expect ann.put("/levels/{level}", draft(backward, "-5 L99")).status() == 200
+    expect ann.put("/levels/{level}", draft(stroll_back, "-5 L99")).status() == 200
     expect ann.get("/levels/{level}/runs").int_at("runs.size") == 2
 
     _ = revise(ann, level, stroll)
@@ -72,8 +68,8 @@ test "a new title leaves the records alone, and only the author can edit" {
     _ = upload_run(bo, level, "R99")
     renamed = ann.put("/levels/{level}", draft(stroll).replace("A level", "Stroll"))
     expect renamed.text_at("title") == "Stroll" and renamed.int_at("revision") == 1
-    expect revise(bo, level, backward).status() == 403
-    expect revise(ann, "missing", backward).status() == 404
+    expect revise(bo, level, stroll_back).status() == 403
+    expect revise(ann, "missing", stroll_back).status() == 404
     expect places(level) == "1 bo 25"
   })
 }
@@ -138,7 +134,7 @@ fn waiting_after_each_batch(recordings: [Text]) -> List<Int> {
   })
 
   for text in recordings {
-    presses = recording.parse(text) else panic("not a recording")
+    presses = recording_of(text)
     _ = add_run(edit state, ("level", "bo", presses.id()), presses, now)
   }
 

@@ -3,7 +3,7 @@ import json
 import server/scenarios { Reply, TestClient, anonymous, as_user, becomes_true }
 import ./layout { Platform }
 import ./main
-import ./recording { parse }
+import ./samples { recording_of, short }
 import ./sync_levels { Held }
 import ./sync_runs { SentRun }
 
@@ -38,8 +38,6 @@ pub fn log_in(name: Str) -> TestClient {
   as_user(name)
     .with_login(anonymous().post("/login", "name={name}&password={name}+password", :form))
 }
-
-pub const stroll: [Str] = ["S...G", "#####"]
 
 // The body that creates a level.
 pub fn draft(
@@ -76,11 +74,8 @@ pub fn own_path(player: TestClient, level: Str, presses: Str) -> Text {
 }
 
 pub fn run_address(level: Str, presses: Str) -> Text {
-  "/levels/{level}/runs/{parse(presses)?.id() else panic("not a recording")}"
+  "/levels/{level}/runs/{recording_of(presses).id()}"
 }
-
-// A short level, which `R60` finishes in 19 frames.
-pub const short: [Str] = ["S..G", "####"]
 
 pub fn share_short(author: TestClient, recording: Str = "R60") -> Text {
   share(author, short, recording)

@@ -1,7 +1,8 @@
 import server/scenarios { anonymous, kill, move_clock, Reply, start, TestClient }
+import ./samples { short, stroll }
 import ./scenes {
-  busy_level, draft, level_ids, log_in, post_sync, run_in, share, share_several, share_short, short,
-  sign_up, statuses, stroll, upload_run, wait_for_retries, with_server,
+  busy_level, draft, level_ids, log_in, post_sync, run_in, share, share_several, share_short,
+  sign_up, statuses, upload_run, wait_for_retries, with_server,
 }
 
 with scenarios
@@ -96,7 +97,7 @@ test "after an edit, a sync has the new layout and ghost" {
     (ann, bo) = (sign_up("ann"), sign_up("bo"))
     level = share_short(ann)
     held = start_chasing(bo, level)
-    _ = ann.put("/levels/{level}", draft(["S...G", "#####"]))
+    _ = ann.put("/levels/{level}", draft(stroll))
     wait_for_retries(level)
 
     runs = [run_in(level, "-2 R60", 21, revision: 1), run_in(level, "-1 R60", 26, revision: 2)]

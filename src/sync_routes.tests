@@ -2,10 +2,10 @@
 import sim
 import tasks
 import server/scenarios { kill, Reply, start, TestClient }
-import ./recording
+import ./samples { short, short_back, stroll }
 import ./scenes {
-  back_up, draft, level_ids, log_in, post_sync, restore, run_in, share_several, share_short, short,
-  sign_up, stroll, wait_for_retries, with_server,
+  back_up, draft, level_ids, log_in, post_sync, restore, run_address, run_in, share_several,
+  share_short, sign_up, wait_for_retries, with_server,
 }
 import ./sync_levels { Held }
 
@@ -116,13 +116,13 @@ table Presses | text: Str {
   dash_back   | "L60"
 }
 
-type Shape = near | far | backward
+type Shape = short | stroll | short_back
 
 fn Shape.rows(self) -> [Str] {
   match self {
-    :near => short
-    :far => stroll
-    :backward => ["G..S", "####"]
+    :short => short
+    :stroll => stroll
+    :short_back => short_back
   }
 }
 
@@ -159,8 +159,7 @@ test "whenever there's no more, a handheld has just what fresh reads would show"
           _ = post_sync(players[Int(player)], [run_in(levels[Int(level)], presses.text)])
         }
         :delete(level, player, presses) => {
-          run = recording.parse(presses.text)?.id() else panic("not a recording")
-          _ = players[Int(player)].delete("/levels/{levels[Int(level)]}/runs/{run}")
+          _ = players[Int(player)].delete(run_address(levels[Int(level)], presses.text))
         }
         :revise(level, shape) => {
           _ = ann.put("/levels/{levels[Int(level)]}", draft(shape.rows()))
@@ -252,7 +251,7 @@ test "after a restore, a tag tells apart two layouts with the same revision" {
     tag = present_tag(bo, level)
 
     restore(backup)
-    _ = ann.put("/levels/{level}", draft(Shape.backward.rows()))
+    _ = ann.put("/levels/{level}", draft(short_back))
     reply = sync_held(bo, level, 25, 2, tag)
     expect reply.int_at("runs.0.status") == 201 and reply.json_at("runs.0.outdated") == "true"
     expect reply.json_at("runs.0.claim_matches") == "null"

@@ -1,10 +1,11 @@
 import tasks
 import server/scenarios { anonymous, power_loss, Reply, start, stored_rows, TestClient }
 import ./layout { Layout }
+import ./samples { recording_of, short, stroll }
 import ./state { Level }
 import ./sync_levels { Held }
 import ./scenes {
-  draft, pages, places, post_sync, run_in, share_several, share_short, short, sign_up, statuses,
+  draft, pages, places, post_sync, run_in, share_several, share_short, sign_up, statuses,
   upload_run, with_server,
 }
 
@@ -76,7 +77,7 @@ test "a run from another revision is saved with its present time, and its claim 
   with_server(() => {
     (ann, bo) = (sign_up("ann"), sign_up("bo"))
     level = share_short(ann)
-    _ = ann.put("/levels/{level}", draft(["S...G", "#####"]))
+    _ = ann.put("/levels/{level}", draft(stroll))
     reply = post_sync(bo, [
       run_in(level, "-2 R60", 21, revision: 1),
       run_in(level, "-1 R60", 26, revision: 2),
@@ -160,7 +161,7 @@ test "a run past 10,000 is refused, and a repeat still isn't" {
 
 fn presses_with(holds: Int) -> Recording {
   text = List.filled_by(holds, i => if i % 2 == 0 { "L1" } else { "R1" }).join(" ")
-  recording.parse(text) else panic("not a recording")
+  recording_of(text)
 }
 
 test "a run past 1,000,000 holds is refused, and a smaller one after it still fits" {

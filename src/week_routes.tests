@@ -1,7 +1,7 @@
 import server/scenarios { anonymous, move_clock, Reply, start, TestClient }
+import ./samples { blocked, short, stroll, stroll_back }
 import ./scenes {
-  draft, level_ids, log_in, post_sync, share, short, sign_up, stroll, upload_run, wait_for_retries,
-  with_server,
+  draft, level_ids, log_in, post_sync, share, sign_up, upload_run, wait_for_retries, with_server,
 }
 
 with scenarios
@@ -66,9 +66,9 @@ test "a pick is hidden while its author can't finish it" {
     ann = sign_up("ann")
     level = share_listed(ann)
     _ = choose(log_in("curator"), "2027-03-01", [level])
-    _ = ann.put("/levels/{level}", draft(["G...S", "#####"]))
+    _ = ann.put("/levels/{level}", draft(stroll_back))
     expect this_week().is_empty()
-    _ = ann.put("/levels/{level}", draft(["G...S", "#####"], "L99"))
+    _ = ann.put("/levels/{level}", draft(stroll_back, "L99"))
     expect this_week() == [level]
   })
 }
@@ -166,7 +166,7 @@ test "a hidden pick may stay in its week, in any position, but can't join anothe
       ["A", "B", "C"].map(title => share(ann, short, "R60", title)) else panic("there are three")
 
     _ = choose(curator, "2027-03-01", [a, b])
-    _ = ann.put("/levels/{a}", draft(["S#.G", "####"], title: "A"))
+    _ = ann.put("/levels/{a}", draft(blocked, title: "A"))
     hidden = anonymous().get("/weeks/current")
     changed = choose(curator, "2027-03-03", [c, a, b])
     expect changed.status() == 200
