@@ -64,11 +64,11 @@ test "a title has 1 to 80 characters, however many bytes they take" with scenari
     ann = sign_up("ann")
     level = "/levels/{share(ann, stroll)}"
     for title in ["a", "é".repeat(80)] {
-      expect ann.post("/levels", draft(stroll).replace("A level", title)).text_at("title") == title
+      expect ann.post("/levels", draft(stroll, title: title)).text_at("title") == title
     }
 
     for title in ["", "a".repeat(81)] {
-      body = draft(stroll).replace("A level", title)
+      body = draft(stroll, title: title)
       for refused in [ann.post("/levels", body), ann.put(level, body)] {
         expect refused.status() == 400 and refused.contains("1 to 80 characters")
       }
@@ -85,10 +85,10 @@ test "a title can't be blank or have a control character" with scenarios {
     level = "/levels/{share(ann, stroll)}"
     before = scenarios.stored_rows()
 
-    blanks = [`   `, `\u00a0\u3000`]
-    controls = [`a\u0000b`, `a\nb`, `a\tb`, `a\u007f`, `a\u009b`, `\u001b[2Jhi`]
-    for escaped in blanks[..] + controls {
-      body = draft(short, "R60").replace("A level", escaped)
+    blanks = ["   ", "\u{a0}\u{3000}"]
+    controls = ["a\u{0}b", "a\nb", "a\tb", "a\u{7f}", "a\u{9b}", "\u{1b}[2Jhi"]
+    for title in blanks[..] + controls {
+      body = draft(short, "R60", title: title)
       for refused in [ann.post("/levels", body), ann.put(level, body)] {
         expect refused.status() == 400 and refused.text_at("field") == "title"
       }

@@ -4,7 +4,9 @@ import server/request_search
 import server/scenarios { anonymous }
 import server/two_worlds
 import ./samples { stroll }
-import ./scenes { draft, log_in, post_sync, run_in, share, sign_up, upload_run, with_server }
+import ./scenes {
+  choose, draft, log_in, post_sync, run_in, share, sign_up, upload_run, with_server,
+}
 import ./sync_levels { Held }
 
 const ferry_level = """
@@ -32,7 +34,7 @@ fn set_up_player(name: Str) -> Customer {
   expect post_sync(player, [run_in(level, "R31", 25, 1)], held).int_at("runs.0.status") == 201
   expect spare.put("/levels/{level}", ferry_level.replace("60", "30")).status() == 200
   curator = log_in("curator")
-  expect curator.put("/weeks/2027-03-01", "\{\"levels\":[\"{level}\"]}").status() == 200
+  expect choose(curator, "2027-03-01", [level]).status() == 200
 
   Customer {
     people: [player],
@@ -112,7 +114,7 @@ test "nobody can tell which buttons an author sent with their level" with scenar
 
     // Bo hasn't finished, so he chases the slowest record.
     expect upload_run(bo, level, "R3").text_at("ghost.rival.player") == "ann"
-    expect curator.put("/weeks/2027-03-01", "\{\"levels\":[\"{level}\"]}").status() == 200
+    expect choose(curator, "2027-03-01", [level]).status() == 200
     expect post_sync(bo, []).text_at("levels.0.ghost.rival.player") == "ann"
   })
 }

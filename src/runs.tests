@@ -66,7 +66,7 @@ test "a new title leaves the records alone, and only the author can edit" {
     (ann, bo) = (sign_up("ann"), sign_up("bo"))
     level = share(ann, stroll)
     _ = upload_run(bo, level, "R99")
-    renamed = ann.put("/levels/{level}", draft(stroll).replace("A level", "Stroll"))
+    renamed = ann.put("/levels/{level}", draft(stroll, title: "Stroll"))
     expect renamed.text_at("title") == "Stroll" and renamed.int_at("revision") == 1
     expect revise(bo, level, stroll_back).status() == 403
     expect revise(ann, "missing", stroll_back).status() == 404

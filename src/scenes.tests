@@ -137,6 +137,13 @@ pub fn level_ids(reply: Reply) -> List<Text> {
 
 pub fn listed() -> List<Text> { level_ids(anonymous().get("/levels")) }
 
+// Picks these levels for that date's week.
+pub fn choose(client: TestClient, date: Str, levels: [Text]) -> Reply {
+  client.put("/weeks/{date}", json.object().put("levels", levels).finish())
+}
+
+pub fn this_week() -> List<Text> { level_ids(anonymous().get("/weeks/current")) }
+
 // Every page of a list, found by following `next`. `path` already has a query string.
 pub fn pages(client: TestClient, path: Str) -> List<Reply> {
   var found: List<Reply> = [client.get(path)]

@@ -1,8 +1,8 @@
 import server/scenarios { anonymous, kill, move_clock, Reply, start, TestClient }
 import ./samples { short, stroll }
 import ./scenes {
-  busy_level, draft, level_ids, log_in, post_sync, run_in, share, share_several, share_short,
-  sign_up, statuses, upload_run, wait_for_retries, with_server,
+  busy_level, choose, draft, level_ids, log_in, post_sync, run_address, run_in, share,
+  share_several, share_short, sign_up, statuses, upload_run, wait_for_retries, with_server,
 }
 
 with scenarios
@@ -114,8 +114,8 @@ test "this week's listed picks come after the levels that were sent" {
   with_server(() => {
     (ann, bo) = (sign_up("ann"), sign_up("bo"))
     [a, b, c] = share_several(ann, ["R60", "R60", "R60"]) else panic("there are three")
-    _ = log_in("curator").put("/weeks/2027-03-01", json.object().put("levels", [a, b, c]).finish())
-    _ = ann.delete("/levels/{b}/runs/{ann.get("/levels/{b}/runs").text_at("runs.0.id")}")
+    _ = choose(log_in("curator"), "2027-03-01", [a, b, c])
+    _ = ann.delete(run_address(b, "R60"))
 
     bos = post_sync(bo, [], [Held { id: c, revision: 1 }])
     expect ids_at(bos, "picks") == [a, c] and level_ids(bos) == [c, a]
@@ -194,7 +194,7 @@ test "a reply may have exactly 50,000 points, counting those of its picks" {
     over = post_sync(bo, [], by_id(full + [small]))
     expect path_sizes(over) == [18_001, 18_001, 13_998, 0] and over.json_at("more") == "true"
 
-    _ = log_in("curator").put("/weeks/2027-03-01", json.object().put("levels", [small]).finish())
+    _ = choose(log_in("curator"), "2027-03-01", [small])
     picked = post_sync(bo, [], by_id(full))
     expect picked.json_at("levels") == over.json_at("levels") and picked.json_at("more") == "true"
 
@@ -253,7 +253,7 @@ test "only an entry that asked for the leader has that field" {
     }
 
     picks = [level, share(ann, short, "R60", "Another")]
-    _ = log_in("curator").put("/weeks/2027-03-01", json.object().put("levels", picks).finish())
+    _ = choose(log_in("curator"), "2027-03-01", picks)
     picked = post_sync(bo, [], [watching("nope"), watching(level)])
     expect level_ids(picked) == picks and ids_at(picked, "missing") == ["nope"]
     expect picked.json_at("levels.0.leader.place") == ann_leads
@@ -274,7 +274,7 @@ test "a new leader is sent in full, even if they're the ghost too" {
   with_server(() => {
     (level, ann, bo) = busy_level()
     tag = watch(bo, level).text_at("levels.0.leader.tag")
-    _ = ann.delete("/levels/{level}/runs/{ann.get("/levels/{level}/runs").text_at("runs.0.id")}")
+    _ = ann.delete(run_address(level, "R60"))
     reply = watch(bo, level, tag)
     expect reply.json_at("levels.0.leader.place") == `{"rank":1,"player":"cy","frames":21}`
     expect reply.text_at("levels.0.leader.tag") != tag and path_sizes(reply, "leader") == [22]

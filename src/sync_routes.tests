@@ -4,7 +4,7 @@ import tasks
 import server/scenarios { kill, Reply, start, TestClient }
 import ./samples { short, short_back, stroll }
 import ./scenes {
-  back_up, draft, level_ids, log_in, post_sync, restore, run_address, run_in, share_several,
+  back_up, choose, draft, level_ids, log_in, post_sync, restore, run_address, run_in, share_several,
   share_short, sign_up, wait_for_retries, with_server,
 }
 import ./sync_levels { Held }
@@ -165,9 +165,7 @@ test "whenever there's no more, a handheld has just what fresh reads would show"
           _ = ann.put("/levels/{levels[Int(level)]}", draft(shape.rows()))
           wait_for_retries(levels[Int(level)])
         }
-        :pick(level) => {
-          _ = curator.put("/weeks/2027-03-01", "\{\"levels\":[\"{levels[Int(level)]}\"]}")
-        }
+        :pick(level) => { _ = choose(curator, "2027-03-01", [levels[Int(level)]]) }
         :want_leader(level, is_wanted) => {
           handheld.get_or_insert(levels[Int(level)], Kept {}).wants_leader = is_wanted
         }

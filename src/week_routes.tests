@@ -1,26 +1,17 @@
 import server/scenarios { anonymous, move_clock, Reply, start, TestClient }
 import ./samples { blocked, short, stroll, stroll_back }
 import ./scenes {
-  draft, level_ids, log_in, post_sync, share, sign_up, upload_run, wait_for_retries, with_server,
+  choose, draft, level_ids, log_in, post_sync, share, share_short, sign_up, this_week, upload_run,
+  wait_for_retries, with_server,
 }
 
 with scenarios
-
-fn choose(client: TestClient, date: Str, levels: [Text]) -> Reply {
-  client.put("/weeks/{date}", json.object().put("levels", levels).finish())
-}
-
-fn share_listed(author: TestClient, title: Str = "A level") -> Text {
-  share(author, stroll, "R99", title)
-}
-
-fn this_week() -> List<Text> { level_ids(anonymous().get("/weeks/current")) }
 
 // A scene starts on Monday 2027-03-01, just after 09:00 UTC.
 test "the curator's picks last from Monday to Sunday" {
   with_server(() => {
     (ann, curator) = (sign_up("ann"), log_in("curator"))
-    (first, second) = (share_listed(ann), share_listed(ann, "Another"))
+    (first, second) = (share_short(ann), share(ann, short, "R60", "Another"))
     expect this_week().is_empty()
     expect choose(curator, "2027-03-07", [second, first]).text_at("monday") == "2027-03-01"
     expect choose(curator, "2027-03-08", [first]).status() == 200
@@ -39,10 +30,10 @@ test "the curator's picks last from Monday to Sunday" {
 test "only a curator picks, and only listed levels, each once" {
   with_server(() => {
     (ann, curator) = (sign_up("ann"), log_in("curator"))
-    level = share_listed(ann)
+    level = share_short(ann)
     expect choose(anonymous(), "2027-03-01", [level]).status() == 401
     expect choose(ann, "2027-03-01", [level]).status() == 403
-    expect choose(curator, "2027-03-01", [level, share(ann, short)]).status() == 409
+    expect choose(curator, "2027-03-01", [level, share(ann, stroll)]).status() == 409
     expect choose(curator, "2027-03-01", ["missing"]).status() == 409
     expect choose(curator, "2027-03-01", [level, level]).status() == 400
     expect choose(curator, "2027-02-30", [level]).status() == 404
@@ -53,7 +44,7 @@ test "only a curator picks, and only listed levels, each once" {
 test "a week has at most 50 picks" {
   with_server(() => {
     (ann, curator) = (sign_up("ann"), log_in("curator"))
-    levels = List.filled_by(51, i => share_listed(ann, "Level {i}"))
+    levels = List.filled_by(51, i => share(ann, short, "R60", "Level {i}"))
     expect choose(curator, "2027-03-01", levels[..50]).status() == 200
     refused = choose(curator, "2027-03-01", levels)
     expect refused.status() == 400 and refused.contains("at most 50")
@@ -64,7 +55,7 @@ test "a week has at most 50 picks" {
 test "a pick is hidden while its author can't finish it" {
   with_server(() => {
     ann = sign_up("ann")
-    level = share_listed(ann)
+    level = share_short(ann)
     _ = choose(log_in("curator"), "2027-03-01", [level])
     _ = ann.put("/levels/{level}", draft(stroll_back))
     expect this_week().is_empty()
@@ -90,7 +81,7 @@ test "a new curator replaces the old one, who stays a player and whose picks sta
   with_server(() => {
     restart_with("first")
     (ann, first) = (sign_up("ann"), log_in("first").with_header("idempotency-key", "k"))
-    level = share_listed(ann)
+    level = share_short(ann)
     expect choose(first, "2027-03-01", [level]).status() == 200
 
     for name in ["second", "first", "ann", ""] {
