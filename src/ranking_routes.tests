@@ -34,24 +34,22 @@ test "each player is ranked by their best finished run, and ties share a rank" {
 test "`next` leads through every record once, fastest first, even where a page ends in a tie" {
   with_server(() => {
     level = share(sign_up("ann"), stroll)
+    uploads = [("al", 300), ("cy", 45), ("ed", 30), ("di", 30), ("bo", 30), ("fay", 28)]
+    for (name, frames) in uploads { _ = upload_run(sign_up(name), level, taking(frames)) }
+
     expected = [
       (1, "fay", 28),
-      (2, "bo", 30),
-      (2, "di", 30),
       (2, "ed", 30),
+      (2, "di", 30),
+      (2, "bo", 30),
       (5, "cy", 45),
       (6, "al", 300),
     ]
-    for (_, name, frames) in reverse expected {
-      _ = upload_run(sign_up(name), level, taking(frames))
-    }
 
     for limit in 1..=6 {
       shown = pages(anonymous(), "/levels/{level}/ranking?limit={limit}")
         .flat_map(page => json.decode<List<Place>>(page.json_at("places")))
-      expect shown.map(one => one.frames).is_sorted()
-      expect shown.sorted_by(one => (one.rank, one.player[..]))
-        == expected.map(((rank, player, frames)) => Place { rank, player, frames })
+      expect shown == expected.map(((rank, player, frames)) => Place { rank, player, frames })
     }
   })
 }
@@ -138,24 +136,20 @@ test "after an edit, the leader's path is in the new layout" {
   })
 }
 
-test "in a tie, the leader is whoever the ranking lists first, with their own path" {
+test "in a tie, the earlier run leads with its own path, whoever joined first" {
   with_server(() => {
-    // Dee joins before Ann or after her, so that each has a chance to be listed first.
     early = if each(true, false) { some(sign_up("dee")) } else { none }
     (level, ann, bo) = busy_level()
     dee = early else sign_up("dee")
-    paths = [(ann, "R60"), (dee, "RJ1 R59")].map(((player, presses)) => {
-      run = upload_run(player, level, presses).text_at("run.id")
-      player.get("/levels/{level}/runs/{run}").json_at("path")
-    })
+    _ = upload_run(dee, level, "RJ1 R59")
+    expect places(level) == "1 ann 19, 1 dee 19, 3 cy 21, 4 bo 24"
 
-    ranking = anonymous().get("/levels/{level}/ranking")
-    expect ranking.int_at("places.1.rank") == 1 and paths[0] != paths[1]
+    path = own_path(ann, level, "R60")
+    expect path != own_path(dee, level, "RJ1 R59")
     for player in [ann, bo, dee] {
       reply = player.get("/levels/{level}/leader")
-      expect reply.json_at("leader.place") == ranking.json_at("places.0")
-      expect reply.json_at("leader.path")
-        == if ranking.text_at("places.0.player") == "ann" { paths[0] } else { paths[1] }
+      expect reply.json_at("leader.place") == `{"rank":1,"player":"ann","frames":19}`
+      expect reply.json_at("leader.path") == path
     }
   })
 }

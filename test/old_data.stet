@@ -25,6 +25,8 @@ data Listing is Json { levels: List<Summary> }
 data Ghost is Json { path: List<(Int, Int)> }
 data Standing is Json { ghost: Ghost }
 data Lead is Json { leader: Ghost }
+data Run is Json { uploaded_at: Moment }
+data RunList is Json { runs: List<Run> }
 data Held is Json { id: Text }
 data Synced is Json { levels: List<Standing> }
 
@@ -33,12 +35,13 @@ fn ferry(title: Str, frames: Int) -> Draft {
   Draft { title, layout: Layout { rows: ["S...G....", "........."], platforms: [platform] } }
 }
 
-fn tied(frames: Int) -> List<Place> {
-  ["ann", "bo"].map(player => Place { rank: 1, player, frames })
+fn tied(players: [Str], frames: Int) -> List<Place> {
+  players.map(player => Place { rank: 1, player, frames })
 }
 
-fn places_by_name(api: web.Client, level: Str) -> List<Place> {
-  settled_places(api, level).sorted_by(place => place.player[..])
+// When this player's only run in the level was uploaded.
+fn upload_time(player: web.Client, level: Str) -> Moment {
+  player.get_json<RunList>("/levels/{level}/runs").runs[0].uploaded_at
 }
 
 fn revise(author: web.Client, level: Str, draft: Draft) -> u16 {
@@ -58,7 +61,7 @@ fn main() {
   [Summary { id: level, title }] =
     bo.get_json<Listing>("/levels").levels else panic("the level isn't listed")
   if title != stored.title { panic("the title has changed") }
-  if settled_places(bo, level) != tied(1)[..1] { panic("the ranking has changed") }
+  if settled_places(bo, level) != tied(["ann"], 1) { panic("the ranking has changed") }
   if bo.get_json<Standing>("/levels/{level}/standing").ghost.path != [(32, 32), (1_056, 32)] {
     panic("the ghost has changed")
   }
@@ -85,12 +88,19 @@ fn main() {
   if reply.status != 400 { panic("a repeat that breaks the rules wasn't refused") }
 
   if bo.get_json<Draft>("/levels/{level}") != stored { panic("the level has changed") }
-  if places_by_name(bo, level) != tied(1) { panic("bo doesn't tie in the stored level") }
+
+  // Ann's run was dated by another machine's clock, so the order comes from the two dates.
+  is_ann_first = upload_time(ann, level) <= upload_time(bo, level)
+  by_upload = if is_ann_first { ["ann", "bo"] } else { ["bo", "ann"] }
+  if settled_places(bo, level) != tied(by_upload, 1) { panic("bo doesn't tie in the stored level") }
 
   if revise(ann, level, ferry("Ferry", 8)) != 200 {
     panic("an edit that meets both rules was refused")
   }
 
-  if places_by_name(bo, level) != tied(4) { panic("the ranking is wrong after the edit") }
+  if settled_places(bo, level) != tied(by_upload, 4) {
+    panic("the ranking is wrong after the edit")
+  }
+
   _ = exec.stop(server, :term, 10s)
 }
