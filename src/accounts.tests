@@ -1,9 +1,10 @@
 import sim
 import tasks
-import server/scenarios { anonymous, move_clock, start, TestClient }
+import server/scenarios { anonymous, kill, move_clock, start, TestClient }
 import ./samples { stroll }
 import ./scenes {
-  choose, draft, listed, places, share, share_short, sign_up, this_week, upload_run, with_server,
+  choose, draft, listed, places, post_sync, share, share_short, sign_up, this_week, upload_run,
+  with_server,
 }
 
 with scenarios
@@ -28,6 +29,30 @@ test "a read that overlaps a newcomer's uploads has their name" (_seed: sim.Seed
     })
 
     expect places(level) == "1 bo 25" and listed().size == 1
+  })
+}
+
+test "logging out ends just that token, even across a restart" {
+  with_server(() => {
+    (first, second) = (sign_up("ann"), scenes.log_in("ann"))
+    expect first.post("/logout", "").status() == 204
+    kill()
+    start([])
+    expect post_sync(first, []).status() == 401 and post_sync(second, []).status() == 200
+  })
+}
+
+test "a token ends 30 days after its login, even if it's used daily" {
+  with_server(() => {
+    ann = sign_up("ann")
+    for _ in 0..29 {
+      move_clock(24h)
+      expect post_sync(ann, []).status() == 200
+    }
+
+    move_clock(48h)
+    expect post_sync(ann, []).status() == 401
+    expect post_sync(scenes.log_in("ann"), []).status() == 200
   })
 }
 

@@ -2,7 +2,9 @@ import tasks
 import server/scenarios { anonymous, kill, start }
 import ./layout { Platform }
 import ./samples { short, stroll }
-import ./scenes { draft, level_ids, listed, pages, places, share, sign_up, upload_run, with_server }
+import ./scenes {
+  draft, level_ids, listed, pages, places, present_tag, share, sign_up, upload_run, with_server,
+}
 
 test "a level is saved once for each idempotency key, and survives a crash" with scenarios {
   with_server(() => {
@@ -236,6 +238,23 @@ test "a level that's sent again is the same level, and takes its recording" with
 
     _ = ann.put("/levels/{level}", draft(stroll, title: "Hop"))
     expect share(ann, short, "R60", "Hop") != level
+  })
+}
+
+test "a new title makes another level, and a new platform another layout too" with scenarios {
+  with_server(() => {
+    ann = sign_up("ann")
+    level = share(ann, short, "R60", "Hop")
+    spelled_out =
+      `{"title":"Hop","layout":{"rows":["S..G","####"],"platforms":[]},"recording":"R60"}`
+    again = ann.post("/levels", spelled_out)
+    expect again.status() == 200 and again.text_at("id") == level
+
+    still = Platform { column: 0, row: 0, to_column: 0, to_row: 0, width: 1, frames: 1 }
+    with_platform = ann.post("/levels", draft(short, "R60", [still], "Hop"))
+    expect with_platform.status() == 201
+    expect present_tag(ann, with_platform.text_at("id")) != present_tag(ann, level)
+    expect present_tag(ann, share(ann, short, "R60", "Hop ")) == present_tag(ann, level)
   })
 }
 

@@ -29,6 +29,11 @@ test "the same presses have the same id, however they're written" {
   expect parse("R3 J1")?.id() != parse("R3 J2")?.id()
 }
 
+// Runs are stored under their ids, so a release that changed one would save a repeat twice.
+test "an id is the same in every release" {
+  expect recording_of("R60").id() == "453915d7262a3c653d9f1c74e6c31bf9"
+}
+
 // Two recordings with one id would be taken for one run, and the second would be lost.
 test "other buttons in any one frame make another id" (written: Recording, at: Size) {
   var frames = written.each_frame().map(buttons => "{buttons.letters()}1"), ids = Set<Text>()

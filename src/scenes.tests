@@ -108,6 +108,11 @@ pub fn post_sync(player: TestClient, runs: [SentRun], levels: [Held] = []) -> Re
   player.post("/sync", json.object().put("runs", runs).put("levels", levels).finish())
 }
 
+// The tag of the level's layout, as JSON.
+pub fn present_tag(player: TestClient, level: Str) -> Text {
+  post_sync(player, [], [Held { id: level }]).json_at("levels.0.layout_tag")
+}
+
 // The status of each run in a sync's reply.
 pub fn statuses(reply: Reply) -> List<Int> {
   List.filled_by(reply.int_at("runs.size"), i => reply.int_at("runs.{i}.status"))

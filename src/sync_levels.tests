@@ -241,6 +241,26 @@ test "a leader's path isn't sent again while the handheld has it, even across a 
   })
 }
 
+test "another player with the same path has the same tag, so it isn't sent again" {
+  with_server(() => {
+    (level, bo) = (share_short(sign_up("ann"), "-3 R60"), sign_up("bo"))
+    first = watch(bo, level)
+
+    // Handhelds keep this, so a release that changed it would send them every path again.
+    tag = "2952ce48ded91f7008d7922530f09a45"
+    expect first.text_at("levels.0.ghost.tag") == tag
+    expect first.text_at("levels.0.leader.tag") == tag
+
+    _ = upload_run(sign_up("cy"), level, "LR3 R60")
+    reply = post_sync(bo, [], [Held { ..watching(level, tag), tag }])
+    known = "\"path\":null,\"tag\":\"{tag}\"}"
+    expect reply.json_at("levels.0.ghost")
+      == `{"rival":{"rank":1,"player":"cy","frames":22},` + known
+    expect reply.json_at("levels.0.leader")
+      == `{"place":{"rank":1,"player":"ann","frames":22},` + known
+  })
+}
+
 test "only an entry that asked for the leader has that field" {
   with_server(() => {
     (level, ann, bo) = busy_level()

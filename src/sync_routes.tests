@@ -4,8 +4,8 @@ import tasks
 import server/scenarios { kill, Reply, start, TestClient }
 import ./samples { short, short_back, stroll }
 import ./scenes {
-  back_up, choose, draft, level_ids, log_in, post_sync, restore, run_address, run_in, share_several,
-  share_short, sign_up, wait_for_retries, with_server,
+  back_up, choose, draft, level_ids, log_in, post_sync, present_tag, restore, run_address, run_in,
+  share_several, share_short, sign_up, wait_for_retries, with_server,
 }
 import ./sync_levels { Held }
 
@@ -230,10 +230,6 @@ fn sync_held(player: TestClient, level: Str, claimed: Int, revision: Int, tag: S
   held = "\"revision\":{revision},\"layout_tag\":{tag}"
   run = "\"level\":\"{level}\",\"recording\":\"R60\",\"claimed_frames\":{claimed}"
   player.post("/sync", "\{\"runs\":[\{{run},{held}}],\"levels\":[\{\"id\":\"{level}\",{held}}]}")
-}
-
-fn present_tag(player: TestClient, level: Str) -> Text {
-  post_sync(player, [], [Held { id: level }]).json_at("levels.0.layout_tag")
 }
 
 fn has_no_layout(reply: Reply) -> Bool {

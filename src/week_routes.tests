@@ -1,5 +1,5 @@
 import server/scenarios { anonymous, move_clock, Reply }
-import ./samples { blocked, short, stroll, stroll_back }
+import ./samples { blocked, short, short_back, stroll, stroll_back }
 import ./scenes {
   choose, draft, level_ids, log_in, post_sync, share, share_short, sign_up, this_week,
   wait_for_retries, with_server,
@@ -102,5 +102,33 @@ test "a hidden pick may stay in its week, in any position, but can't join anothe
     _ = ann.put("/levels/{a}", draft(short, title: "A"))
     wait_for_retries(a)
     expect this_week() == [c, a, b]
+  })
+}
+
+test "a hidden pick that's dropped can't come back until it's listed" {
+  with_server(() => {
+    (ann, curator) = (sign_up("ann"), log_in("curator"))
+    level = share_short(ann)
+    expect choose(curator, "2027-03-01", [level]).status() == 200
+    _ = ann.put("/levels/{level}", draft(blocked))
+    expect choose(curator, "2027-03-01", []).status() == 200
+    expect is_refused_at(choose(curator, "2027-03-01", [level]), "levels[0]")
+
+    _ = ann.put("/levels/{level}", draft(short))
+    wait_for_retries(level)
+    expect anonymous().get("/weeks/2027-03-01").json_at("picked") == "[]"
+    expect choose(curator, "2027-03-01", [level]).status() == 200
+  })
+}
+
+test "an edited level stays picked, even in a past week" {
+  with_server(() => {
+    ann = sign_up("ann")
+    level = share_short(ann)
+    _ = choose(log_in("curator"), "2026-12-07", [level])
+    _ = ann.put("/levels/{level}", draft(short_back, "L60", title: "Back"))
+    past = anonymous().get("/weeks/2026-12-13")
+    expect level_ids(past) == [level]
+    expect past.text_at("levels.0.title") == "Back" and past.int_at("levels.0.revision") == 2
   })
 }
