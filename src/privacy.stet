@@ -3,7 +3,7 @@
 // main.tests that checks that no id is shown, and that tries the other routes.
 import error
 import server/members { Members }
-import ./ranking_routes { lead, Standing, standing }
+import ./ranking_routes { ranking_head, Standing, standing }
 import ./recording { Recording }
 import ./replay { replay }
 import ./state { RunKey, State }
@@ -53,11 +53,11 @@ pub fn a_leader_hides_buttons(
   claim result
 
   if not state.levels.has(id) { return proof_only(true) }
-  before = lead(state, players, id) catch _ { return proof_only(false) }
+  before = ranking_head(state, players, id) catch _ { return proof_only(false) }
 
   // This gives the run the other buttons if they make the same path, whoever the viewer is.
   _ = a_standing_hides_buttons(edit state, players, id, "", secret, other_buttons)
-  after = lead(state, players, id) catch _ { return proof_only(false) }
+  after = ranking_head(state, players, id) catch _ { return proof_only(false) }
   proof_only(identical(before, after))
 }
 

@@ -1,4 +1,5 @@
 // The routes for rankings, ghosts and leaders.
+import format
 import json { Json }
 import server/http { Anyone, Request, SignedIn }
 import server/members { Members }
@@ -8,7 +9,7 @@ import ./layout { Layout }
 import ./paging { Wanted }
 import ./ranking { board_of, leader_of, rank_of, records_on, rival_of }
 import ./replay { replay }
-import ./state { Record, RunKey, State }
+import ./state { Record, State }
 
 pub fn add_routes(edit router: http.Router<Text>) {
   router.read("GET /levels/:id/ranking", show_ranking)
@@ -68,17 +69,51 @@ fn show_ranking(_: Anyone, request: Request, id: Str, wanted: Wanted) -> Ranking
   read_with_players(request, (state, players) => ranking_page(state, players, id, wanted))
 }
 
-// Replays the run that earned a record.
-fn path_of(state: State, layout: Layout, key: RunKey) -> List<(Int, Int)> {
-  run = state.runs.get(key) else panic("a record has its run")
-  replay(layout, run.recording).pairs()
+// A record as a ghost or a leader. It has its run's path and not the buttons, which anyone could
+// upload as their own.
+pub data ShownRun<Role> { role: format.Flat<Role>, path: List<(Int, Int)> }
+
+pub ShownRun<Role: Json> is Json
+
+// The two roles differ only in what their JSON calls the place.
+pub data Rival is Json { rival: Place }
+pub data Leader is Json { place: Place }
+
+fn shown_run<Role: Owned>(
+  state: State,
+  players: Members,
+  id: Str,
+  layout: Layout,
+  found: (Text, Record)?,
+  in_role: fn(Place) -> Role,
+) -> ShownRun<Role>? {
+  (player, record) = try found
+  run = state.runs.get((id, player, record.run)) else panic("a record has its run")
+  role = in_role(place(state, players, id, player, record))
+  ShownRun { role: format.Flat { value: role }, path: replay(layout, run.recording).pairs() }
 }
 
-// A ghost has the rival's path and not their buttons, which anyone could upload as their own.
-pub data Ghost is Json { rival: Place, path: List<(Int, Int)> }
+// Whether these are the place of the record that was found, and the path of the run that earned it.
+// If none was found, nothing is shown.
+spec fn shows_record(
+  state: State,
+  players: Members,
+  id: Str,
+  found: (Text, Record)?,
+  shown_place: Place?,
+  shown_path: List<(Int, Int)>?,
+) -> Bool {
+  (player, record) = found else return shown_place is none and shown_path is none
+  shown_place is some(shown)
+    and is_place_of(state, players, id, player, shown)
+    and state.levels.row(id) is some(level)
+    and state.runs.row((id, player, record.run)) is some(run)
+    and shown_path is some(path)
+    and path == replay(level.layout, run.recording).pairs()
+}
 
 // A player's own place in a level, and the ghost for them to chase.
-pub data Standing { revision: Int, runs_to_retry: Int, best: Place?, ghost: Ghost? }
+pub data Standing { revision: Int, runs_to_retry: Int, best: Place?, ghost: ShownRun<Rival>? }
 pub Standing is Json { writes_null = true }
 
 pub fn standing(state: State, players: Members, id: Str, player: Str) -> Standing {
@@ -94,25 +129,14 @@ pub fn standing(state: State, players: Members, id: Str, player: Str) -> Standin
     }
   }
 
-  // The ghost is the rival's place, and the path of the run that earned it.
   claim if succeeds and rival_of(state, id, player) returns found {
-    match found {
-      some((rival, record)) => result.ghost is some(ghost)
-        and is_place_of(state, players, id, rival, ghost.rival)
-        and state.levels.row(id) is some(level)
-        and state.runs.row((id, rival, record.run)) is some(run)
-        and ghost.path == replay(level.layout, run.recording).pairs()
-      none => result.ghost is none
-    }
+    shows_record(state, players, id, found, result.ghost?.role.value.rival, result.ghost?.path)
   }
 
   level = state.level(id)
   best = state.record(id, player).map(record => place(state, players, id, player, record))
-  ghost = rival_of(state, id, player).map(((rival, record)) => {
-    path = path_of(state, level.layout, (id, rival, record.run))
-    Ghost { rival: place(state, players, id, rival, record), path }
-  })
-
+  chased = rival_of(state, id, player)
+  ghost = shown_run(state, players, id, level.layout, chased, rival => Rival { rival })
   Standing { revision: level.revision, runs_to_retry: state.runs_to_retry(id), best, ghost }
 }
 
@@ -122,41 +146,28 @@ fn show_standing(caller: SignedIn<Text>, request: Request, id: Str) -> Standing 
   read_with_players(request, (state, players) => standing(state, players, id, caller.id))
 }
 
-pub data Leader is Json { place: Place, path: List<(Int, Int)> }
-
 // The head of a level's ranking. Until `runs_to_retry` is 0, an old run may still overtake it.
-pub data Lead { revision: Int, runs_to_retry: Int, leader: Leader? }
-pub Lead is Json { writes_null = true }
+pub data RankingHead { revision: Int, runs_to_retry: Int, leader: ShownRun<Leader>? }
+pub RankingHead is Json { writes_null = true }
 
-pub fn lead(state: State, players: Members, id: Str) -> Lead {
+pub fn ranking_head(state: State, players: Members, id: Str) -> RankingHead {
   claim succeeds == state.levels.has(id)
   claim if succeeds {
     result.revision == state.revision(id) and result.runs_to_retry == state.runs_to_retry(id)
   }
 
-  // It has the leader's place, and the path of the run that earned it.
   claim if succeeds and leader_of(state, id) returns found {
-    match found {
-      some((player, record)) => result.leader is some(leader)
-        and is_place_of(state, players, id, player, leader.place)
-        and state.levels.row(id) is some(level)
-        and state.runs.row((id, player, record.run)) is some(run)
-        and leader.path == replay(level.layout, run.recording).pairs()
-      none => result.leader is none
-    }
+    shows_record(state, players, id, found, result.leader?.role.value.place, result.leader?.path)
   }
 
   level = state.level(id)
-  leader = leader_of(state, id).map(((player, record)) => {
-    path = path_of(state, level.layout, (id, player, record.run))
-    Leader { place: place(state, players, id, player, record), path }
-  })
-
-  Lead { revision: level.revision, runs_to_retry: state.runs_to_retry(id), leader }
+  first = leader_of(state, id)
+  leader = shown_run(state, players, id, level.layout, first, top => Leader { place: top })
+  RankingHead { revision: level.revision, runs_to_retry: state.runs_to_retry(id), leader }
 }
 
-fn show_leader(_: SignedIn<Text>, request: Request, id: Str) -> Lead {
-  claim if succeeds { lead(id: id) returned result }
+fn show_leader(_: SignedIn<Text>, request: Request, id: Str) -> RankingHead {
+  claim if succeeds { ranking_head(id: id) returned result }
 
-  read_with_players(request, (state, players) => lead(state, players, id))
+  read_with_players(request, (state, players) => ranking_head(state, players, id))
 }

@@ -7,7 +7,7 @@ import time { Date }
 import server/members { Members }
 import ./layout { Layout }
 import ./level_routes { is_up_to_date, Summary, summary }
-import ./ranking_routes { Ghost, lead, Leader, Place, standing }
+import ./ranking_routes { Leader, Place, ranking_head, Rival, ShownRun, standing }
 import ./state { Level, State }
 import ./week_routes { week }
 
@@ -29,39 +29,27 @@ pub type HeldLevels = List<Held>
 // a player can have two runs with the same frames and time of upload, but different paths.
 pub fn tag_of(path: [(Int, Int)]) -> Text { codec.hex(sha256.sha256(json.encode(path))[..16]) }
 
-// `path` is none if the handheld has it. If it's held back for a later sync, so is `tag`.
-pub data TaggedPath { path: List<(Int, Int)>?, tag: Text? }
-pub TaggedPath is Json { writes_null = true }
+// A ghost or a leader in a sync. `path` is none if the handheld has it. If it's held back for a
+// later sync, so is `tag`.
+pub data TaggedRun<Role> { role: format.Flat<Role>, path: List<(Int, Int)>?, tag: Text? }
+pub TaggedRun<Role: Json> is Json { writes_null = true }
 
 // `room` is how many more points of path the reply may carry.
-fn tagged(take path: List<(Int, Int)>, held_tag: Text?, room: Int) -> TaggedPath {
+fn tagged<Role>(take fresh: ShownRun<Role>?, held_tag: Text?, room: Int) -> TaggedRun<Role>? {
+  ShownRun { role, path } = try take fresh
   tag = tag_of(path)
-  if held_tag == tag { return TaggedPath { path: none, tag } }
-  if path.size > room { return TaggedPath { path: none, tag: none } }
-  TaggedPath { path, tag }
+  if held_tag == tag { return TaggedRun { role, path: none, tag } }
+  if path.size > room { return TaggedRun { role, path: none, tag: none } }
+  TaggedRun { role, path, tag }
 }
 
-fn points_in(sent: TaggedPath?) -> Int {
+fn points_in<Role>(sent: TaggedRun<Role>?) -> Int {
   claim result == if sent is some(given) and given.path is some(path) { path.size } else { 0 }
 
   sent?.path?.size else 0
 }
 
-fn is_held_back(sent: TaggedPath?) -> Bool { sent is some(given) and given.tag is none }
-
-pub data TaggedGhost is Json { rival: Place, track: format.Flat<TaggedPath> }
-
-fn tagged_ghost(take ghost: Ghost, held_tag: Text?, room: Int) -> TaggedGhost {
-  Ghost { rival, path } = take ghost
-  TaggedGhost { rival, track: format.Flat { value: tagged(path, held_tag, room) } }
-}
-
-pub data TaggedLeader is Json { place: Place, track: format.Flat<TaggedPath> }
-
-fn tagged_leader(take leader: Leader, held_tag: Text?, room: Int) -> TaggedLeader {
-  Leader { place, path } = take leader
-  TaggedLeader { place, track: format.Flat { value: tagged(path, held_tag, room) } }
-}
+fn is_held_back<Role>(sent: TaggedRun<Role>?) -> Bool { sent is some(given) and given.tag is none }
 
 // A level and the player's standing in it. `layout` and its tag are none if the handheld has it.
 // `leader` is left out unless it was asked for, and is null if the level has none.
@@ -71,24 +59,23 @@ pub data Entry {
   layout_tag: Text?,
   runs_to_retry: Int,
   best: Place?,
-  ghost: TaggedGhost?,
-  leader: TaggedLeader??,
+  ghost: TaggedRun<Rival>?,
+  leader: TaggedRun<Leader>??,
 }
 
 pub Entry is Json { writes_null = true }
 
-fn Entry.ghost_path(self) -> read TaggedPath? { @ghost?.track.value }
-fn Entry.leader_path(self) -> read TaggedPath? { (try @leader)?.track.value }
-
 fn Entry.points(self) -> Int {
   claim result
-    == (if @ghost is some(ghost) { points_in(ghost.track.value) } else { 0 })
-      + if @leader is some(some(leader)) { points_in(leader.track.value) } else { 0 }
+    == (@ghost?.path?.size else 0)
+      + if @leader is some(some(leader)) { leader.path?.size else 0 } else { 0 }
 
-  points_in(@ghost_path()) + points_in(@leader_path())
+  points_in(@ghost) + if @leader is some(leader) { points_in(leader) } else { 0 }
 }
 
-fn Entry.is_held_back(self) -> Bool { is_held_back(@ghost_path()) or is_held_back(@leader_path()) }
+fn Entry.is_held_back(self) -> Bool {
+  is_held_back(@ghost) or (@leader is some(leader) and is_held_back(leader))
+}
 
 // Whether an entry has what fresh reads would show. It may leave out only what the handheld says
 // that it has, or a path that's marked as held back.
@@ -100,12 +87,7 @@ spec fn is_fresh(state: State, players: Members, player: Str, held: Held, shown:
     and standing(state, players, held.id, player) returns fresh
     and shown.runs_to_retry == fresh.runs_to_retry
     and shown.best == fresh.best
-    and match (shown.ghost, fresh.ghost) {
-      (some(sent), some(ghost)) =>
-        sent.rival == ghost.rival and is_same_path(sent.track.value, ghost.path, held.tag)
-      (none, none) => true
-      else => false
-    }
+    and is_same_run(shown.ghost, fresh.ghost, held.tag)
     and has_fresh_leader(state, players, held, shown)
 }
 
@@ -125,16 +107,20 @@ spec fn has_fresh_layout(level: Level, held: Held, shown: Entry) -> Bool {
 // Whether an entry has the leader if it was asked for, and otherwise lacks the field.
 spec fn has_fresh_leader(state: State, players: Members, held: Held, shown: Entry) -> Bool {
   given = shown.leader else return not held.leader
-  held.leader and lead(state, players, held.id) returns fresh and match (given, fresh.leader) {
-    (some(sent), some(leader)) =>
-      sent.place == leader.place and is_same_path(sent.track.value, leader.path, held.leader_tag)
-    (none, none) => true
-    else => false
-  }
+  held.leader
+    and ranking_head(state, players, held.id) returns fresh
+    and is_same_run(given, fresh.leader, held.leader_tag)
 }
 
-spec fn is_same_path(sent: TaggedPath, path: List<(Int, Int)>, held_tag: Text?) -> Bool {
-  tag_of(path) returns _
+spec fn is_same_run<Role: Equal>(
+  given: TaggedRun<Role>?,
+  fresh: ShownRun<Role>?,
+  held_tag: Text?,
+) -> Bool {
+  ShownRun { role, path } = fresh else return given is none
+  given is some(sent)
+    and sent.role.value == role.value
+    and tag_of(path) returns _
     and if held_tag == tag_of(path) {
       sent.tag == held_tag and sent.path is none
     } else {
@@ -149,30 +135,22 @@ pub fn entry(state: State, players: Members, player: Str, held: Held, room: Int)
   claim if succeeds { result.points() <= max(room, 0) }
 
   // A path is held back only if there's no room for it, and an empty reply has room for any.
-  claim if succeeds and is_held_back(result.ghost_path()) {
+  claim if succeeds and is_held_back(result.ghost) {
     standing(state, players, held.id, player).ghost is some(ghost)
       and room < ghost.path.size <= 18_001
   }
 
-  claim if succeeds and is_held_back(result.leader_path()) {
-    lead(state, players, held.id).leader is some(leader)
-      and room - points_in(result.ghost_path()) < leader.path.size <= 18_001
+  claim if succeeds and result.leader is some(sent) and is_held_back(sent) {
+    ranking_head(state, players, held.id).leader is some(leader)
+      and room - points_in(result.ghost) < leader.path.size <= 18_001
   }
 
   level = state.level(held.id)
   fresh = standing(state, players, held.id, player)
-  ghost = fresh.ghost.map(found => tagged_ghost(found, held.tag, room))
 
   // The ghost has the first call on the room.
-  left = room - points_in(ghost?.track.value)
-  leader = if held.leader {
-    some(
-      lead(state, players, held.id).leader.map(found => tagged_leader(found, held.leader_tag, left))
-    )
-  } else {
-    none
-  }
-
+  ghost = tagged(fresh.ghost, held.tag, room)
+  leader = leader_if_wanted(state, players, held, room - points_in(ghost))
   is_held = match held.layout_tag {
     some(sent) => sent == level.layout.tag()
     none => held.revision == level.revision
@@ -187,6 +165,11 @@ pub fn entry(state: State, players: Members, player: Str, held: Held, room: Int)
     ghost,
     leader,
   }
+}
+
+fn leader_if_wanted(state: State, players: Members, held: Held, room: Int) -> TaggedRun<Leader>?? {
+  if not held.leader { return none }
+  some(tagged(ranking_head(state, players, held.id).leader, held.leader_tag, room))
 }
 
 pub data Changes is Json { picks: List<Text>, missing: List<Text>, levels: List<Entry>, more: Bool }
@@ -231,8 +214,8 @@ pub fn changes(state: State, players: Members, player: Str, sent: [Held], monday
   // Unless there's more, every ghost and leader has its tag, and so the handheld has its path.
   claim if succeeds {
     result.more == any shown in result.levels {
-      (shown.ghost is some(ghost) and ghost.track.value.tag is none)
-        or (shown.leader is some(some(leader)) and leader.track.value.tag is none)
+      (shown.ghost is some(ghost) and ghost.tag is none)
+        or (shown.leader is some(some(leader)) and leader.tag is none)
     }
   }
 
