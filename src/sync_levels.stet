@@ -6,6 +6,7 @@ import sha256
 import time { Date }
 import server/members { Members }
 import ./layout { Layout }
+import ./layout_match { compare_layout }
 import ./level_routes { is_up_to_date, Summary, summary }
 import ./ranking_routes { Leader, Place, ranking_head, Rival, ShownRun, standing }
 import ./state { Level, State }
@@ -146,24 +147,28 @@ pub fn entry(state: State, players: Members, player: Str, held: Held, room: Int)
   }
 
   level = state.level(held.id)
+  (layout, layout_tag) = layout_if_lacking(level, held)
   fresh = standing(state, players, held.id, player)
 
   // The ghost has the first call on the room.
   ghost = tagged(fresh.ghost, held.tag, room)
   leader = leader_if_wanted(state, players, held, room - points_in(ghost))
-  is_held = match held.layout_tag {
-    some(sent) => sent == level.layout.tag()
-    none => held.revision == level.revision
-  }
 
   Entry {
     level: format.Flat { value: summary(players, held.id, level) },
-    layout: if is_held { none } else { level.layout },
-    layout_tag: if is_held { none } else { level.layout.tag() },
+    layout,
+    layout_tag,
     runs_to_retry: fresh.runs_to_retry,
     best: fresh.best,
     ghost,
     leader,
+  }
+}
+
+fn layout_if_lacking(level: Level, held: Held) -> (Layout?, Text?) {
+  match compare_layout(level, held.layout_tag, held.revision) {
+    :same => (none, none)
+    :different | :unstated => (level.layout, level.layout.tag())
   }
 }
 

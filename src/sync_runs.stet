@@ -2,6 +2,7 @@
 import error
 import json { Json }
 import ./honesty { is_honest }
+import ./layout_match { compare_layout }
 import ./recording { max_frames, Recording }
 import ./replay { replay }
 import ./rules { has_room }
@@ -183,11 +184,7 @@ fn take_run(edit state: State, player: Str, played: Played, now: Moment) -> RunR
 
   is_new = runs.add_run(edit state, key, presses, now)
   run = state.runs.get(key) else panic("the run has been added")
-
-  outdated = match played.layout_tag {
-    some(sent) => state.levels.read(played.level, level => level.layout.tag()) != sent
-    none => played.revision is some(played_in) and played_in != revision
-  }
+  outdated = is_outdated(state, played)
 
   // A claim about another layout says nothing of the handheld's physics.
   claimed = if outdated { none } else { played.claimed_frames }
@@ -197,4 +194,11 @@ fn take_run(edit state: State, player: Str, played: Played, now: Moment) -> RunR
     claim_matches: some(claimed.map(frames => run.outcome.time() == frames)),
     outdated,
   }
+}
+
+fn is_outdated(state: State, played: Played) -> Bool {
+  state.levels.read(
+    played.level,
+    level => compare_layout(level, played.layout_tag, played.revision),
+  ) == :different
 }
