@@ -1,7 +1,6 @@
 // What a level is made of: a grid of tiles, drawn as rows of text, and some moving platforms.
-import codec
 import json { Json }
-import sha256
+import ./hashing { short_hash }
 
 pub const max_columns = 256
 pub const max_rows = 64
@@ -75,7 +74,7 @@ pub data Layout is Json { rows: Rows, platforms: Platforms = [] }
 
 // Names a layout by its rows and platforms alone. A revision can't, since a restore from a backup
 // lets its number be used again.
-pub fn Layout.tag(self) -> Text { codec.hex(sha256.sha256(json.encode(self))[..16]) }
+pub fn Layout.tag(self) -> Text { short_hash(json.encode(self)) }
 
 pub fn Layout.keeps_speed_limit(self) -> Bool {
   not @platforms.any(platform => platform.is_too_fast())

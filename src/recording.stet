@@ -1,8 +1,7 @@
 // The buttons that a player held in each frame of a run.
 //
 // As text, "R40 RJ12 -5" is right for 40 frames, right and jump for 12, and then nothing for 5.
-import codec
-import sha256
+import ./hashing { short_hash }
 
 pub const max_frames = 18_000  // five minutes, at 60 frames a second
 
@@ -27,7 +26,7 @@ pub fn Recording.each_frame(self) -> List<Buttons> {
 }
 
 // The same presses always get the same id, which is how a run that's sent twice is recognized.
-pub fn Recording.id(self) -> Text { codec.hex(sha256.sha256("{self}")[..16]) }
+pub fn Recording.id(self) -> Text { short_hash("{self}") }
 
 pub Recording is Equal
 

@@ -1,10 +1,9 @@
 // What a sync tells a handheld about its levels, leaving out what it already holds.
-import codec
 import format
 import json { Json }
-import sha256
 import time { Date }
 import server/members { Members }
+import ./hashing { short_hash }
 import ./layout { Layout }
 import ./layout_match { compare_layout }
 import ./level_routes { is_up_to_date, Summary, summary }
@@ -28,7 +27,7 @@ pub type HeldLevels = List<Held>
 
 // A tag is made from the path alone. A run's id would let anyone test a guess at its buttons, and
 // a player can have two runs with the same frames and time of upload, but different paths.
-pub fn tag_of(path: [(Int, Int)]) -> Text { codec.hex(sha256.sha256(json.encode(path))[..16]) }
+pub fn tag_of(path: [(Int, Int)]) -> Text { short_hash(json.encode(path)) }
 
 // A ghost or a leader in a sync. `path` is none if the handheld has it. If it's held back for a
 // later sync, so is `tag`.
