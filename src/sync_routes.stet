@@ -7,7 +7,7 @@ import server/verbs { Verbs }
 import ./accounts { read_with_players }
 import ./state { database }
 import ./sync_levels { Changes, changes, HeldLevels }
-import ./sync_runs { read_recordings, RunResult, SentRuns, take_batch }
+import ./sync_runs { read_recordings, RunResult, SentRuns, take_batch, with_recordings }
 
 pub fn add_routes(edit router: http.Router<Text>) {
   // 200 of the longest recordings take 18 MB, and have to be read to be told from malformed ones.
@@ -18,7 +18,8 @@ data Sync is Json { runs: SentRuns = [], levels: HeldLevels = [] }
 data Synced is Json { runs: List<RunResult>, changes: format.Flat<Changes> }
 
 fn sync(caller: SignedIn<Text>, request: Request, sent: Sync) -> Synced {
-  played = request.compute(() => read_recordings(sent.runs))
+  recordings = request.compute(() => read_recordings(sent.runs))
+  played = with_recordings(sent.runs, recordings)
   var runs = List<RunResult>()
 
   {

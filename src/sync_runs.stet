@@ -21,54 +21,51 @@ pub data SentRun is Json {
 
 pub type SentRuns = List<SentRun> where it.size <= 200, "must be at most 200"
 
-// A run whose recording has been read. It's none if it was malformed.
-pub data Played {
-  level: Text,
-  recording: Recording?,
-  claimed_frames: Int?,
-  revision: Int?,
-  layout_tag: Text?,
-}
+const max_frames_in_sync = 180_000
 
-fn Played.frames(self) -> Int { @recording?.frames() else 0 }
+// A run along with its recording, which is none if it's malformed. It borrows what was sent, whose
+// texts may come to 20 MB.
+pub data Played { sent: read SentRun, recording: read Recording? }
+
+fn frames_in(presses: Recording?) -> Int { presses?.frames() else 0 }
 
 // Whether this is where the run belongs.
 spec fn Played.has_key(self, player: Str, key: RunKey) -> Bool {
   @recording is some(presses)
     and presses.id() returns _
-    and key.0 == @level
+    and key.0 == @sent.level
     and key.1 == player
     and key.2 == presses.id()
 }
 
-// Fails with 400 if the well-formed recordings have too many frames between them.
-pub fn read_recordings(sent: SentRuns) -> List<Played> {
+// Returns each run's recording, or none for one that's malformed. Fails with 400 if the others have
+// too many frames between them.
+pub fn read_recordings(sent: SentRuns) -> List<Recording?> {
   claim if succeeds {
-    result.size == sent.size and result.sum(played => played.frames()) <= 180_000
+    result.size == sent.size and result.sum(frames_in) <= 180_000
   }
 
-  var all = List<Played>(), frames = 0
-  for SentRun { level, recording: text, claimed_frames, revision, layout_tag } in sent {
-    played = Played {
-      level,
-      recording: recording.parse(text),
-      claimed_frames,
-      revision,
-      layout_tag,
-    }
-
-    frames += played.frames()
-    if frames > 180_000 {
+  var all = List<Recording?>(), frames = 0
+  for run in sent {
+    presses = recording.parse(run.recording)
+    frames += frames_in(presses)
+    if frames > max_frames_in_sync {
       fail error.with_logged_field(
-        error.bad_request("may have at most 180000 frames in all"),
+        error.bad_request("may have at most {max_frames_in_sync} frames in all"),
         "runs",
       )
     }
 
-    all.push(played)
+    all.push(presses)
   }
 
   all
+}
+
+pub fn with_recordings(sent: [SentRun], recordings: [Recording?]) -> List<Played> {
+  require sent.size == recordings.size
+
+  List.filled_by(sent.size, i => Played { sent: sent[i], recording: recordings[i] })
 }
 
 // A run that's accepted has the first four fields, and one that's refused has `status` and the last
@@ -106,7 +103,7 @@ pub fn take_batch(
   // Each batch takes at least one run, so a sync comes to an end.
   claim if succeeds { min(waiting.size, 1) <= result.size <= waiting.size }
   claim if succeeds {
-    waiting[..result.size].sum(played => played.frames()) <= 18_000
+    waiting[..result.size].sum(played => frames_in(played.recording)) <= 18_000
   }
 
   // No run is lost, each that's accepted is saved, and no other is.
@@ -131,7 +128,7 @@ pub fn take_batch(
 
   var results = List<RunResult>(), frames = 0
   for played in waiting {
-    frames += played.frames()
+    frames += frames_in(played.recording)
     if frames > max_frames { break }
     results.push(take_run(edit state, player, played, now))
   }
@@ -146,9 +143,9 @@ fn take_run(edit state: State, player: Str, played: Played, now: Moment) -> RunR
   claim succeeds
     and result.status == match played.recording {
       none => 400
-      some(_) if not (old state).levels.has(played.level) => 404
-      some(sent) if (old state).runs.has((played.level, player, sent.id())) => 200
-      some(sent) => if has_room(old state, player, 1, sent.holds.size) { 201 } else { 409 }
+      some(_) if not (old state).levels.has(played.sent.level) => 404
+      some(presses) if (old state).runs.has((played.sent.level, player, presses.id())) => 200
+      some(presses) => if has_room(old state, player, 1, presses.holds.size) { 201 } else { 409 }
     }
 
   claim if succeeds and result.status >= 400 { identical(state, old state) }
@@ -166,16 +163,16 @@ fn take_run(edit state: State, player: Str, played: Played, now: Moment) -> RunR
   // What's reported is a replay in the level as it is now, whichever revision it was played in.
   claim if succeeds and result.status < 400 and is_honest(old state) {
     result.run is some(shown)
-      and state.levels.row(played.level) is some(level)
-      and state.runs.row((played.level, player, shown.id)) is some(run)
-      and played.has_key(player, (played.level, player, shown.id))
+      and state.levels.row(played.sent.level) is some(level)
+      and state.runs.row((played.sent.level, player, shown.id)) is some(run)
+      and played.has_key(player, (played.sent.level, player, shown.id))
       and shown.ending == replay(level.layout, run.recording).ending
       and shown.frames == replay(level.layout, run.recording).path.size - 1
   }
 
   presses = played.recording else return malformed
-  revision = state.revision(played.level) else return unknown_level
-  key: RunKey = (played.level, player, presses.id())
+  revision = state.revision(played.sent.level) else return unknown_level
+  key: RunKey = (played.sent.level, player, presses.id())
 
   // Left to the rules, a run that's over the quota would undo the others in its change.
   if not state.runs.has(key) and not has_room(state, player, runs: 1, holds: presses.holds.size) {
@@ -184,10 +181,10 @@ fn take_run(edit state: State, player: Str, played: Played, now: Moment) -> RunR
 
   is_new = runs.add_run(edit state, key, presses, now)
   run = state.runs.get(key) else panic("the run has been added")
-  outdated = is_outdated(state, played)
+  outdated = is_outdated(state, played.sent)
 
   // A claim about another layout says nothing of the handheld's physics.
-  claimed = if outdated { none } else { played.claimed_frames }
+  claimed = if outdated { none } else { played.sent.claimed_frames }
   RunResult {
     status: if is_new { 201 } else { 200 },
     run: view(key.2, run, revision),
@@ -196,9 +193,7 @@ fn take_run(edit state: State, player: Str, played: Played, now: Moment) -> RunR
   }
 }
 
-fn is_outdated(state: State, played: Played) -> Bool {
-  state.levels.read(
-    played.level,
-    level => compare_layout(level, played.layout_tag, played.revision),
-  ) == :different
+fn is_outdated(state: State, sent: SentRun) -> Bool {
+  state.levels.read(sent.level, level => compare_layout(level, sent.layout_tag, sent.revision))
+    == :different
 }

@@ -105,7 +105,8 @@ test "a sync has at most 200 runs, and only its well-formed recordings count tow
     many = List.filled_by(201, i => run_in(level, "L{i + 1}"))
     longest = List.filled(10, run_in(level, "R18000"))
     expect post_sync(bo, many).status() == 400
-    expect post_sync(bo, longest + [run_in(level, "R1")]).status() == 400
+    refused = post_sync(bo, longest + [run_in(level, "R1")])
+    expect refused.status() == 400 and refused.contains("may have at most 180000 frames in all")
     expect post_sync(bo, [run_in("nope", "R1")] + longest).status() == 400
     expect run_count(bo, level) == 0
 
@@ -186,14 +187,9 @@ test "a run past 1,000,000 holds is refused, and a smaller one after it still fi
     ("bo", 2, 200),
     ("cy", 6, 201),
   ] {
-    played = Played {
-      level: "0",
-      recording: presses_with(holds),
-      claimed_frames: none,
-      revision: none,
-      layout_tag: none,
-    }
-
+    presses = presses_with(holds)
+    sent = run_in("0", "{presses}")
+    played = Played { sent, recording: presses }
     expect take_run(edit state, player, played, Moment.epoch()).status == status
   }
 
@@ -208,7 +204,9 @@ test "a batch has as many runs as fit in 18,000 frames" {
     (List.filled(200, "R90"), 200),
   )
 
-  waiting = read_recordings(recordings.map(presses => run_in("nope", presses)))
+  sent = recordings.map(presses => run_in("nope", presses))
+  parsed = read_recordings(sent)
+  waiting = with_recordings(sent, parsed)
   var state = State {}
   expect take_batch(edit state, "bo", waiting, Moment.epoch()).size == size
 }
