@@ -6,9 +6,21 @@ import ./state { curator_role, Level, ReadableTitle, State }
 
 pub fn guard(before: State, after: State, edit tx: Tx) {
   // A new table won't compile until it's listed here.
-  State { levels, runs, records, weeks } = after
+  State { levels: _, runs: _, records: _, weeks: _ } = after
 
-  by_author = levels.all_changes(before.levels, (_, was, now) => {
+  guard_level_edits(before, after, edit tx)
+  guard_level_upkeep(before, after, edit tx)
+  guard_runs(before, after, edit tx)
+  guard_records(before, after, edit tx)
+  guard_weeks(before, after, edit tx)
+
+  // The first broken rule decides the reply, so these come last, where a 409 can't hide a bug.
+  guard_level_and_run_quotas(after, edit tx)
+}
+
+// The rules on who writes a level, and on the title and layout that they give it.
+fn guard_level_edits(before: State, after: State, edit tx: Tx) {
+  by_author = after.levels.all_changes(before.levels, (_, was, now) => {
     level = now else return false
     earlier = was else return level.author == tx.user_id
     level.author == earlier.author and (level.author == tx.user_id or is_unedited(earlier, level))
@@ -17,7 +29,7 @@ pub fn guard(before: State, after: State, edit tx: Tx) {
   kept_by_author = tx.keeps_rule("only its author writes a level", by_author)
   proved require kept_by_author
 
-  within_speed_limit = levels.all_changes(before.levels, (_, was, now) => {
+  within_speed_limit = after.levels.all_changes(before.levels, (_, was, now) => {
     level = now else return true
     (was is some(earlier) and is_unedited(earlier, level)) or level.layout.keeps_speed_limit()
   })
@@ -26,7 +38,7 @@ pub fn guard(before: State, after: State, edit tx: Tx) {
     tx.keeps_rule("a new or edited level keeps the speed limit", within_speed_limit)
   proved require kept_speed_limit
 
-  is_readable = levels.all_changes(before.levels, (_, was, now) => {
+  is_readable = after.levels.all_changes(before.levels, (_, was, now) => {
     level = now else return true
     (was is some(earlier) and is_unedited(earlier, level))
       or ReadableTitle.of(level.title) is not none
@@ -36,40 +48,26 @@ pub fn guard(before: State, after: State, edit tx: Tx) {
   proved require kept_is_readable
 
   // An edit may still make a double, and an earlier build may have stored some.
-  is_original = levels.all_changes(before.levels, (_, was, now) => {
+  is_original = after.levels.all_changes(before.levels, (_, was, now) => {
     (none, some(level)) = (was, now) else return true
     before.find_level(level.author, level.title, level.layout) is none
   })
 
   kept_is_original = tx.keeps_rule("a new level doesn't repeat one of its author's", is_original)
   proved require kept_is_original
+}
 
-  by_player = runs.all_changes(before.runs, ((_, player, _), was, now) => {
-    player == tx.user_id or was?.recording == now?.recording
-  })
+fn is_unedited(earlier: Level, level: Level) -> Bool {
+  level.title == earlier.title and level.layout == earlier.layout
+}
 
-  kept_by_player = tx.keeps_rule("only its player writes a run", by_player)
-  proved require kept_by_player
-
-  is_replayed = runs.all_changes(before.runs, ((id, _, _), _, now) => {
-    run = now else return true
-    level = levels.get(id) else return false
-    run.revision == level.revision and run.outcome == replay(level.layout, run.recording).outcome()
-  })
-
-  tx.guard_rule("a run's outcome is its replay's", is_replayed)
-
-  is_earned = records.all_changes(
-    before.records,
-    ((id, player), _, _) => has_earned(after, id, player),
-  ) and runs.all_changes(before.runs, ((id, player, _), _, _) => has_earned(after, id, player))
-  tx.guard_rule("a record is the time of its player's finished run", is_earned)
-
-  is_cleared = levels.all_changes(before.levels, (id, _, _) => is_listed_rightly(after, id))
-    and records.all_changes(before.records, ((id, _), _, _) => is_listed_rightly(after, id))
+// The rules on what the service works out for a level: its listing, revision and retries.
+fn guard_level_upkeep(before: State, after: State, edit tx: Tx) {
+  is_cleared = after.levels.all_changes(before.levels, (id, _, _) => is_listed_rightly(after, id))
+    and after.records.all_changes(before.records, ((id, _), _, _) => is_listed_rightly(after, id))
   tx.guard_rule("a level is listed just when its author has finished it", is_cleared)
 
-  is_revised = levels.all_changes(before.levels, (_, was, now) => {
+  is_revised = after.levels.all_changes(before.levels, (_, was, now) => {
     (some(earlier), some(level)) = (was, now) else return true
     level.revision == earlier.revision + if level.layout == earlier.layout { 0 } else { 1 }
   })
@@ -77,29 +75,68 @@ pub fn guard(before: State, after: State, edit tx: Tx) {
   kept_is_revised = tx.keeps_rule("a new layout is a new revision", is_revised)
   proved require kept_is_revised
 
-  is_scheduled = levels.all_changes(before.levels, (id, _, now) => {
+  is_scheduled = after.levels.all_changes(before.levels, (id, _, now) => {
     now?.retry_at is not none or after.runs_to_retry(id) == 0
   })
 
   tx.guard_rule("every old run is tried again", is_scheduled)
+}
 
-  by_curator = weeks.all_changes(before.weeks, (_, _, _) => tx.role >= curator_role)
+fn is_listed_rightly(state: State, id: Str) -> Bool {
+  level = state.levels.get(id) else return false
+  level.is_listed == (state.record(id, level.author) is not none)
+}
+
+fn guard_runs(before: State, after: State, edit tx: Tx) {
+  by_player = after.runs.all_changes(before.runs, ((_, player, _), was, now) => {
+    player == tx.user_id or was?.recording == now?.recording
+  })
+
+  kept_by_player = tx.keeps_rule("only its player writes a run", by_player)
+  proved require kept_by_player
+
+  is_replayed = after.runs.all_changes(before.runs, ((id, _, _), _, now) => {
+    run = now else return true
+    level = after.levels.get(id) else return false
+    run.revision == level.revision and run.outcome == replay(level.layout, run.recording).outcome()
+  })
+
+  tx.guard_rule("a run's outcome is its replay's", is_replayed)
+}
+
+fn guard_records(before: State, after: State, edit tx: Tx) {
+  is_earned = after.records.all_changes(
+    before.records,
+    (key, _, _) => has_earned(after, key.0, key.1),
+  ) and after.runs.all_changes(before.runs, (key, _, _) => has_earned(after, key.0, key.1))
+  tx.guard_rule("a record is the time of its player's finished run", is_earned)
+}
+
+// Whether this player's record, if they have one, has the time and date of the run that it names.
+fn has_earned(state: State, id: Str, player: Str) -> Bool {
+  record = state.record(id, player) else return true
+  run = state.runs.get((id, player, record.run)) else return false
+  run.revision == record.revision
+    and run.outcome.time() == record.frames
+    and run.uploaded_at == record.uploaded_at
+}
+
+fn guard_weeks(before: State, after: State, edit tx: Tx) {
+  by_curator = after.weeks.all_changes(before.weeks, (_, _, _) => tx.role >= curator_role)
   kept_by_curator = tx.keeps_rule("only a curator picks the weekly levels", by_curator)
   proved require kept_by_curator
 
-  picks_listed = weeks.all_changes(before.weeks, (_, was, now) => {
+  picks_listed = after.weeks.all_changes(before.weeks, (_, was, now) => {
     picks = now else return true
     picks.all(id => after.is_listed(id) or (was is some(earlier) and earlier.has(id)))
   })
 
   kept_picks_listed = tx.keeps_rule("only a listed level joins a week", picks_listed)
   proved require kept_picks_listed
-
-  guard_quotas(after, edit tx)
 }
 
 // A request can go over these, so they have messages, and it gets 409.
-fn guard_quotas(state: State, edit tx: Tx) {
+fn guard_level_and_run_quotas(state: State, edit tx: Tx) {
   tx.guard_rule(
     "a player has at most 1,000 levels",
     state.levels.count_by(it => it.author, tx.user_id) <= 1_000,
@@ -119,22 +156,4 @@ pub const no_room: Literal = "You have no room for this run. Delete some old one
 pub fn has_room(state: State, player: Str, runs: Size, holds: Size) -> Bool {
   state.runs.count_by(it => it.player, player) + runs <= 10_000
     and state.runs.sum_by(it => it.player, player) + holds <= 1_000_000
-}
-
-fn is_unedited(earlier: Level, level: Level) -> Bool {
-  level.title == earlier.title and level.layout == earlier.layout
-}
-
-// Whether this player's record, if they have one, has the time and date of the run that it names.
-fn has_earned(state: State, id: Str, player: Str) -> Bool {
-  record = state.record(id, player) else return true
-  run = state.runs.get((id, player, record.run)) else return false
-  run.revision == record.revision
-    and run.outcome.time() == record.frames
-    and run.uploaded_at == record.uploaded_at
-}
-
-fn is_listed_rightly(state: State, id: Str) -> Bool {
-  level = state.levels.get(id) else return false
-  level.is_listed == (state.record(id, level.author) is not none)
 }
