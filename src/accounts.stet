@@ -2,7 +2,6 @@
 import error
 import server/http { Anyone, NoLimit, Request, Response, SignedIn }
 import server/members { Members }
-import server/rules
 import server/saved_state
 import server/verbs { Verbs }
 import ./state { curator_role, database, State }
@@ -30,7 +29,8 @@ fn log_out(caller: SignedIn<Text>, request: Request) -> Response {
   members.log_out(request, caller, database)
 }
 
-// Makes CURATOR_NAME's account if that name is free, and leaves only the newest curator their role.
+// Makes CURATOR_NAME's account if that name is free, and then takes the role from any other
+// curator.
 pub fn appoint_curator() {
   members.add_admin_from_env_with(
     "CURATOR_NAME",
@@ -39,21 +39,16 @@ pub fn appoint_curator() {
     curator_role,
     (draft, newest) => dismiss_all_but(edit draft.tx, newest.id),
   )
-
-  // An earlier build may have left several. Their order goes by the clock, which may have been set
-  // back, so it's only relied on here.
-  stored = curators(database.members())
-  if stored.size > 1 and stored.last() is some(newest) {
-    database.change(rules.no_caller(), (_, tx) => dismiss_all_but(edit tx, newest))
-  }
 }
+
+pub fn stored_curators() -> List<Text> { curators(database.members()) }
 
 // Their ids, in the order that they joined.
 fn curators(players: Members) -> List<Text> {
   players.list().items.filter(member => member.role >= curator_role).map(member => member.id)
 }
 
-fn dismiss_all_but(edit tx: saved_state.Tx, kept: Str) {
+pub fn dismiss_all_but(edit tx: saved_state.Tx, kept: Str) {
   tx.allow_when_full()
   for id in curators(tx.members) {
     if id != kept {

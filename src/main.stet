@@ -49,6 +49,7 @@ fn main() {
   with saved_state.Store = database.open() {
     upgrade.date_records()
     accounts.appoint_curator()
+    upgrade.dismiss_old_curators()
     cores.each(config.core_count(port), _ => {
       http.serve(
         host,

@@ -1,5 +1,6 @@
 // Brings data that an earlier build saved up to date, before any request is served.
 import server/rules
+import ./accounts { dismiss_all_but, stored_curators }
 import ./runs
 import ./state { database, undated }
 
@@ -19,5 +20,14 @@ pub fn date_records() {
       tx.allow_when_full()
       for (id, player) in batch { runs.choose_record(edit state, id, player) }
     })
+  }
+}
+
+// An earlier build may have left several curators, of whom only the newest keeps the role. Their
+// order goes by the clock, which may have been set back, so it's only relied on here.
+pub fn dismiss_old_curators() {
+  stored = stored_curators()
+  if stored.size > 1 and stored.last() is some(newest) {
+    database.change(rules.no_caller(), (_, tx) => dismiss_all_but(edit tx, newest))
   }
 }
