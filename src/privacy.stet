@@ -27,14 +27,8 @@ pub fn a_standing_hides_buttons(
 ) -> ProofOnly<Bool> fails nothing {
   claim result
 
-  run = state.runs.get(secret) else return proof_only(true)
-  level = state.levels.get(secret.0) else return proof_only(true)
-  if replay(level.layout, run.recording).pairs() != replay(level.layout, other_buttons).pairs() {
-    return proof_only(true)
-  }
-
   before = answer(state, players, id, viewer)
-  replace_buttons(edit state, secret, other_buttons)
+  swap_buttons_if_same_path(edit state, secret, other_buttons)
   after = answer(state, players, id, viewer)
 
   // The ghost is the only part of a standing that's made from buttons.
@@ -54,9 +48,7 @@ pub fn a_leader_hides_buttons(
 
   if not state.levels.has(id) { return proof_only(true) }
   before = ranking_head(state, players, id) catch _ { return proof_only(false) }
-
-  // This gives the run the other buttons if they make the same path, whoever the viewer is.
-  _ = a_standing_hides_buttons(edit state, players, id, "", secret, other_buttons)
+  swap_buttons_if_same_path(edit state, secret, other_buttons)
   after = ranking_head(state, players, id) catch _ { return proof_only(false) }
   proof_only(identical(before, after))
 }
@@ -75,9 +67,18 @@ pub fn a_sync_hides_buttons(
 
   if not state.levels.has(held.id) { return proof_only(true) }
   before = entry(state, players, viewer, held, room) catch _ { return proof_only(false) }
-  _ = a_standing_hides_buttons(edit state, players, held.id, viewer, secret, other_buttons)
+  swap_buttons_if_same_path(edit state, secret, other_buttons)
   after = entry(state, players, viewer, held, room) catch _ { return proof_only(false) }
   proof_only(identical(before, after))
+}
+
+// Gives a run these buttons in place of its own, if they make the same path.
+fn swap_buttons_if_same_path(edit state: State, key: RunKey, buttons: Recording) {
+  run = state.runs.get(key) else return
+  level = state.levels.get(key.0) else return
+  if replay(level.layout, run.recording).pairs() == replay(level.layout, buttons).pairs() {
+    replace_buttons(edit state, key, buttons)
+  }
 }
 
 fn replace_buttons(edit state: State, key: RunKey, buttons: Recording) {
