@@ -1,25 +1,13 @@
 // The rules that are tested after every change, whichever route or job made it. A change that
 // breaks one saves nothing. Where there's a `proved require`, no route or job can even try to.
+// `State.rules` has to call each group itself, since a function in between would be asked for those
+// proofs in place of the routes.
 import server/saved_state { Tx }
 import ./replay { replay }
 import ./state { curator_role, Level, ReadableTitle, State }
 
-pub fn guard(before: State, after: State, edit tx: Tx) {
-  // A new table won't compile until it's listed here.
-  State { levels: _, runs: _, records: _, weeks: _ } = after
-
-  guard_level_edits(before, after, edit tx)
-  guard_level_upkeep(before, after, edit tx)
-  guard_runs(before, after, edit tx)
-  guard_records(before, after, edit tx)
-  guard_weeks(before, after, edit tx)
-
-  // The first broken rule decides the reply, so these come last, where a 409 can't hide a bug.
-  guard_level_and_run_quotas(after, edit tx)
-}
-
 // The rules on who writes a level, and on the title and layout that they give it.
-fn guard_level_edits(before: State, after: State, edit tx: Tx) {
+pub fn guard_level_edits(before: State, after: State, edit tx: Tx) {
   by_author = after.levels.all_changes(before.levels, (_, was, now) => {
     level = now else return false
     earlier = was else return level.author == tx.user_id
@@ -62,7 +50,7 @@ fn is_unedited(earlier: Level, level: Level) -> Bool {
 }
 
 // The rules on what the service works out for a level: its listing, revision and retries.
-fn guard_level_upkeep(before: State, after: State, edit tx: Tx) {
+pub fn guard_level_upkeep(before: State, after: State, edit tx: Tx) {
   is_cleared = after.levels.all_changes(before.levels, (id, _, _) => is_listed_rightly(after, id))
     and after.records.all_changes(before.records, ((id, _), _, _) => is_listed_rightly(after, id))
   tx.guard_rule("a level is listed just when its author has finished it", is_cleared)
@@ -87,7 +75,7 @@ fn is_listed_rightly(state: State, id: Str) -> Bool {
   level.is_listed == (state.record(id, level.author) is not none)
 }
 
-fn guard_runs(before: State, after: State, edit tx: Tx) {
+pub fn guard_runs(before: State, after: State, edit tx: Tx) {
   by_player = after.runs.all_changes(before.runs, ((_, player, _), was, now) => {
     player == tx.user_id or was?.recording == now?.recording
   })
@@ -104,7 +92,7 @@ fn guard_runs(before: State, after: State, edit tx: Tx) {
   tx.guard_rule("a run's outcome is its replay's", is_replayed)
 }
 
-fn guard_records(before: State, after: State, edit tx: Tx) {
+pub fn guard_records(before: State, after: State, edit tx: Tx) {
   is_earned = after.records.all_changes(
     before.records,
     (key, _, _) => has_earned(after, key.0, key.1),
@@ -121,7 +109,7 @@ fn has_earned(state: State, id: Str, player: Str) -> Bool {
     and run.uploaded_at == record.uploaded_at
 }
 
-fn guard_weeks(before: State, after: State, edit tx: Tx) {
+pub fn guard_weeks(before: State, after: State, edit tx: Tx) {
   by_curator = after.weeks.all_changes(before.weeks, (_, _, _) => tx.role >= curator_role)
   kept_by_curator = tx.keeps_rule("only a curator picks the weekly levels", by_curator)
   proved require kept_by_curator
@@ -136,7 +124,7 @@ fn guard_weeks(before: State, after: State, edit tx: Tx) {
 }
 
 // A request can go over these, so they have messages, and it gets 409.
-fn guard_level_and_run_quotas(state: State, edit tx: Tx) {
+pub fn guard_level_and_run_quotas(state: State, edit tx: Tx) {
   tx.guard_rule(
     "a player has at most 1,000 levels",
     state.levels.count_by(it => it.author, tx.user_id) <= 1_000,

@@ -91,7 +91,18 @@ pub State is saved_state.Stored {
   keeps_members = true
 
   fn rules(before: State, after: State, edit tx: Tx) {
-    rules.guard(before, after, edit tx)
+    // A new table won't compile until it's listed here.
+    State { levels: _, runs: _, records: _, weeks: _ } = after
+
+    rules.guard_level_edits(before, after, edit tx)
+    rules.guard_level_upkeep(before, after, edit tx)
+    rules.guard_runs(before, after, edit tx)
+    rules.guard_records(before, after, edit tx)
+    rules.guard_weeks(before, after, edit tx)
+
+    // The first broken rule decides the reply, so these come last, where a 409 can't hide a bug.
+    rules.guard_level_and_run_quotas(after, edit tx)
+
     if not tx.skips_proof {
       proved require if is_honest(before) { is_honest(after) }
     }
