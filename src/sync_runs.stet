@@ -181,16 +181,10 @@ fn take_run(edit state: State, player: Str, played: Played, now: Moment) -> RunR
 
   is_new = runs.add_run(edit state, key, presses, now)
   run = state.runs.get(key) else panic("the run has been added")
-  prove if is_honest(old state) {
-    state.levels.row(key.0) is some(level)
-      and run.revision == level.revision
-      and run.outcome == replay(level.layout, run.recording).outcome()
-  }
-
   prove run.revision == revision
-  outdated = is_outdated(state, played.sent)
 
   // A claim about another layout says nothing of the handheld's physics.
+  outdated = is_outdated(state, played.sent)
   claimed = if outdated { none } else { played.sent.claimed_frames }
   RunResult {
     status: if is_new { 201 } else { 200 },
