@@ -1,21 +1,19 @@
 # Beat My Ghost
 
-An HTTP service for a small jumping game that tinkerers play offline, on handhelds of their own. They
-upload levels, and recordings of the buttons that they pressed. The service replays each run, ranks
-it, and answers with the path of a slightly faster rival. A curator picks weekly levels, and an edit
-to a level has all of its runs tried again. [PHYSICS.md](PHYSICS.md) has what a handheld needs to
-play the same game, and the formats of tiles and recordings.
+Beat My Ghost is an HTTP service for a small jumping game that tinkerers play offline, on handhelds of
+their own. They upload levels, and recordings of the buttons that they pressed. The service replays
+each run, ranks it, and answers with a ghost to chase, which is the path of a slightly faster rival. A
+curator picks weekly levels, and an edit to a level has all of its runs tried again.
+[PHYSICS.md](PHYSICS.md) has what a handheld needs to play the same game, and the formats of tiles and
+recordings. [NOTES.md](NOTES.md) has the finer rules.
 
 ## Running it
 
     stet build
     CURATOR_NAME=curator CURATOR_PASSWORD='pick a long one' tmp/main
 
-It listens on `HOST` and `PORT` (127.0.0.1:8080), and keeps its data in `DATA` (data/). The curator's
-account is made the first time that its name is given, unless a player already has that name. To
-replace the curator, restart with a new name and password. The earlier one stays a player, and their
-picks stay. A start with no name, or one that's taken, leaves the curator as it is. So does one that can't
-make the account, as when the password is too short, and the log warns of that. In another shell:
+It listens on `HOST` and `PORT` (127.0.0.1:8080), and keeps its data in `DATA` (data/). To see two
+players share a level and race in it, run this in another shell, with Python 3 and curl 7.82 or later:
 
     api=127.0.0.1:8080
     field() { python3 -c "import json, sys; print(json.load(sys.stdin)['$1'])"; }
@@ -53,24 +51,34 @@ make the account, as when the password is too short, and the log warns of that. 
                {"level": "'$level'", "recording": "JR5"}],
       "levels": [{"id": "'$level'", "revision": 1, "leader": true}]}'
 
+The curator's account is made the first time that its name is given, unless a player already has that
+name. To replace the curator, restart with a new name and password. The earlier one stays a player, and
+their picks stay. A start with no name, or one that's taken, leaves the curator as it is. So does one
+that can't make the account, as when the password is too short, and the log warns of that.
+
 ## Routes
-| Route | Who | What |
+Bodies and replies are JSON. Unless a route is for anyone, send your token as
+`Authorization: Bearer TOKEN`.
+
+| Route | Who | What it does |
 |-|-|-|
-| `POST /join`, `POST /login` | Anyone | Takes a `name` and a `password`, and gives a `token`, which `POST /logout` ends |
-| `GET /levels` | Anyone | The listed levels, newest first |
-| `GET /levels/:id` | Anyone | A level, with its `layout` and `revision` |
-| `GET /levels/:id/ranking` | Anyone | Each player's best time. Ties share a rank, and the earliest upload is listed first. After an edit it's incomplete until `runs_to_retry` is 0 |
-| `POST /levels` | Players | Takes a `title`, a `layout` and, if you like, your `recording`. If one of your levels has just that title and layout, you get it with 200 in place of 201, and the recording is saved in it. So it's safe to send again |
-| `PUT /levels/:id` | Its author | Takes the same, as an edit |
-| `GET /me/levels` | Players | Your levels, listed or not |
-| `POST /levels/:id/runs` | Players | Takes a `recording` and, if you like, `claimed_frames`. Gives the `run`, whether the `claim_matches`, and your standing, with 201, or 200 for a repeat |
-| `GET /levels/:id/standing` | Players | Your `best` place, and the `ghost` to chase, whose `path` is its start and then its `[x, y]` after each frame |
-| `GET /levels/:id/leader` | Players | The `leader`, who is the first that the ranking lists, with their `place` and a `path` like a ghost's. It's null if the ranking is empty. Has `revision` and `runs_to_retry` too |
-| `GET /levels/:id/runs` | Players | Your runs. One that's waiting to be tried again has a null `ending` and `frames` |
-| `GET`, `DELETE /levels/:id/runs/:run` | Its player | One run, with its recording and path |
-| `POST /sync` | Players | Takes an evening's `runs` and the `levels` to keep fresh. See below |
-| `GET /weeks/current`, `GET /weeks/2027-03-01` | Anyone | The picks for this week, or for that date's. `levels` has those that are listed, and `picked` the ids of them all, in order |
-| `PUT /weeks/2027-03-01` | The curator | Takes `levels`, a list of up to 50 different ids. Each has to be listed, or among that week's picks already. Otherwise it's 409 `not_listed`, with a `field` such as `levels[2]` for the first, counting from 0 |
+| `POST /join`, `POST /login` | Anyone | Each takes a `name` and a `password`, and gives a `token`. |
+| `POST /logout` | Players | It ends the token that it's sent with. |
+| `GET /levels` | Anyone | It gives the listed `levels`, newest first. |
+| `GET /levels/:id` | Anyone | It gives a level, with its `layout` and `revision`. |
+| `GET /levels/:id/ranking` | Anyone | It gives each player's best time, in `places`. Ties share a rank, and the earliest upload is listed first. After an edit it's incomplete until `runs_to_retry` is 0. |
+| `POST /levels` | Players | It takes a `title`, a `layout` and, if you like, your `recording`. If one of your levels has just that title and layout, you get it with 200 in place of 201, and the recording is saved in it. So it's safe to send again. |
+| `PUT /levels/:id` | Its author | It takes the same, as an edit. |
+| `GET /me/levels` | Players | It gives your `levels`, listed or not. |
+| `POST /levels/:id/runs` | Players | It takes a `recording` and, if you like, `claimed_frames`. It gives the `run`, whether the `claim_matches`, and your standing. The status is 201, or 200 for a repeat. |
+| `GET /levels/:id/standing` | Players | It gives your `best` place, and the `ghost` to chase, whose `path` is its start and then its `[x, y]` after each frame. |
+| `GET /levels/:id/leader` | Players | It gives `revision`, `runs_to_retry` and the `leader`, who is the first that the ranking lists, or null if it's empty. A leader has a `place`, and a `path` like a ghost's. |
+| `GET /levels/:id/runs` | Players | It gives your `runs`. One that's waiting to be tried again has a null `ending` and `frames`. |
+| `GET`, `DELETE /levels/:id/runs/:run` | Its player | They give one `run` with its `recording` and `path`, or delete it. |
+| `POST /sync` | Players | It takes an evening's `runs` and the `levels` to keep fresh, as described below. |
+| `GET /weeks/current`, `GET /weeks/2027-03-01` | Anyone | They give the picks for this week, or for that date's. `levels` has those that are listed, and `picked` the ids of them all, in order. |
+| `PUT /weeks/2027-03-01` | The curator | It takes `levels`, a list of up to 50 different ids. Each has to be listed, or among that week's picks already. Otherwise it's 409 `not_listed`, with a `field` such as `levels[2]` for the first, counting from 0. |
+| `GET /healthz` | Anyone | It gives 200 while the server is up. |
 
 A list takes `?limit=` (1 to 200, and 50 by default), and `?from=` with the `next` of the page before.
 
@@ -155,113 +163,54 @@ The reply to Bo's sync above is this, with the long parts cut:
   If it runs out of disk or memory it stops, and the next start goes on from there.
 - **Names that only look alike are allowed,** such as "curator" with a Cyrillic c.
 
-## How sure it is
-### Proved, for every input
-**The game**
-- No speed takes a runner into a solid tile, even on a platform that's over the speed limit. A path
-  begins in the start tile, and every point of every frame's move is clear of walls and springs, and
-  of the level's top and sides. It only enters a crumbling floor that the runner stood on at least
-  21 frames before. No tile but a solid one ever stops a move.
-- If no platform goes over a tile a frame, no frame takes the runner from one side of a tile to the
-  other. They can still cut a goal's corner without finishing.
-- A frame that leaves the runner standing sets off every crumbling floor under their feet. When they
-  count as standing is only tested.
-- A replay always ends, and can't crash or overflow. It finishes just when a frame ends with the
-  runner touching a goal, and stops at the first such frame.
+## What's proved and what's only tested
+The service makes three promises, and each is proved for every input.
+1. **A level is listed only when its author's own recording reaches the goal,** in its present layout.
+2. **A run's time is the frame count from the service's replay, whatever the device claims.** That
+   covers the ranked records, and the time in the answer to an upload or a sync.
+3. **No speed lets a runner pass through a solid tile.** That covers every point of every frame's
+   move, even on a platform that's over the speed limit.
 
-**What's stored,** after any route or job
-- A level is listed only if a run in its author's name reaches the goal in its present layout.
-- Each record in a level's present revision is the frame count of a replay in its present layout,
-  and is the fastest of that player's runs that have been tried in it, and the earliest of those that
-  tie. Once no run is waiting, they've all been tried.
-- While a level has runs that wait to be tried again, a retry is scheduled. Each retry leaves fewer
-  waiting, so they come to an end unless there's another edit. That the server carries out the
-  retries is only tested.
-- Only a level's author edits it, and only a run's player adds, changes or deletes it. Only an
-  account with the curator's role picks. That just the newest curator has it is only tested.
-- A level joins a week only while it's listed. The check on a week's picks refuses them just when one
-  is neither listed nor in that week already, and otherwise saves them as they're given. Which one a
-  refusal names is only tested.
-- A level that's added, or given another title or layout, has no platform that goes over a tile a
-  frame, and its title isn't all white space and has no control character. Which characters those
-  are is only tested, on all of Unicode.
-- A level is never added if its author already had one with that title and layout. That they get the
-  oldest such level back, with their recording saved in it, is only tested.
-- A player never has the same recording twice in a level. That different presses are never taken for
-  the same recording is only tested.
-- Adding a run, editing a layout and trying runs again lose no run, and `DELETE` removes just one.
-  That a route loses a run in no other way is only tested.
-- A sync saves its runs in batches of at least one run and at most 18,000 frames. A batch saves each
-  run that it accepts, adds just those that get 201, and loses none.
-- The check on a sync's run refuses it just when its recording is malformed, its level is unknown or
-  it's a new one that's over the quota, and then changes nothing. That a sync puts each run through
-  that check in order, and reports what it says, is only tested. So is the size of the quota.
+`stet prove --thorough` checks the proofs, and `stet test --thorough --scripts` runs the tests.
 
-**What's shown**
-- `GET /levels` has only listed levels. That its pages have them all, newest first, is only tested.
-- A week's `picked` has all of its saved picks, and its `levels` just those that are listed, in their
-  order. Which week is this week is only tested, for a sync too.
-- Each place in a ranking or a standing is a player's record in the present layout. That a ranking's
-  pages have every record, fastest first, is only tested.
-- In a ranking's order, nobody comes before a player whose tried run they equalled with a later one,
-  and nobody becomes the leader that way. That the pages keep that order is only tested.
-- `runs_to_retry` isn't 0 while a run is waiting.
-- The ghost is the slowest record that's really faster than yours, or the slowest of all if you have
-  none. It's missing only if there's no such record, and its path is the replay of that record's run.
-  That among tied rivals it's the last listed is only tested.
-- The leader has a record in the present layout that nobody's beats, and is missing only if there's
-  no record. Their path is the replay of that record's run, in that layout. That in a tie they're the
-  one whom the ranking lists first is only tested.
-- A rank is one more than the number of faster records in the present layout. It's proved that just
-  those records are counted, but the counting itself is only tested.
-- The ending and frames in the report on an upload, or on a sync's run, are those of the saved run's
-  replay in the present layout, whatever the device claims.
-- A sync has an entry for each level that's sent and exists, and for each of the week's listed picks.
-  An entry has the level's present revision and layout, and the place and ghost of the player's
-  standing. It has the level's leader just when that was asked for.
-- An entry leaves out the layout and its tag just when that tag was sent, or no tag and the present
-  revision. It leaves out a path only when that path's tag was sent, or when `more` is true. That
-  different layouts or paths get different tags is only tested.
-- A sync's reply has at most 50,000 points of path, counting ghosts and leaders, and has at least one
-  path if `more` is true.
-- A standing, a leader and a sync's entry with its tags use a run's buttons only to make its path.
-  A run's id is a hash of its buttons, and that they don't show it is only tested. Nothing checks
-  what the time that a reply takes could give away.
+### Also proved
+- **Replays** always end, and can't crash or overflow. A run finishes at the first frame that ends in
+  a goal. Within the speed limit no frame skips a whole tile, though it may cut a goal's corner.
+- **Runs** aren't lost by adding another, editing a layout or trying them again, and a deletion removes
+  just one. A player never has the same recording twice in a level.
+- **Records** are each player's fastest tried run, and the earliest in a tie. A ranking shows none from
+  an old layout. While runs wait, `runs_to_retry` isn't 0, and a retry is scheduled that leaves fewer.
+- **The ghost** is the slowest record that beats yours, and nobody beats the leader. An equal, later
+  run never takes the lead, or comes earlier in the ranking's order.
+- **A ghost's or a leader's path** is the replay of their run. A standing, a leader and a sync's entry
+  use that run's buttons for nothing else.
+- **Only a level's author** edits it, only a run's player adds or deletes it, and only an account with
+  the curator's role picks.
+- **An unlisted level** never joins a week, and isn't in `GET /levels` or a week's `levels`.
+- **Levels** that are new or edited keep the speed limit and pass the check on titles, and a new one
+  never repeats one of its author's.
+- **A sync** takes its runs in batches, and each batch saves just those that it accepts. An entry has
+  the present layout, place, ghost and any leader that was asked for. It leaves out only what the
+  handheld says that it has, or a path that's held back while `more` is true. A reply has at most
+  50,000 points, and at least one path if there's more.
 
-**Where the proofs stop**
-- Signing in, reading a request and writing a reply as JSON are only tested. So is that an upload, a
-  sync and a new pick hand the proved code the right player and input, and send back its answer.
-- What's stored is proved from an empty server on, so data that was changed by other means isn't
-  covered. That a start puts an earlier build's ties in order is only tested.
-- All but the proofs about the game take the store's library on trust, and say nothing of a request
-  that panics. Those about a ranking's places and order, and `runs_to_retry`, also suppose that the
-  store can list a level's rows.
-
-### Checked at every change
-A change is refused if it takes a player over their quota. The rules on who may change what, on
-platforms' speeds and titles, on repeated levels, on outcomes, records, listings and picks, and on
-scheduling a batch are checked too, for the rows that it touches.
+The proofs about stored data and replies take the store's library on trust, and say nothing of a
+request that panics. They start from an empty server, so they don't cover data that an earlier build
+wrote, or that was changed by other means.
 
 ### Only tested
-- That the physics are those in PHYSICS.md, by examples and against a second, plain version.
-- Ranks, against a plain count and a plain model. The model checks records, ghosts, leaders,
-  listings and the order of ties too.
-- That accepted runs and edits survive crashes, a bad disk and requests that arrive together, and
-  that a sync that's sent again after any of those saves just what's left.
-- That a handheld that keeps what each sync gives it ends up with what fresh reads show, through
-  uploads, deletions, edits, restarts and restores, and that a sync shows one moment.
-- A sync's limits on what's sent, the order of its entries, which paths it holds back, and its
-  `missing`, `outdated` and `claim_matches`.
-- That no route shows another player anything of your buttons but their path. Every route is tried
-  with two recordings that make the same path, and others have to be sent the same bytes.
-- That the same presses are one recording, however they're written, and that syncing them again
-  stores nothing more.
-- That a read has the name of a player who joins while it runs.
-- The other limits on layouts and titles, those on recordings, picks and pages, and that `next` leads
-  through a list.
-- That a level that's refused for its title or a platform gets a 400 that says which, and changes
-  nothing, and that any other title is kept as it's sent.
-- That only the newest curator picks, through sign-ups, restarts and failures, and in an earlier
-  build's data.
-- That a level that was stored before those two rules still opens, is shown and takes runs.
-- That your own list of runs shows no time from an old layout.
+- The physics match PHYSICS.md, by examples and against a second, plain version.
+- Signing in works, and each route hands the proved code the right player and input, and sends back its
+  answer. Statuses, messages, `claim_matches`, `outdated`, `missing` and limits on input are right.
+- Ranks are counted rightly, and ghosts and leaders are chosen rightly in a tie, against a plain model.
+  A list's pages have every item once and in order, and your own runs show no time from an old layout.
+- Accepted runs and edits survive crashes, a bad disk and requests that arrive together, and retries
+  are carried out. A level or a sync that's sent again saves just what's left.
+- A handheld that keeps what each sync gives it stays right through edits, restarts and restores.
+- Different presses, layouts and paths get different ids and tags, and the same presses get one id.
+- No route shows others a run's id, or anything else of its buttons but their path. Nothing checks what
+  the time that a reply takes could give away.
+- Just the newest curator has the role, and the week turns on Monday.
+- The check on titles refuses just the blank ones and those with a control character.
+- The quotas hold. They're checked at every change, as are the other rules in src/rules.stet.
+- An earlier build's data opens, and is brought up to date.
