@@ -171,7 +171,7 @@ fn take_run(edit state: State, player: Str, played: Played, now: Moment) -> RunR
   }
 
   presses = played.recording else return malformed
-  revision = state.revision(played.sent.level) else return unknown_level
+  if not state.levels.has(played.sent.level) { return unknown_level }
   key: RunKey = (played.sent.level, player, presses.id())
 
   // Left to the rules, a run that's over the quota would undo the others in its change.
@@ -181,14 +181,13 @@ fn take_run(edit state: State, player: Str, played: Played, now: Moment) -> RunR
 
   is_new = runs.add_run(edit state, key, presses, now)
   run = state.runs.get(key) else panic("the run has been added")
-  prove run.revision == revision
 
   // A claim about another layout says nothing of the handheld's physics.
   outdated = is_outdated(state, played.sent)
   claimed = if outdated { none } else { played.sent.claimed_frames }
   RunResult {
     status: if is_new { 201 } else { 200 },
-    run: view(key.2, run, revision),
+    run: view(key.2, run, run.revision),
     claim_matches: some(claimed.map(frames => run.outcome.time() == frames)),
     outdated,
   }
